@@ -1,0 +1,3 @@
+# savings
+
+Samples a shared drive to estimate what compression would save in each folder.
