@@ -1,0 +1,28 @@
+// The coders. Each finds repeats in its own way, and then writes them with prefix codes.
+
+import ./deflate
+import ./repeats
+
+// A file is packed in blocks of this size, each by itself, so its packed size is the sum of theirs.
+pub const block_size = deflate.max_block_size
+
+pub type Coder = quick
+
+// Returns the packed block, or none if it wouldn't shrink and so is kept as it is.
+pub fn Coder.pack(self, block: [u8]) -> List<u8>? {
+  require block.size <= block_size
+
+  found = match self {
+    :quick => repeats.find_quickly(block)
+  }
+
+  deflate.encode(block, found)
+}
+
+// Packs the block, and returns how many bytes that saves.
+pub fn Coder.saving(self, block: [u8]) -> Size {
+  require block.size <= block_size
+  claim result <= block.size
+
+  if @pack(block) is some(packed) { block.size - packed.size } else { 0 }
+}
