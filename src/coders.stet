@@ -6,7 +6,7 @@ import ./repeats
 // A file is packed in blocks of this size, each by itself, so its packed size is the sum of theirs.
 pub const block_size = deflate.max_block_size
 
-pub type Coder = quick
+pub type Coder = quick | thorough
 
 // Returns the packed block, or none if it wouldn't shrink and so is kept as it is.
 pub fn Coder.pack(self, block: [u8]) -> List<u8>? {
@@ -14,6 +14,7 @@ pub fn Coder.pack(self, block: [u8]) -> List<u8>? {
 
   found = match self {
     :quick => repeats.find_quickly(block)
+    :thorough => repeats.find_thoroughly(block)
   }
 
   deflate.encode(block, found)

@@ -56,3 +56,8 @@ test "zeros nearly vanish, prose shrinks, and noise stays as it is" {
   expect coder.saving(prose(block_size)) > block_size * 3 / 4
   expect coder.saving(noise(block_size)) == 0
 }
+
+test "the thorough coder packs prose tighter than the quick one" {
+  block = prose(block_size)
+  expect Coder.thorough.saving(block) > Coder.quick.saving(block) + block_size / 50
+}
