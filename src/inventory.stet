@@ -1,0 +1,101 @@
+// Lists a drive's folders and files, without reading any file.
+
+import file_trees { WalkEntry }
+import io
+import system
+
+// Paths start at the top of the drive, and the top's own is ".".
+pub data File { path: Text, size: Size }
+pub data Folder { path: Text, files: List<File> = [] }
+
+pub data Inventory {
+  folders: List<Folder>,
+  size: Size,
+  problems: List<io.Error>,  // for what couldn't be listed, and so is left out
+}
+
+// Lists the regular files, and follows no link. The files of a folder that's more than `depth`
+// levels down are counted with the folder above it at that level.
+pub fn list(drive: io.Folder, depth: Size?) -> Inventory {
+  var listing = Listing { depth }
+  listing.add_folder(".")
+  file_trees.walk_in(drive, entry => {
+    listing.visit(entry) catch e { listing.problems.push(e) }
+    :enter
+  })
+
+  listing.finish()
+}
+
+type Listing {
+  depth: Size?,
+  folders: Map<Text, Folder> = Map(),
+  hard_links: Set<(Int, Int)> = Set(),  // the devices and inodes of files that have several names
+  size: Size = 0,
+  problems: List<io.Error> = [],
+}
+
+fn Listing.visit(edit self, entry: WalkEntry) {
+  path = system.decode_file_name(entry.relative_path)
+  match entry.event {
+    :failed(reason) => fail file_trees.error_at(entry, reason)
+    :found(:folder) => @add_folder(path)
+    :found(:file) => @add_file(entry, path)
+    else => {}
+  }
+}
+
+fn Listing.add_folder(edit self, path: Str) {
+  shown = cut_to_depth(path, @depth)
+  if not @folders.has(shown) { @folders[shown] = Folder { path: shown } }
+}
+
+fn Listing.add_file(edit self, entry: WalkEntry, path: Str) {
+  metadata = file_trees.metadata_of(entry) else return
+  if metadata.kind != :file { return }
+
+  // A file with several names takes its space only once.
+  identity = (metadata.device, metadata.inode)
+  if @hard_links.has(identity) { return }
+  if metadata.links > 1 { @hard_links.add(identity) }
+
+  // Only a sparse file can claim to be so large.
+  size = Size.of(metadata.size) else fail file_trees.error_at(entry, :too_large)
+  @size = Size.of(@size + size) else fail file_trees.error_at(entry, :too_large)
+
+  edit folder = @folders.get(cut_to_depth(parent_of(path), @depth))
+    else panic("a folder is visited before its files")
+
+  folder.files.push(File { path, size })
+}
+
+// Leaves out the folders that only hold other folders, since those have rows of their own.
+fn Listing.finish(take self) -> Inventory {
+  parents = Set.of(@folders.keys().filter(path => path != ".").map(path => "{parent_of(path)}"))
+  var folders = List<Folder>()
+  for path, edit folder in @folders {
+    if folder.files.size > 0 or not parents.has(path) {
+      folders.push(replace(edit folder, Folder { path: "" }))
+    }
+  }
+
+  Inventory { folders, size: @size, problems: take @problems }
+}
+
+fn parent_of(path: Str) -> Str {
+  (above, name) = path.cut_last('/')
+  if name is none { "." } else { above }
+}
+
+fn cut_to_depth(path: Str, depth: Size?) -> Str {
+  levels = depth else return path
+  if levels == 0 { return "." }
+
+  var slashes = 0
+  for at, byte in path.bytes {
+    if byte == '/' { slashes += 1 }
+    if slashes == levels { return path[..at] }
+  }
+
+  path
+}
