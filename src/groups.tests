@@ -1,0 +1,48 @@
+import ./inventory { File }
+
+type FileSize = Int where 0 <= it <= 400_000
+
+fn folder_of(files: [(Str, Size)]) -> Folder {
+  Folder { path: ".", files: files.map(((path, size)) => File { path, size }) }
+}
+
+test "blocks are grouped by folder, kind and size" {
+  folders = [
+    folder_of([("a.txt", 65536 + 10), ("b.md", 20_000), ("c.jpg", 30_000), ("empty", 0)]),
+    folder_of([("d.txt", 3 * 65536)]),
+  ]
+
+  expect of(folders).map(group => (group.folder, group.kind, group.size, group.block_count))
+    == [(0, :text, 85_536, 2), (0, :text, 10, 1), (0, :photo, 30_000, 1), (1, :text, 196_608, 3)]
+}
+
+test "drawing everything gives each block once" (files: List<(Bool, FileSize)>, seed: u32) {
+  folder = folder_of(files.map(((is_text, size)) => (if is_text { "a.txt" } else { "a" }, size)))
+  var expected = List<(Int, Int, Int)>()
+  for i, file in folder.files {
+    for at in 0..file.size by 65536 { expected.push((i, at, min(file.size - at, 65536))) }
+  }
+
+  var rng = random.new(seed), drawn = List<(Int, Int, Int)>(), groups = of([folder])
+  for edit group in groups {
+    while group.draw(edit rng) is some(block) { drawn.push((block.file, block.at, block.size)) }
+  }
+
+  expect drawn.sorted() == expected
+}
+
+test "every order of the draws is as likely as another" {
+  var rng = random.new(1), seen = Map<List<Int?>, Int>()
+  for _ in 0..4800 {
+    var deck = Deck {}
+    seen.increment(List.filled_by(4, _ => deck.draw(4, edit rng)))
+  }
+
+  expect seen.size == 24 and seen.all((_, count) => 150 < count < 250)
+}
+
+test "a huge file costs no memory until it's drawn from" {
+  var rng = random.new(1), groups = of([folder_of([("disk.img", 1 << 56)])])
+  expect groups[0].block_count == 1 << 40
+  expect groups[0].draw(edit rng)?.size == 65536
+}
