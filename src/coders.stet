@@ -27,3 +27,24 @@ pub fn Coder.saving(self, block: [u8]) -> Size {
 
   if @pack(block) is some(packed) { block.size - packed.size } else { 0 }
 }
+
+// What each coder saves on one block.
+pub data Savings { size: Size, quick: Size, thorough: Size }
+  where quick <= size and thorough <= size
+
+pub fn measure(block: [u8]) -> Savings {
+  require block.size <= block_size
+
+  Savings {
+    size: block.size,
+    quick: Coder.quick.saving(block),
+    thorough: Coder.thorough.saving(block),
+  }
+}
+
+pub fn Savings.by(self, coder: Coder) -> Size {
+  match coder {
+    :quick => @quick
+    :thorough => @thorough
+  }
+}

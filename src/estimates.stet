@@ -1,0 +1,155 @@
+// Turns a group's samples into an estimate with a range, and adds up such estimates.
+//
+// What was measured is exact, and only the unread bytes are estimated. They're taken to save the
+// same share as the samples did.
+
+import ./coders { Coder, Savings }
+
+// A normal error is within this many standard deviations 95 times in 100.
+const deviations = 1.96
+
+// Samples that all agree may just have missed the odd blocks out. So each end of a range is worked
+// out as if this many more samples had come in at that extreme.
+const doubt = 2.0
+
+// The bytes saved. The truth is from `low` to `high` at least 19 times in 20.
+pub data Estimate { low: Size, likely: Size, high: Size } where low <= likely <= high
+
+// The samples of one group. `lost` is the size of the blocks that were tried and couldn't be read.
+pub type Tally {
+  pub readonly samples: Size = 0,
+  pub readonly total: Savings = Savings { size: 0, quick: 0, thorough: 0 },
+  pub readonly lost: Size = 0,
+  size_squares: F64 = 0.0,
+  moments: [Moments; 2] = [Moments {}; 2],  // for each coder
+}
+
+// Sums over the samples, of the saving squared and of the saving times the size.
+data Moments { squares: F64 = 0.0, products: F64 = 0.0 }
+
+pub fn Tally.add(edit self, sample: Savings) {
+  require sample.size > 0
+
+  @samples += 1
+  @total = Savings {
+    size: @total.size + sample.size,
+    quick: @total.quick + sample.quick,
+    thorough: @total.thorough + sample.thorough,
+  }
+
+  size = F64(sample.size)
+  @size_squares += size * size
+  for coder in Coder.all {
+    saving = F64(sample.by(coder))
+    @moments[Int(coder)].squares += saving * saving
+    @moments[Int(coder)].products += saving * size
+  }
+}
+
+pub fn Tally.add_lost(edit self, size: Size) { @lost += size }
+
+fn Tally.share(self, coder: Coder) -> F64 { F64(@total.by(coder)) / F64(@total.size) }
+
+// The sum of the squares of how far each sample is from the share of them all, where 1 is the
+// whole of an average sample.
+fn Tally.scatter(self, coder: Coder) -> F64 {
+  Moments { squares, products } = @moments[Int(coder)]
+  share = @share(coder)
+  mean_size = F64(@total.size) / F64(@samples)
+
+  // Rounding can take the sum just below 0.
+  max(squares - 2.0 * share * products + share * share * @size_squares, 0.0) / mean_size.powi(2)
+}
+
+// How much the results vary from block to block, with an allowance for what few samples can miss.
+pub fn Tally.variance(self) -> F64 {
+  if @samples == 0 { return 1.0 }
+  (max(@scatter(:quick), @scatter(:thorough)) + doubt / 2.0) / F64(@samples)
+}
+
+// How far the truth may be from a guess, in one direction.
+data Spread {
+  variance: F64 = 0.0,  // of chance errors, which partly cancel between groups
+  slack: F64 = 0.0,     // for errors that may go the same way in every group
+}
+
+fn Spread.plus(self, other: Spread) -> Spread {
+  Spread { variance: @variance + other.variance, slack: @slack + other.slack }
+}
+
+fn Spread.margin(self) -> F64 { deviations * @variance.sqrt() + @slack }
+
+// What one coder would save on some groups, in a form that can be added up.
+pub type Forecast {
+  pub readonly measured: Size = 0,  // the saving on the blocks that were read
+  pub readonly unread: Size = 0,    // the size of the other blocks
+  guess: F64 = 0.0,                 // the saving on those
+  below: Spread = Spread {},
+  above: Spread = Spread {},
+}
+
+// `size` and `block_count` are the whole group's. If it has no samples, it's guessed to save
+// `usual_share`, and the range allows for anything.
+pub fn Tally.forecast(
+  self,
+  coder: Coder,
+  size: Size,
+  block_count: Size,
+  usual_share: F64,
+) -> Forecast {
+  require @total.size + @lost <= size
+  claim result.measured == @total.by(coder) and result.unread == size - @total.size
+
+  unread = size - @total.size
+  known = Forecast { measured: @total.by(coder), unread }
+  if unread == 0 { return known }
+  if @samples == 0 {
+    guess = if @lost > 0 { 0.0 } else { usual_share * F64(unread) }
+    below = Spread { slack: guess }
+    return Forecast { ..known, guess, below, above: Spread { slack: F64(unread) - guess } }
+  }
+
+  // What can't be read is guessed to save nothing, though it might save everything. As much of the
+  // untried part is taken to be unreadable as of the part that was tried.
+  readable = F64(unread - @lost) * F64(@total.size) / F64(@total.size + @lost)
+  unreadable = F64(unread) - readable
+
+  samples = F64(@samples)
+  share = @share(coder)
+  scatter = @scatter(coder)
+  scale = readable * readable * (1.0 / samples + 1.0 / F64(block_count - @samples)) / samples
+
+  // A group whose first samples happen to agree gets fewer, so they're never corrected. That leans
+  // the same way in all groups that are alike, by up to about this much.
+  lean = readable * (scatter / (scatter + doubt)).sqrt() / (2.0 * samples)
+  Forecast {
+    ..known,
+    guess: share * readable,
+    below: Spread { variance: scale * (scatter + doubt * share.powi(2)), slack: lean },
+    above: Spread {
+      variance: scale * (scatter + doubt * (1.0 - share).powi(2)),
+      slack: lean + unreadable,
+    },
+  }
+}
+
+pub fn Forecast.add(edit self, other: Forecast) {
+  @measured += other.measured
+  @unread += other.unread
+  @guess += other.guess
+  @below = @below.plus(other.below)
+  @above = @above.plus(other.above)
+}
+
+pub fn Forecast.estimate(self) -> Estimate {
+  // It never says less than was measured, or more than if the unread bytes vanished. So once
+  // everything has been read, all three figures are the measured one.
+  claim @measured <= result.low and result.high <= @measured + @unread
+
+  likely = @guess.round().to_int_clamped(0, @unread)
+  Estimate {
+    low: @measured + (@guess - @below.margin()).floor().to_int_clamped(0, likely),
+    likely: @measured + likely,
+    high: @measured + (@guess + @above.margin()).ceil().to_int_clamped(likely, @unread),
+  }
+}

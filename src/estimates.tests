@@ -1,0 +1,65 @@
+// A tally of blocks of 1,000 bytes, on which the thorough coder saves these amounts.
+fn tally_of(savings: [Size]) -> Tally {
+  var tally = Tally {}
+  for saving in savings {
+    tally.add(Savings { size: 1000, quick: saving / 2, thorough: saving })
+  }
+
+  tally
+}
+
+fn Tally.out_of(self, block_count: Size) -> Forecast {
+  @forecast(:thorough, 1000 * block_count, block_count, usual_share: 0.3)
+}
+
+fn Estimate.width(self) -> Int { @high - @low }
+
+test "a group that was read whole is exact" {
+  expect tally_of([100, 901]).out_of(2).estimate()
+    == Estimate { low: 1001, likely: 1001, high: 1001 }
+}
+
+test "the unread blocks save the same share as the samples" {
+  tally = tally_of([100, 300])
+  expect tally.out_of(10).estimate().likely == 2000
+  expect tally.forecast(:quick, 10_000, 10, usual_share: 0.3).estimate().likely == 1000
+}
+
+test "one sample rules out nothing" {
+  expect tally_of([400]).out_of(10).estimate() == Estimate { low: 400, likely: 4000, high: 9400 }
+}
+
+test "samples that all agree still leave room for odd blocks" {
+  // 1.96 * sqrt(2 * (1/100 + 1/10,000) / 100) is 2.7857%.
+  expect tally_of(List.filled(100, 0)).out_of(10_100).estimate()
+    == Estimate { low: 0, likely: 0, high: 278_569 }
+}
+
+test "the range is wider if results vary, and narrower with more samples" {
+  steady = tally_of(List.filled(100, 500))
+  varied = tally_of(List.filled_by(100, i => i % 2 * 1000))
+  longer = tally_of(List.filled_by(400, i => i % 2 * 1000))
+  expect varied.variance() > 10.0 * steady.variance()
+  expect varied.out_of(9999).estimate().width() > 4 * steady.out_of(9999).estimate().width()
+  expect varied.out_of(9999).estimate().width() > 2 * longer.out_of(9999).estimate().width()
+}
+
+test "a group with no samples could save anything, however many there are" {
+  var sum = Forecast {}
+  for _ in 0..100 { sum.add(Tally {}.out_of(1)) }
+  expect sum.estimate() == Estimate { low: 0, likely: 30_000, high: 100_000 }
+}
+
+test "chance errors partly cancel between groups" {
+  one = tally_of(List.filled(20, 500)).out_of(1000)
+  var sum = Forecast {}
+  for _ in 0..100 { sum.add(one) }
+  expect (sum.estimate().width() - 10 * one.estimate().width()).abs() <= 20
+}
+
+test "what can't be read is guessed to save nothing, and may save everything" {
+  var tally = tally_of([600, 600, 600])
+  tally.add_lost(1000)
+  expect tally.out_of(4).estimate() == Estimate { low: 1800, likely: 1800, high: 2800 }
+  expect tally.out_of(8).estimate().likely == 3600
+}
