@@ -20,12 +20,15 @@ pub type Tally {
   pub readonly samples: Size = 0,
   pub readonly total: Savings = Savings { size: 0, quick: 0, thorough: 0 },
   pub readonly lost: Size = 0,
+  lost_count: Size = 0,
   size_squares: F64 = 0.0,
   moments: [Moments; 2] = [Moments {}; 2],  // for each coder
 }
 
 // Sums over the samples, of the saving squared and of the saving times the size.
 data Moments { squares: F64 = 0.0, products: F64 = 0.0 }
+
+pub fn Tally.new() -> Tally { Tally {} }
 
 pub fn Tally.add(edit self, sample: Savings) {
   require sample.size > 0
@@ -46,7 +49,10 @@ pub fn Tally.add(edit self, sample: Savings) {
   }
 }
 
-pub fn Tally.add_lost(edit self, size: Size) { @lost += size }
+pub fn Tally.add_lost(edit self, size: Size) {
+  @lost += size
+  @lost_count += 1
+}
 
 fn Tally.share(self, coder: Coder) -> F64 { F64(@total.by(coder)) / F64(@total.size) }
 
@@ -62,9 +68,10 @@ fn Tally.scatter(self, coder: Coder) -> F64 {
 }
 
 // How much the results vary from block to block, with an allowance for what few samples can miss.
+// Blocks that can't be read count as steady, so that they don't attract the budget.
 pub fn Tally.variance(self) -> F64 {
-  if @samples == 0 { return 1.0 }
-  (max(@scatter(:quick), @scatter(:thorough)) + doubt / 2.0) / F64(@samples)
+  scatter = if @samples == 0 { 0.0 } else { max(@scatter(:quick), @scatter(:thorough)) }
+  (scatter + doubt / 2.0) / F64(max(@samples + @lost_count, 1))
 }
 
 // How far the truth may be from a guess, in one direction.
@@ -132,6 +139,8 @@ pub fn Tally.forecast(
     },
   }
 }
+
+pub fn Forecast.new() -> Forecast { Forecast {} }
 
 pub fn Forecast.add(edit self, other: Forecast) {
   @measured += other.measured

@@ -1,0 +1,50 @@
+// Drives that exist only as numbers, so that a test can survey gigabytes in a moment.
+
+import random
+import ./coders { Savings }
+import ./groups { Block }
+import ./inventory { File, Folder }
+import ./survey { Request, Survey }
+
+pub type Mix =
+  | steady   // each block saves about 60%, or less if it's short
+  | half     // half of the blocks vanish, and the others don't shrink
+  | rare     // the same, but only one in ten vanishes
+  | by_file  // each file has a share of its own
+  | unreadable
+
+pub data Drive { folders: List<Folder> = [], mixes: List<Mix> = [] }
+
+pub fn Drive.add(edit self, mix: Mix, sizes: [Size]) {
+  files = sizes.map(size => File { path: "file", size })
+  @folders.push(Folder { path: "{@folders.size}", files })
+  @mixes.push(mix)
+}
+
+pub fn Drive.size(self) -> Size { @folders.sum(folder => folder.files.sum(file => file.size)) }
+
+pub fn Drive.savings(self, folder: Size, block: Block) -> Savings? {
+  var of_file = random.stream(folder, block.file)
+  var of_block = random.stream(of_file.next(), block.at)
+  percent = match @mixes[folder] {
+    :steady => 3 * u64(block.size).bit_width() + of_block.below(15)
+    :half => 100 * of_block.below(2)
+    :rare => 100 * Int(of_block.below(10) == 0)
+    :by_file => of_file.below(101)
+    :unreadable => return none
+  }
+
+  saving = block.size * percent / 100
+  Savings { size: block.size, quick: saving * 9 / 10, thorough: saving }
+}
+
+// Runs a survey to its end, and also returns all that it asked for.
+pub fn Drive.survey(self, budget: Size, seed: Int = 1) -> (Survey, List<Request>) {
+  var run = Survey.new(@folders, budget, seed), requests = List<Request>()
+  loop {
+    round = run.next_round()
+    if round.is_empty() { return (run, requests) }
+    for request in round { run.record(request, @savings(request.folder, request.block)) }
+    requests.extend(round)
+  }
+}

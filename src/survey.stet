@@ -1,0 +1,126 @@
+// Decides which blocks to read, a round at a time, and keeps their results. It reads nothing
+// itself.
+
+import random { Rng }
+import ./coders { Savings }
+import ./estimates { Tally }
+import ./groups { Block, Group }
+import ./inventory { Folder }
+
+// A round adds an eighth to the samples so far, within these limits. That's enough to keep the
+// cores busy, and little enough that its plan isn't far out of date by its end.
+const min_round = 32
+const max_round = 1 << 16
+
+pub data Request { group: Size, folder: Size, block: Block }
+
+pub type Survey {
+  pub readonly budget: Size,
+  pub readonly spent: Size = 0,  // the size of all the blocks that have been requested
+  pub readonly groups: List<Group>,
+  pub readonly tallies: List<Tally>,  // one for each group
+  is_closed: List<Bool>,              // whether each group has run out of blocks, or of budget
+  request_count: Size = 0,
+  rng: Rng,
+}
+  claim @spent <= @budget
+
+pub fn Survey.new(folders: [Folder], budget: Size, seed: Int) -> Survey {
+  claim result.budget == budget and result.spent == 0
+
+  all = groups.of(folders)
+  Survey {
+    budget,
+    tallies: List.filled(all.size, Tally.new()),
+    is_closed: List.filled(all.size, false),
+    groups: all,
+    rng: random.new(seed),
+  }
+}
+
+// Returns the blocks to read next, or an empty list when the survey is over. Each of them should be
+// recorded before the next call.
+pub fn Survey.next_round(edit self) -> List<Request> {
+  claim @spent == old @spent + result.sum(request => request.block.size)
+  claim @budget == old @budget
+
+  if @request_count == 0 {
+    first = @first_round()
+    if first.size > 0 { return first }
+  }
+
+  @further_round()
+}
+
+// `savings` is none if the block couldn't be read.
+pub fn Survey.record(edit self, request: Request, savings: Savings?) {
+  claim @spent == old @spent and @budget == old @budget
+
+  edit tally = @tallies[request.group]
+  if savings is some(sample) { tally.add(sample) } else { tally.add_lost(request.block.size) }
+}
+
+// Gives each folder one sample, from its largest group, so that as few as possible are unknown. It
+// stops at half the budget, or many small folders could starve the large ones that decide the
+// total.
+fn Survey.first_round(edit self) -> List<Request> {
+  var largest_first = List.filled_by(@groups.size, i => i)
+  largest_first.sort_by_int(i => -@groups[i].size)
+
+  var requests = List<Request>(), sampled = Set<Size>()
+  for group in largest_first {
+    if 2 * @spent >= @budget { break }
+    if not sampled.has(@groups[group].folder) and @request_from(group) is some(request) {
+      sampled.add(request.folder)
+      requests.push(request)
+    }
+  }
+
+  requests
+}
+
+data Candidate { group: Size, urgency: F64 }
+
+fn is_more_urgent(a: Candidate, b: Candidate) -> Bool { a.urgency > b.urgency }
+
+fn Survey.further_round(edit self) -> List<Request> {
+  var open = List<Candidate>()
+  for group, is_closed in @is_closed {
+    if not is_closed { open.push(@candidate(group)) }
+  }
+
+  wanted = (@request_count / 8).clamp(min_round, max_round)
+  var requests = List<Request>(), queue = Heap.of(open, is_more_urgent)
+  while requests.size < wanted and queue.pop(is_more_urgent) is some(next) {
+    request = @request_from(next.group) else continue
+    requests.push(request)
+    queue.push(@candidate(next.group), is_more_urgent)
+  }
+
+  requests
+}
+
+// A group's urgency is how much one more sample would lower the variance of the drive's total, for
+// each byte that it costs. After n samples, the group adds about size^2 * variance / n to that.
+fn Survey.candidate(self, position: Size) -> Candidate {
+  group = @groups[position]
+  size = F64(group.size)
+  gain = @tallies[position].variance() * (size / (F64(group.drawn_count()) + 0.5)).powi(2)
+  Candidate { group: position, urgency: gain / (size / F64(group.block_count)) }
+}
+
+// Draws a block and charges the budget for it. If it doesn't fit, the group is closed, since
+// drawing again until one did would favor the short blocks.
+fn Survey.request_from(edit self, group: Size) -> Request? {
+  claim @spent == old @spent + if result is some(request) { request.block.size } else { 0 }
+  claim @budget == old @budget
+
+  if @groups[group].draw(edit @rng) is some(block) and block.size <= @budget - @spent {
+    @spent += block.size
+    @request_count += 1
+    return Request { group, folder: @groups[group].folder, block }
+  }
+
+  @is_closed[group] = true
+  none
+}

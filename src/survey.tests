@@ -1,0 +1,62 @@
+import ./coders { block_size }
+import ./made_up { Drive, Mix }
+
+type FileSize = Int where 0 <= it <= 300_000
+type Contents = List<(Mix, List<FileSize>)>
+
+fn drive_of(contents: Contents) -> Drive {
+  var drive = Drive {}
+  for (mix, sizes) in contents { drive.add(mix, sizes.map(size => Size(size))) }
+  drive
+}
+
+// Each folder has one file of this many blocks. Returns the number of samples that each gets.
+fn samples_of(folders: [(Mix, Int)], budget_blocks: Int) -> List<Int> {
+  var drive = Drive {}
+  for (mix, blocks) in folders { drive.add(mix, [blocks * block_size]) }
+  (_, requests) = drive.survey(budget_blocks * block_size)
+  List.filled_by(folders.size, i => requests.count(request => request.folder == i))
+}
+
+test "the budget is spent to within a block, and never exceeded" (
+  contents: Contents,
+  percent: u8,
+  seed: u32,
+) {
+  drive = drive_of(contents)
+  budget = drive.size() * percent / 200
+  (_, requests) = drive.survey(budget, seed)
+  spent = requests.sum(request => request.block.size)
+  expect min(budget, drive.size()) - block_size < spent <= budget
+}
+
+test "a budget of just the drive's size reads every block once" (contents: Contents, seed: u32) {
+  drive = drive_of(contents)
+  (_, requests) = drive.survey(drive.size(), seed)
+  expect requests.sum(request => request.block.size) == drive.size()
+  expect Set.of(requests.map(request => (request.folder, request.block))).size == requests.size
+}
+
+test "of two groups of one size, the one that varies gets more samples" {
+  samples = samples_of([(:steady, 10_000), (:half, 10_000)], 500)
+  expect samples[1] > 3 * samples[0]
+}
+
+test "of two groups that vary alike, the larger gets more samples" {
+  samples = samples_of([(:half, 2_000), (:half, 20_000)], 500)
+  expect samples[1] > 6 * samples[0]
+}
+
+test "a small folder gets a sample, even beside a huge one" {
+  expect samples_of([(:half, 1), (:half, 1_000_000), (:half, 2)], 10) == [1, 8, 1]
+}
+
+test "many small folders don't starve a huge one" {
+  samples = samples_of([(Mix.half, 1_000_000)] + List.filled(500, (Mix.steady, 1)), 100)
+  expect samples[0] == 51
+}
+
+test "a group that can't be read doesn't attract the budget" {
+  samples = samples_of([(:unreadable, 10_000), (:half, 10_000)], 500)
+  expect samples[1] > 3 * samples[0]
+}
