@@ -28,7 +28,7 @@ pub fn Coder.saving(self, block: [u8]) -> Size {
   if @pack(block) is some(packed) { block.size - packed.size } else { 0 }
 }
 
-// What each coder saves on one block.
+// What each coder saves on a block, or on several together.
 pub data Savings { size: Size, quick: Size, thorough: Size }
   where quick <= size and thorough <= size
 
@@ -47,4 +47,19 @@ pub fn Savings.by(self, coder: Coder) -> Size {
     :quick => @quick
     :thorough => @thorough
   }
+}
+
+pub fn Savings.zero() -> Savings { Savings { size: 0, quick: 0, thorough: 0 } }
+
+pub fn Savings.plus(self, other: Savings) -> Savings {
+  Savings {
+    size: @size + other.size,
+    quick: @quick + other.quick,
+    thorough: @thorough + other.thorough,
+  }
+}
+
+// Returns the fraction of the bytes that the coder saves, which is 0 if there are none.
+pub fn Savings.share(self, coder: Coder) -> F64 {
+  if @size == 0 { 0.0 } else { F64(@by(coder)) / F64(@size) }
 }

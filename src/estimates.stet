@@ -5,8 +5,9 @@
 
 import ./coders { Coder, Savings }
 
-// A normal error is within this many standard deviations 95 times in 100.
-const deviations = 1.96
+// A normal error is within this many standard deviations 39 times in 40. The ranges promise only 19
+// in 20, because real errors aren't quite normal.
+const deviations = 2.25
 
 // Samples that all agree may just have missed the odd blocks out. So each end of a range is worked
 // out as if this many more samples had come in at that extreme.
@@ -18,7 +19,7 @@ pub data Estimate { low: Size, likely: Size, high: Size } where low <= likely <=
 // The samples of one group. `lost` is the size of the blocks that were tried and couldn't be read.
 pub type Tally {
   pub readonly samples: Size = 0,
-  pub readonly total: Savings = Savings { size: 0, quick: 0, thorough: 0 },
+  pub readonly total: Savings = Savings.zero(),
   pub readonly lost: Size = 0,
   lost_count: Size = 0,
   size_squares: F64 = 0.0,
@@ -34,11 +35,7 @@ pub fn Tally.add(edit self, sample: Savings) {
   require sample.size > 0
 
   @samples += 1
-  @total = Savings {
-    size: @total.size + sample.size,
-    quick: @total.quick + sample.quick,
-    thorough: @total.thorough + sample.thorough,
-  }
+  @total = @total.plus(sample)
 
   size = F64(sample.size)
   @size_squares += size * size
@@ -54,13 +51,11 @@ pub fn Tally.add_lost(edit self, size: Size) {
   @lost_count += 1
 }
 
-fn Tally.share(self, coder: Coder) -> F64 { F64(@total.by(coder)) / F64(@total.size) }
-
 // The sum of the squares of how far each sample is from the share of them all, where 1 is the
 // whole of an average sample.
 fn Tally.scatter(self, coder: Coder) -> F64 {
   Moments { squares, products } = @moments[Int(coder)]
-  share = @share(coder)
+  share = @total.share(coder)
   mean_size = F64(@total.size) / F64(@samples)
 
   // Rounding can take the sum just below 0.
@@ -109,7 +104,6 @@ pub fn Tally.forecast(
 
   unread = size - @total.size
   known = Forecast { measured: @total.by(coder), unread }
-  if unread == 0 { return known }
   if @samples == 0 {
     guess = if @lost > 0 { 0.0 } else { usual_share * F64(unread) }
     below = Spread { slack: guess }
@@ -122,20 +116,26 @@ pub fn Tally.forecast(
   unreadable = F64(unread) - readable
 
   samples = F64(@samples)
-  share = @share(coder)
+  share = @total.share(coder)
   scatter = @scatter(coder)
-  scale = readable * readable * (1.0 / samples + 1.0 / F64(block_count - @samples)) / samples
+  blocks_left = F64(block_count - @samples)
+  scale = if unread == 0 {
+    0.0
+  } else {
+    readable.powi(2) * (1.0 / samples + 1.0 / blocks_left) / samples
+  }
 
-  // A group whose first samples happen to agree gets fewer, so they're never corrected. That leans
-  // the same way in all groups that are alike, by up to about this much.
-  lean = readable * (scatter / (scatter + doubt)).sqrt() / (2.0 * samples)
+  // Groups whose first samples happen to agree get few more, and so aren't corrected. That leans
+  // the same way in all groups that are alike. It only shows in the ones that did vary, so each of
+  // those allows for up to one sample's weight, even if it was read whole.
+  lean = F64(size) * (scatter / (scatter + doubt)).sqrt() / samples
   Forecast {
     ..known,
     guess: share * readable,
-    below: Spread { variance: scale * (scatter + doubt * share.powi(2)), slack: lean },
+    below: Spread { variance: scale * (scatter + doubt * share.powi(2)), slack: lean * share },
     above: Spread {
       variance: scale * (scatter + doubt * (1.0 - share).powi(2)),
-      slack: lean + unreadable,
+      slack: lean * (1.0 - share) + unreadable,
     },
   }
 }

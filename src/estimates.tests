@@ -30,9 +30,9 @@ test "one sample rules out nothing" {
 }
 
 test "samples that all agree still leave room for odd blocks" {
-  // 1.96 * sqrt(2 * (1/100 + 1/10,000) / 100) is 2.7857%.
+  // 2.25 * sqrt(2 * (1/100 + 1/10,000) / 100) is 3.1979%.
   expect tally_of(List.filled(100, 0)).out_of(10_100).estimate()
-    == Estimate { low: 0, likely: 0, high: 278_569 }
+    == Estimate { low: 0, likely: 0, high: 319_786 }
 }
 
 test "the range is wider if results vary, and narrower with more samples" {

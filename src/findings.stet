@@ -1,0 +1,113 @@
+// Adds up a survey's groups into a row for each folder, and recommends a coder for it.
+
+import ./coders { Coder, Savings }
+import ./estimates { Estimate, Forecast, Tally }
+import ./groups { Group }
+import ./inventory { Folder }
+import ./kinds { Kind }
+import ./survey { Survey }
+
+// Both of these are percentages of a folder's size.
+const least_useful_saving = 5
+const least_gain_for_thorough = 3
+
+// `coder` is the one to use, or none if neither is worth its time.
+pub data Outlook { quick: Estimate, thorough: Estimate, coder: Coder? }
+
+// `sampled` is the size of the samples. With none, the row is unknown, and has no outlook.
+pub type Row { pub readonly size: Size, pub readonly sampled: Size, pub readonly outlook: Outlook? }
+  claim (@outlook is none) == (@sampled == 0)
+
+// There's a row for each folder, in their order. The total leaves out the unknown ones.
+pub data Findings { rows: List<Row>, total: Row }
+
+pub fn of(folders: [Folder], run: Survey) -> Findings {
+  kind_totals = total_by_kind(run)
+  var sums = List.filled(folders.size, Sum {})
+  for i, group in run.groups {
+    sums[group.folder].add(Sum.of(group, run.tallies[i], kind_totals[Int(group.kind)]))
+  }
+
+  var total = Sum {}
+  for sum in sums {
+    if sum.sampled > 0 { total.add(sum) }
+  }
+
+  Findings { rows: sums.map(sum => sum.row()), total: total.row() }
+}
+
+// A group with no samples is guessed to be like the rest of its kind on the drive.
+fn total_by_kind(run: Survey) -> List<Savings> {
+  var totals = List.filled(Kind.all.size, Savings.zero())
+  for i, group in run.groups {
+    edit total = totals[Int(group.kind)]
+    total = total.plus(run.tallies[i].total)
+  }
+
+  totals
+}
+
+// Some groups taken together.
+type Sum {
+  size: Size = 0,
+  sampled: Size = 0,
+  quick: Forecast = Forecast.new(),
+  thorough: Forecast = Forecast.new(),
+}
+  claim @quick.unread == @size - @sampled and @thorough.unread == @size - @sampled
+
+fn Sum.of(group: Group, tally: Tally, of_kind: Savings) -> Sum {
+  Sum {
+    size: group.size,
+    sampled: tally.total.size,
+    quick: tally.forecast(:quick, group.size, group.block_count, of_kind.share(:quick)),
+    thorough: tally.forecast(:thorough, group.size, group.block_count, of_kind.share(:thorough)),
+  }
+}
+
+fn Sum.add(edit self, other: Sum) {
+  @size += other.size
+  @sampled += other.sampled
+  @quick.add(other.quick)
+  @thorough.add(other.thorough)
+}
+
+fn Sum.row(self) -> Row {
+  claim result.size == @size and result.sampled == @sampled
+
+  // If everything was read, the figures are the measured ones, with no range around them.
+  claim if @sampled == @size and result.outlook is some(outlook) {
+    is_exactly(outlook.quick, @quick.measured) and is_exactly(outlook.thorough, @thorough.measured)
+  }
+
+  if @sampled == 0 { return Row { size: @size, sampled: 0, outlook: none } }
+
+  quick = @quick.estimate()
+  thorough = @thorough.estimate()
+  coder = recommend(@size, quick.likely, thorough.likely)
+  Row { size: @size, sampled: @sampled, outlook: Outlook { quick, thorough, coder } }
+}
+
+spec fn is_exactly(estimate: Estimate, saving: Int) -> Bool {
+  estimate.low == saving and estimate.likely == saving and estimate.high == saving
+}
+
+// `quick` and `thorough` are the bytes that each coder would save.
+fn recommend(size: Size, quick: Size, thorough: Size) -> Coder? {
+  // Nobody is told to compress for less than 5%, or told not to bother when they could save that.
+  claim (result is none) == (20 * max(quick, thorough) < size)
+  claim if result == :quick { 20 * quick >= size }
+  claim if result == :thorough { 20 * thorough >= size }
+
+  // The slow coder is never chosen for no gain, and the quick one gives up less than 3%.
+  claim if result == :thorough and size > 0 { thorough > quick }
+  claim if result == :quick { 100 * (thorough - quick) < 3 * size }
+
+  if not reaches(quick, least_useful_saving, size) {
+    return if reaches(thorough, least_useful_saving, size) { :thorough } else { none }
+  }
+
+  if reaches(thorough - quick, least_gain_for_thorough, size) { :thorough } else { :quick }
+}
+
+fn reaches(bytes: Int, percent: Int, size: Size) -> Bool { 100 * bytes >= percent * size }

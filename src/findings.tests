@@ -1,0 +1,127 @@
+import random
+import ./coders { block_size }
+import ./groups { Block }
+import ./inventory { File }
+import ./made_up { Drive, Mix }
+
+test recommend {
+  1000, 0, 0     => none
+  1000, 49, 49   => none
+  1000, 49, 50   => :thorough
+  1000, 50, 50   => :quick
+  1000, 600, 629 => :quick
+  1000, 600, 630 => :thorough
+  1000, 600, 10  => :quick
+}
+
+fn findings_for(drive: Drive, budget: Size, seed: Int = 1) -> Findings {
+  of(drive.folders, drive.survey(budget, seed).0)
+}
+
+// What the thorough coder really saves in each folder.
+fn truths_of(drive: Drive) -> List<Int> {
+  var truths = List.filled(drive.folders.size, 0)
+  for i, folder in drive.folders {
+    for position, file in folder.files {
+      for at in 0..file.size by 65536 {
+        block = Block { file: position, at, size: min(file.size - at, 65536) }
+        truths[i] += drive.savings(i, block)?.thorough else 0
+      }
+    }
+  }
+
+  truths
+}
+
+// The files' sizes are spread evenly over the powers of two from 256 bytes to 2 MiB.
+fn drive_like(mix: Mix, folders: Int, files: Size) -> Drive {
+  var rng = random.new(folders), drive = Drive {}
+  for _ in 0..folders {
+    drive.add(mix, List.filled_by(files, _ => {
+      F64(2).pow(8.0 + 13.0 * rng.float()).to_int_clamped(1, 1 << 21)
+    }))
+  }
+
+  drive
+}
+
+fn Row.covers(self, truth: Int) -> Bool {
+  @outlook is some(outlook) and outlook.thorough.low <= truth <= outlook.thorough.high
+}
+
+const readable_mixes: List<Mix> = [:steady, :half, :rare, :by_file]
+
+test "a budget that covers everything gives the exact savings" {
+  drive = drive_like(each(readable_mixes), 5, 20)
+  found = findings_for(drive, drive.size())
+  truths = truths_of(drive)
+  for (row, truth) in List.filled_by(5, i => (found.rows[i], truths[i]))
+      + [(found.total, truths.sum())] {
+    expect row.outlook?.thorough == Estimate { low: truth, likely: truth, high: truth }
+  }
+}
+
+test "a folder with no samples is unknown, and isn't in the total" {
+  var drive = Drive {}
+  drive.add(:steady, [10 * block_size])
+  drive.add(:steady, [block_size])
+  drive.add(:steady, [0])
+  drive.add(:unreadable, [20 * block_size])
+
+  found = findings_for(drive, 2 * block_size)
+  expect found.rows.map(row => row.outlook is none) == [false, true, true, true]
+  expect found.total == found.rows[0]
+  expect findings_for(drive, 0).total.outlook is none
+}
+
+test "a group with no samples is guessed from its own kind" {
+  var drive = Drive {}
+  drive.folders = [
+    Folder {
+      path: ".",
+      files: [("a.txt", block_size), ("b.txt", 1000), ("c.jpg", 2000)].map(((path, size)) => File {
+        path,
+        size,
+      }),
+    },
+  ]
+
+  var run = Survey.new(drive.folders, block_size, 1)
+  for request in run.next_round() {
+    run.record(request, Savings { size: block_size, quick: 0, thorough: 32_768 })
+  }
+
+  expect of(drive.folders, run).total.outlook?.thorough
+    == Estimate { low: 32_768, likely: 33_268, high: 35_768 }
+}
+
+test "the ranges hold the truth at least 19 times in 20" {
+  set_time_limit(120s)
+  (folders, files, percent) = each((1, 2000, 2), (1, 200, 30), (20, 100, 5), (300, 20, 20))
+  drive = drive_like(each(readable_mixes), folders, files)
+  truths = truths_of(drive)
+  var rows = 0, missed_rows = 0, missed_totals = 0
+  runs = 200
+  for seed in 0..runs {
+    found = findings_for(drive, drive.size() * percent / 100, seed)
+    var total = 0
+    for i, row in found.rows {
+      if row.outlook is none { continue }
+      rows += 1
+      missed_rows += Int(not row.covers(truths[i]))
+      total += truths[i]
+    }
+
+    missed_totals += Int(not found.total.covers(total))
+  }
+
+  expect 20 * missed_rows <= rows and 20 * missed_totals <= runs
+}
+
+// Chance errors nearly vanish over this many groups, and what's left is the lean of the sampling.
+test "the total's range holds over thousands of folders with rare odd blocks" {
+  set_time_limit(120s)
+  drive = drive_like(:rare, 4000, 50)
+  found = findings_for(drive, drive.size() * each(15, 40) / 100, seed: each(0..3))
+  expect found.total.covers(truths_of(drive).sum())
+}
