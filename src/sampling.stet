@@ -1,0 +1,54 @@
+// Reads and measures the blocks that a survey asks for, on all cores.
+
+import cores
+import io
+import ./coders { Savings }
+import ./groups { Block }
+import ./inventory { File, Folder }
+import ./survey { Survey }
+
+// `problems` has the first failure of each file that couldn't be read.
+pub data Sampled { survey: Survey, problems: List<io.Error> }
+
+type Reading = measured(Savings) | failed(io.Error)
+
+pub fn run(drive: io.Folder, folders: [Folder], budget: Size, seed: Int) -> Sampled {
+  var plan = Survey.new(folders, budget, seed), problems = Map<Text, io.Error>()
+  loop {
+    var round = plan.next_round()
+    if round.is_empty() { break }
+
+    // A disk is faster if it isn't sent back and forth.
+    round.sort_by(request => (request.folder, request.block.file, request.block.at))
+    readings = cores.map(round, request => {
+      measure(drive, folders[request.folder].files[request.block.file], request.block)
+    })
+
+    for i, request in round {
+      match readings[i] {
+        :measured(savings) => plan.record(request, savings)
+        :failed(problem) => {
+          plan.record(request, none)
+          if not problems.has(problem.path) { problems[problem.path] = problem }
+        }
+      }
+    }
+  }
+
+  Sampled { survey: plan, problems: problems.values() }
+}
+
+fn measure(drive: io.Folder, file: File, block: Block) -> Reading {
+  bytes = read_block(drive, file, block) catch e {
+    return :failed(io.Error { path: file.path, reason: e.reason })
+  }
+
+  :measured(coders.measure(bytes))
+}
+
+// A file whose size has changed since it was listed no longer has the blocks that were planned.
+fn read_block(drive: io.Folder, file: File, block: Block) -> List<u8> {
+  opened = drive.open(file.path)
+  if opened.size() != file.size { fail opened.error(:changed) }
+  opened.read_exact(block.at, block.size) else fail opened.error(:changed)
+}
