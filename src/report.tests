@@ -1,0 +1,43 @@
+import ./made_up { Drive }
+
+fn report_on(drive: Drive, budget: Size, units: Units) -> Text {
+  listed = Inventory { folders: drive.folders, size: drive.size(), problems: [] }
+  text(listed, findings.of(drive.folders, drive.survey(budget).0), budget, units)
+}
+
+fn three_folders() -> Drive {
+  var drive = Drive {}
+  drive.add(:steady, [2_000_000_000])
+  drive.add(:steady, [500])
+  drive.add(:unreadable, [70_000])
+  drive
+}
+
+test "a report has estimated, exact and unknown rows" {
+  expect report_on(three_folders(), 20_000_000, :rounded) == """
+       Size     Read  Quick saves    %  Range   Thorough saves    %  Range   Use       Folder
+     2.0 GB  19.9 MB       1.0 GB  51%  51-53%          1.2 GB  57%  56-59%  thorough  0/
+      500 B    500 B        130 B  26%  exact            145 B  29%  exact   thorough  1/
+    70.0 kB      0 B      unknown                      unknown               -         2/
+     2.0 GB  19.9 MB       1.0 GB  51%  51-53%          1.2 GB  57%  56-59%  thorough  total of known
+
+    Read 19.9 MB of 2.0 GB, within a budget of 20.0 MB.
+    Each range holds the true saving at least 19 times in 20.
+    The total leaves out 70.0 kB in 1 folder with no samples.
+
+    """
+}
+
+test "in bytes, nothing is rounded" {
+  lines = report_on(three_folders(), 20_000_000, :bytes).lines()
+  expect lines[1].words().list()[..5]
+    == ["2000000000", "19922944", "1038940831", "51%", "1022639800-1054548111"]
+  expect lines[6]
+    == "Read 19,923,444 bytes of 2,000,070,500 bytes, within a budget of 20,000,000 bytes."
+}
+
+test "a folder's name can't break the table or drive the terminal" {
+  var drive = three_folders()
+  drive.folders[0].path = "a\nb\u{1b}[2J"
+  expect report_on(drive, 0, :rounded).lines()[1].ends_with("  a\u{fffd}b\u{fffd}[2J/")
+}
