@@ -6,7 +6,12 @@ import system
 
 // Paths start at the top of the drive, and the top's own is ".".
 pub data File { path: Text, size: Size }
-pub data Folder { path: Text, files: List<File> = [] }
+
+pub data Folder {
+  path: Text,
+  files: List<File> = [],
+  is_partial: Bool = false,  // whether something in it couldn't be listed
+}
 
 pub data Inventory {
   folders: List<Folder>,
@@ -20,7 +25,8 @@ pub fn list(drive: io.Folder, depth: Size?) -> Inventory {
   var listing = Listing { depth }
   listing.add_folder(".")
   file_trees.walk_in(drive, entry => {
-    listing.visit(entry) catch e { listing.problems.push(e) }
+    path = system.decode_file_name(entry.relative_path)
+    listing.visit(entry, path) catch e { listing.add_problem(path, e) }
     :enter
   })
 
@@ -35,8 +41,7 @@ type Listing {
   problems: List<io.Error> = [],
 }
 
-fn Listing.visit(edit self, entry: WalkEntry) {
-  path = system.decode_file_name(entry.relative_path)
+fn Listing.visit(edit self, entry: WalkEntry, path: Str) {
   match entry.event {
     :failed(reason) => fail file_trees.error_at(entry, reason)
     :found(:folder) => @add_folder(path)
@@ -63,10 +68,13 @@ fn Listing.add_file(edit self, entry: WalkEntry, path: Str) {
   size = Size.of(metadata.size) else fail file_trees.error_at(entry, :too_large)
   @size = Size.of(@size + size) else fail file_trees.error_at(entry, :too_large)
 
-  edit folder = @folders.get(cut_to_depth(parent_of(path), @depth))
-    else panic("a folder is visited before its files")
+  @folders[cut_to_depth(parent_of(path), @depth)].files.push(File { path, size })
+}
 
-  folder.files.push(File { path, size })
+fn Listing.add_problem(edit self, path: Str, take problem: io.Error) {
+  @problems.push(problem)
+  folder = if @folders.has(path) { path } else { parent_of(path) }
+  @folders[cut_to_depth(folder, @depth)].is_partial = true
 }
 
 // Leaves out the folders that only hold other folders, since those have rows of their own.
@@ -74,7 +82,7 @@ fn Listing.finish(take self) -> Inventory {
   parents = Set.of(@folders.keys().filter(path => path != ".").map(path => "{parent_of(path)}"))
   var folders = List<Folder>()
   for path, edit folder in @folders {
-    if folder.files.size > 0 or not parents.has(path) {
+    if folder.files.size > 0 or folder.is_partial or not parents.has(path) {
       folders.push(replace(edit folder, Folder { path: "" }))
     }
   }

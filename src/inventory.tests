@@ -54,4 +54,12 @@ test "a folder that can't be listed is a problem, and the rest go on" {
   inventory = listed()
   expect inventory.outline() == ".=1 a=0 z/y=4"
   expect inventory.problems == [io.Error { path: "a", reason: :denied }]
+  expect inventory.folders.map(folder => folder.is_partial) == [false, true, false]
+}
+
+test "a problem marks the row that would have had its files" {
+  file_details.chmod("drive/a/b/c", 0)
+  depth = each(0..5)
+  partial = listed(Size(depth)).folders.filter(folder => folder.is_partial)
+  expect partial.map(folder => folder.path) == [[".", "a", "a/b", "a/b/c", "a/b/c"][depth]]
 }

@@ -16,11 +16,16 @@ const alignments: List<Align> = [:right, :right, :right, :right, :left, :right, 
 
 pub fn text(drive: Inventory, found: Findings, budget: Size, units: Units) -> Text {
   var lines: List<List<Text>> = [headings]
-  for i, row in found.rows { lines.push(cells(row, "{drive.folders[i].path}/", units)) }
+  for i, row in found.rows {
+    folder = drive.folders[i]
+    lines.push(cells(row, "{folder.path}/", folder.is_partial, units))
+  }
 
   unknown_count = found.rows.count(row => row.outlook is none)
   unknown_size = drive.size - found.total.size
-  lines.push(cells(found.total, if unknown_size > 0 { "total of known" } else { "total" }, units))
+  is_partial = drive.folders.any(folder => folder.is_partial)
+  total_name = if unknown_size > 0 { "total of known" } else { "total" }
+  lines.push(cells(found.total, total_name, is_partial, units))
 
   var output = unicode.format_table(lines, alignments)
   output.add("\nRead {units.amount(found.total.sampled)} of {units.amount(drive.size)}, ")
@@ -34,22 +39,28 @@ pub fn text(drive: Inventory, found: Findings, budget: Size, units: Units) -> Te
     output.add("{unknown_count.with_noun("folder", "folders")} with no samples.\n")
   }
 
+  if is_partial {
+    output.add("A partial row leaves out files that couldn't be listed.\n")
+  }
+
   output
 }
 
-fn cells(row: Row, name: Str, units: Units) -> List<Text> {
+fn cells(row: Row, name: Str, is_partial: Bool, units: Units) -> List<Text> {
   sizes: List<Text> = [units.cell(row.size), units.cell(row.sampled)]
   outlook = row.outlook else return sizes + ["unknown", "", "", "unknown", "", "", "-", name]
   advice = if outlook.coder is some(coder) { coder.name } else { "neither" }
   sizes
-    + saving_cells(row, outlook.quick, units)
-    + saving_cells(row, outlook.thorough, units)
+    + saving_cells(row, outlook.quick, is_partial, units)
+    + saving_cells(row, outlook.thorough, is_partial, units)
     + [advice, name]
 }
 
 // A range is rounded outward, so that it still holds all that it did.
-fn saving_cells(row: Row, estimate: Estimate, units: Units) -> List<Text> {
-  range = if row.sampled == row.size {
+fn saving_cells(row: Row, estimate: Estimate, is_partial: Bool, units: Units) -> List<Text> {
+  range = if is_partial {
+    "partial"
+  } else if row.sampled == row.size {
     "exact"
   } else if units == :bytes {
     "{estimate.low}-{estimate.high}"

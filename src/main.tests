@@ -1,0 +1,167 @@
+// These tests run the real main on a simulated machine.
+
+import server/scenarios { CommandResult, main_host, read_file_bytes, run_command, write_file }
+import ./coders { Coder }
+import ./contents { noise, prose, zeros }
+import ./inflate { inflate }
+
+fn office_files() -> List<(Text, List<u8>)> {
+  [
+    ("drive/letters/minutes.txt", prose(150_000)),
+    ("drive/letters/note.txt", prose(300)),
+    ("drive/photos/party.jpg", noise(70_000)),
+    ("drive/scans/blank.bmp", zeros(65_536)),
+  ]
+}
+
+fn with_office(scene: fn()) {
+  scenarios.run(main, autostart: false, () => {
+    for (path, bytes) in office_files() { write_file(path, bytes) }
+    scene()
+  })
+}
+
+// The words of the row for this folder, or for the total.
+fn row_of(report: Str, name: Str) -> Text {
+  line = report.lines().first_where(line => line.ends_with("  {name}")) else panic("no such row")
+  line.words().list().join(" ")
+}
+
+test "a small drive is read whole" with scenarios {
+  with_office(() => {
+    expected = """
+          Size      Read  Quick saves    %  Range  Thorough saves    %  Range  Use       Folder
+      150.3 kB  150.3 kB     114.8 kB  76%  exact        124.4 kB  82%  exact  thorough  letters/
+       70.0 kB   70.0 kB          0 B   0%  exact             0 B   0%  exact  neither   photos/
+       65.5 kB   65.5 kB      65.5 kB  99%  exact         65.5 kB  99%  exact  quick     scans/
+      285.8 kB  285.8 kB     180.3 kB  63%  exact        189.8 kB  66%  exact  thorough  total
+
+      Read 285.8 kB of 285.8 kB, within a budget of 20.0 MB.
+
+      """
+
+    expect run_command("drive") == CommandResult { stdout: expected }
+  })
+}
+
+test "a folder with no samples is unknown, and gets no recommendation" with scenarios {
+  with_office(() => {
+    // Only the note is small enough.
+    report = run_command("drive --budget 4000").stdout
+    expect row_of(report, "photos/") == "70.0 kB 0 B unknown unknown - photos/"
+    expect row_of(report, "scans/") == "65.5 kB 0 B unknown unknown - scans/"
+    expect report.ends_with("The total leaves out 135.5 kB in 2 folders with no samples.\n")
+
+    nothing = run_command("drive --budget 0").stdout
+    expect row_of(nothing, "letters/") == "150.3 kB 0 B unknown unknown - letters/"
+    expect row_of(nothing, "total of known") == "0 B 0 B unknown unknown - total of known"
+  })
+}
+
+test "no file is changed" with scenarios {
+  with_office(() => {
+    var changes_before = 0
+    main_host().edit_disk(disk => { changes_before = disk.changes_tried })
+    expect run_command("drive --budget {each("50%", "100%")}").exit_code == 0
+    main_host().edit_disk(disk => { expect disk.changes_tried == changes_before })
+    for (path, bytes) in office_files() { expect read_file_bytes(path) == bytes }
+  })
+}
+
+test "a seed repeats its report, and another seed draws other samples" with scenarios {
+  with_office(() => {
+    reports =
+      [1, 1, 2, 3, 4].map(seed => run_command("drive -b 64KiB --bytes --seed {seed}").stdout)
+    expect reports[0] == reports[1] and Set.of(reports).size > 1
+  })
+}
+
+test "deeper folders can be counted together" with scenarios {
+  with_office(() => {
+    expect row_of(run_command("drive --depth 0 --bytes").stdout, "./").starts_with("285836 285836 ")
+  })
+}
+
+test "a file that can't be read is named, and its folder isn't called exact" with scenarios {
+  with_office(() => {
+    main_host().edit_disk(disk => { disk.denied = ["drive/letters/note.txt"] })
+    result = run_command("drive --bytes")
+    expect result.exit_code == 1
+    expect result.stderr == "savings: couldn't read \"letters/note.txt\": access is denied\n"
+    expect row_of(result.stdout, "letters/")
+      .starts_with("150000 150000 114677 76% partial 124222 82% partial ")
+    expect not result.stdout.contains("exact  thorough  total")
+  })
+}
+
+test "a wrong folder or option gives no report" with scenarios {
+  with_office(() => {
+    expect run_command("nowhere")
+      == CommandResult { exit_code: 2, stderr: "savings: \"nowhere\": no such file or folder\n" }
+
+    for arguments in [
+      "", "drive/letters/note.txt", "drive -b lots", "drive -b 101%", "drive -d -1",
+    ] {
+      result = run_command(arguments)
+      expect result.exit_code == 2 and result.stdout == "" and result.stderr != ""
+    }
+  })
+}
+
+type Place = top | left | right
+type Filling = words | random | blank
+type Length = empty | short(u8) | medium(u16) | around_a_block(u8)
+type Files = List<(Place, Filling, Length)> where it.size <= 5
+
+// Packs the file as a compressing disk would, and checks that each block can be unpacked.
+fn real_packed_size(coder: Coder, bytes: [u8]) -> Int {
+  var size = 0
+  for block in bytes.chunks(65_536) {
+    if coder.pack(block) is some(packed) {
+      expect inflate(packed) == block
+      size += packed.size
+    } else {
+      size += block.size
+    }
+  }
+
+  size
+}
+
+test "a budget that covers everything gives the real packed sizes" (files: Files) with scenarios {
+  set_time_limit(120s)
+  scenarios.run(main, autostart: false, files: [("drive/top/first", "x")], () => {
+    var stored: List<(Place, List<u8>)> = [(:top, copy "x".bytes)]
+    for i, (place, filling, length) in files {
+      size = match length {
+        :empty => 0
+        :short(n) => Int(n)
+        :medium(n) => Int(n)
+        :around_a_block(n) => 65_535 + Int(n)
+      }
+
+      (extension, bytes) = match filling {
+        :words => ("txt", prose(size, seed: i))
+        :random => ("jpg", noise(size, seed: i))
+        :blank => ("txt", zeros(size))
+      }
+
+      write_file("drive/{place.name}/{i}.{extension}", bytes)
+      stored.push((place, bytes))
+    }
+
+    report = run_command("drive --bytes --budget {stored.sum(file => file.1.size)}").stdout
+    for place in Place.all {
+      own = stored.filter(file => file.0 == place).map(file => file.1)
+      size = own.sum(bytes => bytes.size)
+      if size == 0 { continue }
+
+      [quick, thorough] = Coder.all.map(coder => {
+        saved = size - own.sum(bytes => real_packed_size(coder, bytes))
+        "{saved} {100 * saved / size}% exact"
+      }) else panic("there are two coders")
+
+      expect row_of(report, "{place.name}/").starts_with("{size} {size} {quick} {thorough} ")
+    }
+  })
+}
