@@ -22,9 +22,34 @@ pub type Row { pub readonly size: Size, pub readonly sampled: Size, pub readonly
 pub data Findings { rows: List<Row>, total: Row }
 
 pub fn of(folders: [Folder], run: Survey) -> Findings {
+  claim result.rows.size == folders.size
+
+  // Each row has its own folder's groups, so it's unknown just if none of those has a sample.
+  claim every folder, row in result.rows {
+    row.size == over_folder(run, folder, run.groups.size).size
+      and row.sampled == over_folder(run, folder, run.groups.size).sampled
+  }
+
+  // A folder that was read whole shows just what was measured in it.
+  claim every folder, row in result.rows {
+    if row.sampled == row.size and row.outlook is some(outlook) {
+      is_exactly(outlook.quick, over_folder(run, folder, run.groups.size).quick)
+        and is_exactly(outlook.thorough, over_folder(run, folder, run.groups.size).thorough)
+    }
+  }
+
   kind_totals = total_by_kind(run)
   var sums = List.filled(folders.size, Sum {})
   for i, group in run.groups {
+    invariant sums.size == folders.size
+    invariant every folder, sum in sums {
+      totals = over_folder(run, folder, i)
+      sum.size == totals.size
+        and sum.sampled == totals.sampled
+        and sum.quick.measured == totals.quick
+        and sum.thorough.measured == totals.thorough
+    }
+
     sums[group.folder].add(Sum.of(group, run.tallies[i], kind_totals[Int(group.kind)]))
   }
 
@@ -34,6 +59,26 @@ pub fn of(folders: [Folder], run: Survey) -> Findings {
   }
 
   Findings { rows: sums.map(sum => sum.row()), total: total.row() }
+}
+
+spec data Totals { size: Int, sampled: Int, quick: Int, thorough: Int }
+
+// Adds up those of the first `count` groups that are in this folder.
+spec fn over_folder(run: Survey, folder: Int, count: Int) -> Totals {
+  if count <= 0 or count > run.groups.size or count > run.tallies.size {
+    return Totals { size: 0, sampled: 0, quick: 0, thorough: 0 }
+  }
+
+  before = over_folder(run, folder, count - 1)
+  if run.groups[count - 1].folder != folder { return before }
+
+  measured = run.tallies[count - 1].total
+  Totals {
+    size: before.size + run.groups[count - 1].size,
+    sampled: before.sampled + measured.size,
+    quick: before.quick + measured.quick,
+    thorough: before.thorough + measured.thorough,
+  }
 }
 
 // A group with no samples is guessed to be like the rest of its kind on the drive.

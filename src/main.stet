@@ -1,10 +1,18 @@
 import cli
 import io
+import system { Fs }
 import ./budget { Budget }
 import ./findings
 import ./inventory
 import ./report
 import ./sampling
+
+// No file is ever changed.
+claim never uses files except [files.read]
+
+// The contents of files are read only by one survey, which keeps to the budget.
+claim never uses Fs.read except [sampling.read_block]
+claim never uses sampling.read_block except [sampling.run]
 
 // Estimates what compression would save in each folder, by reading samples. It changes no file.
 data Options {
@@ -27,6 +35,11 @@ fn main() -> u8 {
 }
 
 fn estimate(options: Options) -> u8 {
+  claim sampling.run.calls.size <= 1
+  claim before sampling.run(_, _, limit, _) {
+    last budget.in_bytes(options.budget, _) returned given and limit == given
+  }
+
   drive = io.Folder.open_to_read(options.drive.path())
   listed = inventory.list(drive, options.depth)
   limit = budget.in_bytes(options.budget, listed.size)

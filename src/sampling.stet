@@ -2,6 +2,7 @@
 
 import cores
 import io
+import system { Disk, Fs }
 import ./coders { Savings }
 import ./groups { Block }
 import ./inventory { File, Folder }
@@ -13,6 +14,12 @@ pub data Sampled { survey: Survey, problems: List<io.Error> }
 type Reading = measured(Savings) | failed(io.Error)
 
 pub fn run(drive: io.Folder, folders: [Folder], budget: Size, seed: Int) -> Sampled {
+  // A survey never asks for more than its budget, and nothing else is read.
+  claim result.survey.budget == budget and Survey.new.calls.size == 1
+  claim before read_block(_, _, block) {
+    last Survey.next_round returned round and round.any(request => request.block == block)
+  }
+
   var plan = Survey.new(folders, budget, seed), problems = Map<Text, io.Error>()
   loop {
     var round = plan.next_round()
@@ -48,6 +55,10 @@ fn measure(drive: io.Folder, file: File, block: Block) -> Reading {
 
 // A file whose size has changed since it was listed no longer has the blocks that were planned.
 fn read_block(drive: io.Folder, file: File, block: Block) -> List<u8> {
+  claim never uses Fs.read except [Disk.read_at]
+  claim Disk.read_at.calls.sum(call => if call.result is :ok(size) { size } else { 0 })
+    <= block.size
+
   opened = drive.open(file.path)
   if opened.size() != file.size { fail opened.error(:changed) }
   opened.read_exact(block.at, block.size) else fail opened.error(:changed)
