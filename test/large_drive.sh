@@ -1,0 +1,20 @@
+#!/bin/sh
+# Runs the built program on 50,000 files in 2,000 folders, and a sparse disk image of 4 TB.
+set -eu
+
+python3 - <<'PYTHON'
+import os
+for folder in range(2000):
+    path = f"drive/team{folder % 20}/job{folder}"
+    os.makedirs(path)
+    for number in range(25):
+        with open(f"{path}/{number}.txt", "w") as file:
+            file.write(f"Minutes of meeting {number}\n" * 10)
+PYTHON
+truncate -s 4TB drive/server.vhd
+
+"$PROGRAM" drive --budget 200MB > report
+test "$(grep -c '/job[0-9]*/$' report)" = 2000
+test "$(grep -c unknown report)" = 0
+grep -Eq '^ *4\.0 TB .* 99% .* quick +total$' report
+grep -Eq '^Read (199\.9|200\.0) MB of 4\.0 TB' report
