@@ -5,9 +5,12 @@
   packed by itself as DEFLATE, much as a compressing file system does, and a block that wouldn't
   shrink is kept as it is. A file's packed size is the sum over its blocks. Rounding to disk
   clusters isn't modeled, and a sparse file counts at its full length.
-- **Does a folder include its subfolders?** Here it doesn't, so every byte is in exactly one row.
+- **Does a folder include its subfolders?** Here it doesn't, unless `--depth` says so, and every
+  byte is in exactly one row.
 - **What about a folder that holds no bytes?** It can have no samples, so it's unknown, even when
   the budget covers everything.
+- **What counts as a byte read?** The contents of files that the program asks for. Listing folders
+  isn't counted, and nor is any read-ahead by the system, which may also record access times.
 
 ## Rules that must always hold
 1. No file is ever changed.
@@ -17,3 +20,19 @@
 5. A packed size is real: those bytes unpack to the original.
 6. The uncertainty is honest: the truth is within the range at least 19 times in 20.
 7. Further samples go to the large groups whose results vary most.
+
+## Other rules that a user would notice
+- A file's kind comes from its extension, whatever its case. Unknown extensions are one kind.
+- Each folder gets one sample first, largest groups first, until half the budget is spent.
+- A block is read whole or not at all, so up to 64 KiB of the budget may go unused.
+- In a folder that has samples, a group with none is guessed to be like the rest of its kind on the
+  drive, or to save nothing if that kind has no samples. The range allows for anything there.
+- The total leaves out unknown folders, and says how much they hold. Its `Use` is for one coder on
+  all the rest.
+- A folder that holds only other folders has no row. Rows are in the order of their paths.
+- Links, pipes and devices are left out. A file with several names counts once, under the first.
+  Disks that are mounted inside the folder are included.
+- A block that can't be read, or whose file has changed size since it was listed, uses up its part
+  of the budget. It's guessed to save nothing, and the range allows for it to save everything.
+- If something in a folder can't be listed, its row and the total say `partial` in place of a range.
+- Sizes are in powers of 1,000, as disks are sold. A percentage is rounded down, and a range outward.
