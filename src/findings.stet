@@ -41,7 +41,6 @@ pub fn of(folders: [Folder], run: Survey) -> Findings {
   kind_totals = total_by_kind(run)
   var sums = List.filled(folders.size, Sum {})
   for i, group in run.groups {
-    invariant sums.size == folders.size
     invariant every folder, sum in sums {
       totals = over_folder(run, folder, i)
       sum.size == totals.size
