@@ -44,16 +44,16 @@ cores, reading all of 5 GB took a minute, and 1% of it took 4 seconds.
 - A folder is unknown, with no recommendation, exactly when none of its groups has a sample.
 - If all of a folder's bytes were sampled, its savings are exactly the sums of what was recorded for
   its groups, with no range. That a full budget samples every block once, and that the samples are
-  recorded and printed rightly, is only tested.
-- A range never goes below the saving that was measured, or above that plus the unread bytes.
-- A coder is recommended exactly when one is estimated to save at least 5%, and the one that's
-  recommended is.
+  recorded rightly, is only tested.
+- A folder's range never goes below the saving that was measured, or above that plus the unread bytes.
+- A coder is recommended exactly when one is estimated to save at least 5%, and the recommended
+  one always reaches that.
 
 ## What's only tested
 - Packed blocks unpack to the original, by a separate decoder that's written from RFC 1951. With a
   full budget, the report matches the sizes of those blocks to the byte.
 - The ranges hold the truth at least 19 times in 20, on made-up drives whose savings are known.
 - Large and varied groups get more samples than small or steady ones.
-- Listing the drive, and what happens to files that vanish, change or can't be read.
+- Listing the drive, printing the report, and what happens to files that vanish, change or can't be read.
 
 Most indexes and sums are checked as the program runs, and aren't proved.

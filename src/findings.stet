@@ -17,6 +17,9 @@ pub data Outlook { quick: Estimate, thorough: Estimate, coder: Coder? }
 // `sampled` is the size of the samples. With none, the row is unknown, and has no outlook.
 pub type Row { pub readonly size: Size, pub readonly sampled: Size, pub readonly outlook: Outlook? }
   claim (@outlook is none) == (@sampled == 0)
+  claim if @outlook is some(outlook) {
+    outlook.coder == recommend(@size, outlook.quick.likely, outlook.thorough.likely)
+  }
 
 // There's a row for each folder, in their order. The total leaves out the unknown ones.
 pub data Findings { rows: List<Row>, total: Row }
@@ -35,6 +38,15 @@ pub fn of(folders: [Folder], run: Survey) -> Findings {
     if row.sampled == row.size and row.outlook is some(outlook) {
       is_exactly(outlook.quick, over_folder(run, folder, run.groups.size).quick)
         and is_exactly(outlook.thorough, over_folder(run, folder, run.groups.size).thorough)
+    }
+  }
+
+  // A range holds nothing that the measurements rule out.
+  claim every folder, row in result.rows {
+    totals = over_folder(run, folder, run.groups.size)
+    if row.outlook is some(outlook) {
+      is_possible(outlook.quick, totals.quick, row.size - row.sampled)
+        and is_possible(outlook.thorough, totals.thorough, row.size - row.sampled)
     }
   }
 
@@ -130,6 +142,10 @@ fn Sum.row(self) -> Row {
   thorough = @thorough.estimate()
   coder = recommend(@size, quick.likely, thorough.likely)
   Row { size: @size, sampled: @sampled, outlook: Outlook { quick, thorough, coder } }
+}
+
+spec fn is_possible(estimate: Estimate, measured: Int, unread: Int) -> Bool {
+  measured <= estimate.low and estimate.high <= measured + unread
 }
 
 spec fn is_exactly(estimate: Estimate, saving: Int) -> Bool {
