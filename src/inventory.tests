@@ -1,5 +1,6 @@
 import file_details
 import system { FakeDisk }
+import unix { FileInfo, Metadata }
 import ./contents { zeros }
 
 fn office_disk() -> FakeDisk {
@@ -47,6 +48,46 @@ test "links and pipes add nothing" {
   file_details.make_hard_link("drive/a/one", "drive/z/y/again")
   file_details.make_pipe("drive/pipe", 0o600)
   expect listed().outline() == ".=1 a=2 a/b/c=3 z/y=4"
+}
+
+// Gives every file the same inode number, as files on different disks may have.
+type SameInodes {}
+
+SameInodes is FileInfo {
+  fn stat(self, at: system.At, follow: Bool) -> FileInfo.stat {
+    found = FileInfo.stat(at, follow)
+    if found is :ok(file) and file.kind == :file {
+      :ok(Metadata { ..file, inode: 7 })
+    } else {
+      found
+    }
+  }
+
+  forward stat_of,
+    id_of,
+    open_parent,
+    read_folder,
+    read_names,
+    read_link_in,
+    disk_space,
+    get_attribute,
+    read_attributes,
+    check_access,
+    has_writer_in,
+    real_path_of,
+    take_cause,
+    forget_causes,
+    are_new_files_private
+}
+
+test "files on different disks are both counted, even with one inode number" {
+  Fs.files["disks/first/file"] = zeros(5)
+  Fs.files["disks/second/file"] = zeros(6)
+  Fs.mount("disks/second/file")
+  file_details.make_hard_link("disks/first/file", "disks/first/same")
+  with FileInfo = SameInodes {} {
+    expect list(io.Folder.open_to_read("disks"), none).outline() == "first=5 second=6"
+  }
 }
 
 test "a folder that can't be listed is a problem, and the rest go on" {

@@ -1,5 +1,6 @@
 // These tests run the real main on a simulated machine.
 
+import file_details
 import server/scenarios { CommandResult, main_host, read_file_bytes, run_command, write_file }
 import ./coders { Coder }
 import ./contents { noise, prose, zeros }
@@ -82,7 +83,8 @@ test "deeper folders can be counted together" with scenarios {
   })
 }
 
-test "a file that can't be read is named, and its folder isn't called exact" with scenarios {
+test "a file that can't be listed is named, and its folder and the total are partial"
+    with scenarios {
   with_office(() => {
     main_host().edit_disk(disk => { disk.denied = ["drive/letters/note.txt"] })
     result = run_command("drive --bytes")
@@ -90,7 +92,39 @@ test "a file that can't be read is named, and its folder isn't called exact" wit
     expect result.stderr == "savings: couldn't read \"letters/note.txt\": access is denied\n"
     expect row_of(result.stdout, "letters/")
       .starts_with("150000 150000 114677 76% partial 124222 82% partial ")
+    expect row_of(result.stdout, "photos/") == "70000 70000 0 0% exact 0 0% exact neither photos/"
+    expect row_of(result.stdout, "total")
+      == "285536 285536 180135 63% partial 189680 66% partial thorough total"
     expect not result.stdout.contains("exact  thorough  total")
+    expect result.stdout.ends_with("A partial row leaves out files that couldn't be listed.\n")
+  })
+}
+
+test "a file that's listed and then can't be read is named, and may save anything" with scenarios {
+  with_office(() => {
+    file_details.chmod("drive/letters/note.txt", 0)
+    result = run_command("drive --bytes")
+    expect result.exit_code == 1
+    expect result.stderr == "savings: couldn't read \"letters/note.txt\": access is denied\n"
+    expect row_of(result.stdout, "letters/")
+      == "150300 150000 114677 76% 114677-114977 124222 82% 124222-124522 thorough letters/"
+    expect row_of(result.stdout, "total")
+      == "285836 285536 180135 63% 180135-180435 189680 66% 189680-189980 thorough total"
+  })
+}
+
+test "every problem is named once, whether it came in listing or in reading" with scenarios {
+  with_office(() => {
+    file_details.chmod("drive/scans", 0)
+    file_details.chmod("drive/letters/minutes.txt", 0)
+    file_details.chmod("drive/photos/party.jpg", 0)
+    result = run_command("drive")
+    expect result.exit_code == 1
+    expect result.stderr.lines().sorted() == [
+      "savings: couldn't read \"letters/minutes.txt\": access is denied",
+      "savings: couldn't read \"photos/party.jpg\": access is denied",
+      "savings: couldn't read \"scans\": access is denied",
+    ]
   })
 }
 
