@@ -24,8 +24,8 @@ fn truths_of(drive: Drive) -> List<Int> {
   for i, folder in drive.folders {
     for position, file in folder.files {
       for at in 0..file.size by 65536 {
-        block = Block { file: position, at, size: min(file.size - at, 65536) }
-        truths[i] += drive.savings(i, block)?.thorough else 0
+        block = Block { folder: i, file: position, at, size: min(file.size - at, 65536) }
+        truths[i] += drive.savings(block)?.thorough else 0
       }
     }
   }

@@ -7,8 +7,8 @@ import ./kinds { Kind }
 
 pub type BlockSize = Int where 1 <= it <= block_size
 
-// `file` is a position in its folder's list.
-pub data Block { file: Size, at: Size, size: BlockSize }
+// `folder` is a position in the drive's list, and `file` is one in that folder's.
+pub data Block { folder: Size, file: Size, at: Size, size: BlockSize }
 
 // The blocks of one folder and kind that are of about the same size. Without that last division, a
 // thousand short notes could crowd one huge log out of the samples.
@@ -64,7 +64,8 @@ pub fn Group.draw(edit self, edit rng: Rng) -> Block? {
   number = try @deck.draw(@block_count, edit rng)
   span = @spans[@spans.partition_point(span => span.first_block <= number) - 1]
   skipped = (number - span.first_block) * block_size
-  Block { file: span.file, at: span.at + skipped, size: min(span.size - skipped, block_size) }
+  size = min(span.size - skipped, block_size)
+  Block { folder: @folder, file: span.file, at: span.at + skipped, size }
 }
 
 // A Fisher-Yates shuffle that's done one step at a time. It stores only the numbers that have been

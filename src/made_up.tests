@@ -23,10 +23,10 @@ pub fn Drive.add(edit self, mix: Mix, sizes: [Size]) {
 
 pub fn Drive.size(self) -> Size { @folders.sum(folder => folder.files.sum(file => file.size)) }
 
-pub fn Drive.savings(self, folder: Size, block: Block) -> Savings? {
-  var of_file = random.stream(folder, block.file)
+pub fn Drive.savings(self, block: Block) -> Savings? {
+  var of_file = random.stream(block.folder, block.file)
   var of_block = random.stream(of_file.next(), block.at)
-  percent = match @mixes[folder] {
+  percent = match @mixes[block.folder] {
     :steady => 3 * u64(block.size).bit_width() + of_block.below(15)
     :half => 100 * of_block.below(2)
     :rare => 100 * Int(of_block.below(10) == 0)
@@ -44,7 +44,7 @@ pub fn Drive.survey(self, budget: Size, seed: Int = 1) -> (Survey, List<Request>
   loop {
     round = run.next_round()
     if round.is_empty() { return (run, requests) }
-    for request in round { run.record(request, @savings(request.folder, request.block)) }
+    for request in round { run.record(request, @savings(request.block)) }
     requests.extend(round)
   }
 }

@@ -26,9 +26,9 @@ pub fn run(drive: io.Folder, folders: [Folder], budget: Size, seed: Int) -> Samp
     if round.is_empty() { break }
 
     // A disk is faster if it isn't sent back and forth.
-    round.sort_by(request => (request.folder, request.block.file, request.block.at))
+    round.sort_by(request => (request.block.folder, request.block.file, request.block.at))
     readings = cores.map(round, request => {
-      measure(drive, folders[request.folder].files[request.block.file], request.block)
+      measure(drive, folders[request.block.folder].files[request.block.file], request.block)
     })
 
     for i, request in round {

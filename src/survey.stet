@@ -12,7 +12,7 @@ import ./inventory { Folder }
 const min_round = 32
 const max_round = 1 << 16
 
-pub data Request { group: Size, folder: Size, block: Block }
+pub data Request { group: Size, block: Block }
 
 pub type Survey {
   pub readonly budget: Size,
@@ -71,7 +71,7 @@ fn Survey.first_round(edit self) -> List<Request> {
   for group in largest_first {
     if 2 * @spent >= @budget { break }
     if not sampled.has(@groups[group].folder) and @request_from(group) is some(request) {
-      sampled.add(request.folder)
+      sampled.add(request.block.folder)
       requests.push(request)
     }
   }
@@ -118,7 +118,7 @@ fn Survey.request_from(edit self, group: Size) -> Request? {
   if @groups[group].draw(edit @rng) is some(block) and block.size <= @budget - @spent {
     @spent += block.size
     @request_count += 1
-    return Request { group, folder: @groups[group].folder, block }
+    return Request { group, block }
   }
 
   @is_closed[group] = true

@@ -15,7 +15,7 @@ fn samples_of(folders: [(Mix, Int)], budget_blocks: Int) -> List<Int> {
   var drive = Drive {}
   for (mix, blocks) in folders { drive.add(mix, [blocks * block_size]) }
   (_, requests) = drive.survey(budget_blocks * block_size)
-  List.filled_by(folders.size, i => requests.count(request => request.folder == i))
+  List.filled_by(folders.size, i => requests.count(request => request.block.folder == i))
 }
 
 test "the budget is spent to within a block, and never exceeded" (
@@ -34,7 +34,7 @@ test "a budget of just the drive's size reads every block once" (contents: Conte
   drive = drive_of(contents)
   (_, requests) = drive.survey(drive.size(), seed)
   expect requests.sum(request => request.block.size) == drive.size()
-  expect Set.of(requests.map(request => (request.folder, request.block))).size == requests.size
+  expect Set.of(requests.map(request => request.block)).size == requests.size
 }
 
 test "of two groups of one size, the one that varies gets more samples" {
