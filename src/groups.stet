@@ -2,7 +2,7 @@
 
 import random { Rng }
 import ./coders { block_size }
-import ./inventory { Folder }
+import ./inventory { File, Folder }
 import ./kinds { Kind }
 
 pub type BlockSize = Int where 1 <= it <= block_size
@@ -76,35 +76,132 @@ table size_band(size: BlockSize) -> Int {
   else         => 3
 }
 
-// Returns groups that hold every block exactly once.
+// Whether this is one of the pieces that a file is cut into, at each 64 KiB from its start.
+pub spec fn is_on_drive(block: Block, folders: [Folder]) -> Bool {
+  folders.get(block.folder) is some(folder) and is_among(block, folder.files)
+}
+
+pub spec fn is_among(block: Block, files: [File]) -> Bool {
+  files.get(block.file) is some(file)
+    and block.at % 65_536 == 0
+    and block.size == min(file.size - block.at, 65_536)
+}
+
+// The number of times that the block is still to be drawn.
+pub spec fn undrawn_copies(groups: [Group], block: Block) -> Int {
+  groups.sum(group => group.undrawn().count_of(block))
+}
+
+pub spec fn undrawn_size(groups: [Group]) -> Int { groups.sum(group => size_of(group.undrawn())) }
+
+pub spec fn size_of(blocks: [Block]) -> Int { blocks.sum(block => block.size) }
+
+pub spec fn size_in(groups: [Group], folder: Int) -> Int {
+  groups.sum(group => if group.folder == folder { group.size } else { 0 })
+}
+
 pub fn of(folders: [Folder]) -> List<Group> {
+  // The groups hold every block exactly once, and nothing else.
+  claim every block: Block {
+    undrawn_copies(result, block) == Int(is_on_drive(block, folders))
+  }
+
+  claim undrawn_size(result) == inventory.size_of(folders)
+  claim every i, folder in folders { size_in(result, i) == folder.size() }
+
   var groups = List<Group>()
   for folder_index, folder in folders {
-    var positions = Map<(Kind, Int), Size>()
-    for file_index, file in folder.files {
-      kind = kinds.of_path(file.path)
-      tail = file.size % block_size
-      for (at, size) in [(0, file.size - tail), (file.size - tail, tail)] {
-        if size == 0 { continue }
-        position = positions.get_or_insert((kind, size_band(min(size, block_size))), groups.size)
-        if position == groups.size { groups.push(Group { folder: folder_index, kind }) }
-        groups[position].add(file_index, at, size)
-      }
+    invariant every block: Block {
+      undrawn_copies(groups, block)
+        == Int(is_on_drive(block, folders) and block.folder < folder_index)
     }
+
+    invariant undrawn_size(groups) == inventory.size_of(folders[..folder_index])
+    invariant every i in 0..folders.size {
+      size_in(groups, i) == if i < folder_index { folders[i].size() } else { 0 }
+    }
+
+    groups.append(of_folder(folder_index, folder.files))
   }
 
   groups
 }
 
+fn of_folder(folder: Size, files: [File]) -> List<Group> {
+  claim every block: Block {
+    undrawn_copies(result, block) == Int(block.folder == folder and is_among(block, files))
+  }
+
+  claim undrawn_size(result) == files.sum(file => file.size)
+  claim every i: Int {
+    size_in(result, i) == if i == folder { files.sum(file => file.size) } else { 0 }
+  }
+
+  var grouping = Grouping { folder }
+  for index, file in files {
+    invariant grouping.folder == folder
+    invariant every block: Block {
+      undrawn_copies(grouping.groups, block)
+        == Int(block.folder == folder and is_among(block, files[..index]))
+    }
+
+    invariant undrawn_size(grouping.groups) == files[..index].sum(file => file.size)
+
+    kind = kinds.of_path(file.path)
+    tail = file.size % block_size
+    grouping.add(kind, index, 0, file.size - tail)
+    grouping.add(kind, index, file.size - tail, tail)
+  }
+
+  take grouping.groups
+}
+
+// One folder's groups, and the position of the one for each kind and size band.
+type Grouping { folder: Size, groups: List<Group> = [], positions: Map<(Kind, Int), Size> = Map() }
+  claim every group in @groups {
+    group.folder == @folder and group.size == size_of(group.undrawn())
+  }
+
+fn Grouping.add(edit self, kind: Kind, file: Size, at: Size, size: Size) {
+  proved require at + size <= 1 << 56
+  claim @folder == old @folder
+  claim undrawn_size(@groups) == undrawn_size(old @groups) + size
+  claim every block: Block {
+    undrawn_copies(@groups, block)
+      == undrawn_copies(old @groups, block)
+        + Int(block.folder == @folder and block.is_cut_from(file, at, size))
+  }
+
+  if size == 0 { return }
+  position = @positions.get_or_insert((kind, size_band(min(size, block_size))), @groups.size)
+  if position == @groups.size { @groups.push(Group { folder: @folder, kind }) }
+  @groups[position].add(file, at, size)
+}
+
+spec fn Block.is_cut_from(self, file: Int, at: Int, size: Int) -> Bool {
+  @file == file
+    and @at >= at
+    and (@at - at) % block_size == 0
+    and @size == min(at + size - @at, block_size)
+}
+
 fn Group.add(edit self, file: Size, at: Size, size: Size) {
   proved require at + size <= 1 << 56
-  claim @undrawn() == (old self).undrawn() + Span { file, at, size, first_block: 0 }.blocks(@folder)
+  claim @folder == old @folder and @size == old @size + size
+  claim size_of(@undrawn()) == size_of((old self).undrawn()) + size
+  claim every block: Block {
+    @undrawn().count_of(block)
+      == (old self).undrawn().count_of(block)
+        + Int(block.folder == @folder and block.is_cut_from(file, at, size))
+  }
 
   span = Span { file, at, size, first_block: @block_count }
   @blocks = proof_only(@blocks + span.blocks(@folder))
   @spans.push(span)
   @size += size
   @block_count += size.ceil_div(block_size)
+  prove @undrawn() == (old self).undrawn() + span.blocks(@folder)
+  proof span_is_cut_whole(span, @folder, span.block_count())
 }
 
 pub fn Group.drawn_count(self) -> Size { @deck.drawn }
@@ -125,6 +222,25 @@ pub fn Group.draw(edit self, edit rng: Rng) -> Block? {
   skipped = (number - span.first_block) * block_size
   size = min(span.size - skipped, block_size)
   Block { folder: @folder, file: span.file, at: span.at + skipped, size }
+}
+
+// A span's first `count` blocks cover its first bytes, with no gap and no overlap.
+proof fn span_is_cut_whole(span: Span, folder: Size, count: Int) {
+  spec blocks = span.blocks(folder)[..count]
+  spec size = min(count * block_size, span.size)
+
+  require span.at + span.size <= 1 << 56, 0 <= count <= span.block_count()
+
+  claim size_of(blocks) == size
+  claim every block: Block {
+    blocks.count_of(block)
+      == Int(block.folder == folder and block.is_cut_from(span.file, span.at, size))
+  }
+
+  if count > 0 {
+    span_is_cut_whole(span, folder, count - 1)
+    prove blocks == span.blocks(folder)[..count - 1] + [span.blocks(folder)[count - 1]]
+  }
 }
 
 // A Fisher-Yates shuffle that's done one step at a time. It stores only the numbers that have been

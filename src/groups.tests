@@ -1,5 +1,3 @@
-import ./inventory { File }
-
 type FileSize = Int where 0 <= it <= 400_000
 
 fn folder_of(files: [(Str, Size)]) -> Folder {

@@ -13,6 +13,10 @@ pub data Folder {
   is_partial: Bool = false,  // whether something in it couldn't be listed
 }
 
+pub spec fn Folder.size(self) -> Int { @files.sum(file => file.size) }
+
+pub spec fn size_of(folders: [Folder]) -> Int { folders.sum(folder => folder.size()) }
+
 pub data Inventory {
   folders: List<Folder>,
   size: Size,
