@@ -96,6 +96,26 @@ pub spec fn undrawn_size(groups: [Group]) -> Int { groups.sum(group => size_of(g
 
 pub spec fn size_of(blocks: [Block]) -> Int { blocks.sum(block => block.size) }
 
+pub spec fn undrawn_size_in(groups: [Group], folder: Int) -> Int {
+  groups.sum(group => if group.folder == folder { size_of(group.undrawn()) } else { 0 })
+}
+
+pub proof fn nothing_is_left(groups: [Group]) {
+  require every group in groups { group.undrawn().is_empty() }
+  claim every block: Block { undrawn_copies(groups, block) == 0 }
+  claim every folder: Int { undrawn_size_in(groups, folder) == 0 }
+}
+
+pub spec fn size_in_folder(blocks: [Block], folder: Int) -> Int {
+  blocks.sum(block => if block.folder == folder { block.size } else { 0 })
+}
+
+// Whether these are the drive's blocks, each just once, so that they add up to each folder's size.
+pub spec fn is_whole_drive(blocks: [Block], folders: [Folder]) -> Bool {
+  (every block: Block { blocks.count_of(block) == Int(is_on_drive(block, folders)) })
+    and every i, folder in folders { size_in_folder(blocks, i) == folder.size() }
+}
+
 pub spec fn size_in(groups: [Group], folder: Int) -> Int {
   groups.sum(group => if group.folder == folder { group.size } else { 0 })
 }
@@ -108,6 +128,7 @@ pub fn of(folders: [Folder]) -> List<Group> {
 
   claim undrawn_size(result) == inventory.size_of(folders)
   claim every i, folder in folders { size_in(result, i) == folder.size() }
+  claim every group in result { group.size == size_of(group.undrawn()) }
 
   var groups = List<Group>()
   for folder_index, folder in folders {
@@ -116,6 +137,7 @@ pub fn of(folders: [Folder]) -> List<Group> {
         == Int(is_on_drive(block, folders) and block.folder < folder_index)
     }
 
+    invariant every group in groups { group.size == size_of(group.undrawn()) }
     invariant undrawn_size(groups) == inventory.size_of(folders[..folder_index])
     invariant every i in 0..folders.size {
       size_in(groups, i) == if i < folder_index { folders[i].size() } else { 0 }
@@ -133,6 +155,7 @@ fn of_folder(folder: Size, files: [File]) -> List<Group> {
   }
 
   claim undrawn_size(result) == files.sum(file => file.size)
+  claim every group in result { group.size == size_of(group.undrawn()) }
   claim every i: Int {
     size_in(result, i) == if i == folder { files.sum(file => file.size) } else { 0 }
   }

@@ -4,7 +4,9 @@
 import random { Rng }
 import ./coders { Savings }
 import ./estimates { Tally }
-import ./groups { Block, Group }
+import ./groups {
+  Block, Group, is_on_drive, is_whole_drive, size_in_folder, size_of, undrawn_copies, undrawn_size,
+}
 import ./inventory { Folder }
 
 // A round adds an eighth to the samples so far, within these limits. That's enough to keep the
@@ -22,11 +24,50 @@ pub type Survey {
   is_closed: List<Bool>,              // whether each group has run out of blocks, or of budget
   request_count: Size = 0,
   rng: Rng,
+  pub readonly folders: ProofOnly<List<Folder>>,
+  pub readonly requested: ProofOnly<List<Block>> = proof_only([]),
 }
-  claim @spent <= @budget
+  claim @spent <= @budget and @spent == size_of(@requested)
+  claim @tallies.size == @groups.size and @is_closed.size == @groups.size
+  claim every i, folder in @folders { groups.size_in(@groups, i) == folder.size() }
+
+  // No block is requested twice, and nothing is that isn't on the drive.
+  claim every block: Block {
+    @requested.count_of(block) + undrawn_copies(@groups, block) <= Int(is_on_drive(block, @folders))
+  }
+
+  // A budget that covers everything passes over no block.
+  claim if @covers_everything() {
+    @spent + undrawn_size(@groups) == inventory.size_of(@folders)
+      and (every block: Block {
+        @requested.count_of(block) + undrawn_copies(@groups, block)
+          == Int(is_on_drive(block, @folders))
+      })
+      and (every i, folder in @folders {
+        size_in_folder(@requested, i) + groups.undrawn_size_in(@groups, i) == folder.size()
+      })
+      and every i, group in @groups { not @is_closed[i] or group.undrawn().is_empty() }
+  }
+
+  claim every method {
+    @budget == old @budget
+      and @folders == old @folders
+      and @groups.size == old @groups.size
+      and every i, group in @groups { group.folder == (old @groups)[i].folder }
+  }
+
+pub spec fn Survey.covers_everything(self) -> Bool { @budget >= inventory.size_of(@folders) }
+
+// Whether the request's result would go to a group of the block's own folder.
+pub spec fn Survey.has_group_for(self, request: Request) -> Bool {
+  request.group < @groups.size and @groups[request.group].folder == request.block.folder
+}
+
+pub spec fn blocks_of(requests: [Request]) -> [Block] { requests.map(request => request.block) }
 
 pub fn Survey.new(folders: [Folder], budget: Size, seed: Int) -> Survey {
   claim result.budget == budget and result.spent == 0
+  claim result.folders == folders and result.requested == []
 
   all = groups.of(folders)
   Survey {
@@ -35,6 +76,7 @@ pub fn Survey.new(folders: [Folder], budget: Size, seed: Int) -> Survey {
     is_closed: List.filled(all.size, false),
     groups: all,
     rng: random.new(seed),
+    folders: proof_only(folders),
   }
 }
 
@@ -42,19 +84,25 @@ pub fn Survey.new(folders: [Folder], budget: Size, seed: Int) -> Survey {
 // recorded before the next call.
 pub fn Survey.next_round(edit self) -> List<Request> {
   claim @spent == old @spent + result.sum(request => request.block.size)
-  claim @budget == old @budget
+  claim @requested == old @requested + blocks_of(result)
+  claim every request in result { @has_group_for(request) }
+
+  // With a budget that covers everything, it isn't over until every block has been requested.
+  claim if result.is_empty() and @covers_everything() { is_whole_drive(@requested, @folders) }
 
   if @request_count == 0 {
     first = @first_round()
     if first.size > 0 { return first }
   }
 
-  @further_round()
+  round = @further_round()
+  proof if round.is_empty() and @covers_everything() { groups.nothing_is_left(@groups) }
+  round
 }
 
 // `savings` is none if the block couldn't be read.
 pub fn Survey.record(edit self, request: Request, savings: Savings?) {
-  claim @spent == old @spent and @budget == old @budget
+  claim @spent == old @spent and @requested == old @requested
 
   edit tally = @tallies[request.group]
   if savings is some(sample) { tally.add(sample) } else { tally.add_lost(request.block.size) }
@@ -64,6 +112,9 @@ pub fn Survey.record(edit self, request: Request, savings: Savings?) {
 // stops at half the budget, or many small folders could starve the large ones that decide the
 // total.
 fn Survey.first_round(edit self) -> List<Request> {
+  claim @requested == old @requested + blocks_of(result)
+  claim every request in result { @has_group_for(request) }
+
   var largest_first = List.filled_by(@groups.size, i => i)
   largest_first.sort_by_int(i => -@groups[i].size)
 
@@ -84,14 +135,28 @@ data Candidate { group: Size, urgency: F64 }
 fn is_more_urgent(a: Candidate, b: Candidate) -> Bool { a.urgency > b.urgency }
 
 fn Survey.further_round(edit self) -> List<Request> {
+  claim @requested == old @requested + blocks_of(result)
+  claim every request in result { @has_group_for(request) }
+  claim if result.is_empty() {
+    every is_closed in @is_closed { is_closed }
+  }
+
   var open = List<Candidate>()
   for group, is_closed in @is_closed {
+    invariant every i in 0..group { @is_closed[i] or open.any(candidate => candidate.group == i) }
+
     if not is_closed { open.push(@candidate(group)) }
   }
 
   wanted = (@request_count / 8).clamp(min_round, max_round)
   var requests = List<Request>(), queue = Heap.of(open, is_more_urgent)
   while requests.size < wanted and queue.pop(is_more_urgent) is some(next) {
+    invariant if requests.is_empty() {
+      every i, is_closed in @is_closed {
+        is_closed or queue.items().any(candidate => candidate.group == i)
+      }
+    }
+
     request = @request_from(next.group) else continue
     requests.push(request)
     queue.push(@candidate(next.group), is_more_urgent)
@@ -112,12 +177,16 @@ fn Survey.candidate(self, position: Size) -> Candidate {
 // Draws a block and charges the budget for it. If it doesn't fit, the group is closed, since
 // drawing again until one did would favor the short blocks.
 fn Survey.request_from(edit self, group: Size) -> Request? {
-  claim @spent == old @spent + if result is some(request) { request.block.size } else { 0 }
-  claim @budget == old @budget
+  claim if result is some(request) {
+    @requested == old @requested + [request.block] and @has_group_for(request)
+  } else {
+    @requested == old @requested and @is_closed == (old @is_closed).with_item_at(group, true)
+  }
 
   if @groups[group].draw(edit @rng) is some(block) and block.size <= @budget - @spent {
     @spent += block.size
     @request_count += 1
+    @requested = proof_only(@requested + [block])
     return Request { group, block }
   }
 
