@@ -33,6 +33,9 @@ pub fn Tally.new() -> Tally { Tally {} }
 
 pub fn Tally.add(edit self, sample: Savings) {
   require sample.size > 0
+  claim @total.size == old @total.size + sample.size and @lost == old @lost
+  claim @total.quick == old @total.quick + sample.quick
+  claim @total.thorough == old @total.thorough + sample.thorough
 
   @samples += 1
   @total = @total.plus(sample)

@@ -5,7 +5,7 @@ import ./estimates { Estimate, Forecast, Tally }
 import ./groups { Group }
 import ./inventory { Folder }
 import ./kinds { Kind }
-import ./survey { Survey }
+import ./survey { Survey, measured_in, tallied }
 
 // Both of these are percentages of a folder's size.
 const least_useful_saving = 5
@@ -25,40 +25,27 @@ pub type Row { pub readonly size: Size, pub readonly sampled: Size, pub readonly
 pub data Findings { rows: List<Row>, total: Row }
 
 pub fn of(folders: [Folder], run: Survey) -> Findings {
+  proved require run.folders == folders
   claim result.rows.size == folders.size
 
-  // Each row has its own folder's groups, so it's unknown just if none of those has a sample.
-  claim every folder, row in result.rows {
-    row.size == over_folder(run, folder, run.groups.size).size
-      and row.sampled == over_folder(run, folder, run.groups.size).sampled
-  }
-
-  // A folder that was read whole shows just what was measured in it.
-  claim every folder, row in result.rows {
-    if row.sampled == row.size and row.outlook is some(outlook) {
-      is_exactly(outlook.quick, over_folder(run, folder, run.groups.size).quick)
-        and is_exactly(outlook.thorough, over_folder(run, folder, run.groups.size).thorough)
-    }
-  }
-
-  // A range holds nothing that the measurements rule out.
-  claim every folder, row in result.rows {
-    totals = over_folder(run, folder, run.groups.size)
-    if row.outlook is some(outlook) {
-      is_possible(outlook.quick, totals.quick, row.size - row.sampled)
-        and is_possible(outlook.thorough, totals.thorough, row.size - row.sampled)
-    }
+  // Each row has its own folder's files and samples, so it's unknown just if that has no sample.
+  claim every i, row in result.rows {
+    row.size == folders[i].size()
+      and row.shows(
+        measured_in(run.recorded, i, :size),
+        measured_in(run.recorded, i, :quick),
+        measured_in(run.recorded, i, :thorough),
+      )
   }
 
   kind_totals = total_by_kind(run)
   var sums = List.filled(folders.size, Sum {})
   for i, group in run.groups {
     invariant every folder, sum in sums {
-      totals = over_folder(run, folder, i)
-      sum.size == totals.size
-        and sum.sampled == totals.sampled
-        and sum.quick.measured == totals.quick
-        and sum.thorough.measured == totals.thorough
+      sum.size == groups.size_in(run.groups[..i], folder)
+        and sum.sampled == tallied(run.groups, run.tallies, folder, :size, i)
+        and sum.quick.measured == tallied(run.groups, run.tallies, folder, :quick, i)
+        and sum.thorough.measured == tallied(run.groups, run.tallies, folder, :thorough, i)
     }
 
     sums[group.folder].add(Sum.of(group, run.tallies[i], kind_totals[Int(group.kind)]))
@@ -72,24 +59,15 @@ pub fn of(folders: [Folder], run: Survey) -> Findings {
   Findings { rows: sums.map(sum => sum.row()), total: total.row() }
 }
 
-spec data Totals { size: Int, sampled: Int, quick: Int, thorough: Int }
-
-// Adds up those of the first `count` groups that are in this folder.
-spec fn over_folder(run: Survey, folder: Int, count: Int) -> Totals {
-  if count <= 0 or count > run.groups.size or count > run.tallies.size {
-    return Totals { size: 0, sampled: 0, quick: 0, thorough: 0 }
-  }
-
-  before = over_folder(run, folder, count - 1)
-  if run.groups[count - 1].folder != folder { return before }
-
-  measured = run.tallies[count - 1].total
-  Totals {
-    size: before.size + run.groups[count - 1].size,
-    sampled: before.sampled + measured.size,
-    quick: before.quick + measured.quick,
-    thorough: before.thorough + measured.thorough,
-  }
+// Whether the row is true to samples of this size, on which the coders saved these amounts. If it
+// was read whole, it shows just those. Otherwise its ranges hold nothing that they rule out.
+pub spec fn Row.shows(self, sampled: Int, quick: Int, thorough: Int) -> Bool {
+  outlook = @outlook else return @sampled == sampled
+  @sampled == sampled
+    and is_possible(outlook.quick, quick, @size - sampled)
+    and is_possible(outlook.thorough, thorough, @size - sampled)
+    and (sampled != @size
+      or (is_exactly(outlook.quick, quick) and is_exactly(outlook.thorough, thorough)))
 }
 
 // A group with no samples is guessed to be like the rest of its kind on the drive.

@@ -16,6 +16,7 @@ type Reading = measured(Savings) | failed(io.Error)
 pub fn run(drive: io.Folder, folders: [Folder], budget: Size, seed: Int) -> Sampled {
   // A survey never asks for more than its budget, and nothing else is read.
   claim result.survey.budget == budget and Survey.new.calls.size == 1
+  claim result.survey.folders == folders
   claim before read_block(_, _, block) {
     last Survey.next_round returned round and round.any(request => request.block == block)
   }

@@ -16,6 +16,9 @@ const max_round = 1 << 16
 
 pub data Request { group: Size, block: Block }
 
+// `savings` is none if the block couldn't be read.
+pub data Outcome { block: Block, savings: Savings? }
+
 pub type Survey {
   pub readonly budget: Size,
   pub readonly spent: Size = 0,  // the size of all the blocks that have been requested
@@ -26,6 +29,7 @@ pub type Survey {
   rng: Rng,
   pub readonly folders: ProofOnly<List<Folder>>,
   pub readonly requested: ProofOnly<List<Block>> = proof_only([]),
+  pub readonly recorded: ProofOnly<List<Outcome>> = proof_only([]),
 }
   claim @spent <= @budget and @spent == size_of(@requested)
   claim @tallies.size == @groups.size and @is_closed.size == @groups.size
@@ -49,12 +53,53 @@ pub type Survey {
       and every i, group in @groups { not @is_closed[i] or group.undrawn().is_empty() }
   }
 
+  // A folder's tallies hold all that was recorded for its blocks, and nothing else.
+  claim every folder: Int, figure: Figure {
+    tallied(@groups, @tallies, folder, figure, @groups.size)
+      == measured_in(@recorded, folder, figure)
+  }
+
   claim every method {
     @budget == old @budget
       and @folders == old @folders
       and @groups.size == old @groups.size
       and every i, group in @groups { group.folder == (old @groups)[i].folder }
   }
+
+pub spec type Figure = size | quick | thorough
+
+pub spec fn Figure.of(self, savings: Savings) -> Int {
+  match self {
+    :size => savings.size
+    :quick => savings.quick
+    :thorough => savings.thorough
+  }
+}
+
+// Adds up a figure over those of a folder's blocks that could be read.
+pub spec fn measured_in(outcomes: [Outcome], folder: Int, figure: Figure) -> Int {
+  outcomes.sum(outcome => {
+    if outcome.block.folder == folder and outcome.savings is some(savings) {
+      figure.of(savings)
+    } else {
+      0
+    }
+  })
+}
+
+// Adds up a figure over the tallies of those of the first `count` groups that are in this folder.
+pub spec fn tallied(
+  all: [Group],
+  tallies: [Tally],
+  folder: Int,
+  figure: Figure,
+  count: Int,
+) -> Int {
+  require count <= all.size, count <= tallies.size
+
+  range_list(0, count)
+    .sum(i => if all[i].folder == folder { figure.of(tallies[i].total) } else { 0 })
+}
 
 pub spec fn Survey.covers_everything(self) -> Bool { @budget >= inventory.size_of(@folders) }
 
@@ -67,7 +112,7 @@ pub spec fn blocks_of(requests: [Request]) -> [Block] { requests.map(request => 
 
 pub fn Survey.new(folders: [Folder], budget: Size, seed: Int) -> Survey {
   claim result.budget == budget and result.spent == 0
-  claim result.folders == folders and result.requested == []
+  claim result.folders == folders and result.requested == [] and result.recorded == []
 
   all = groups.of(folders)
   Survey {
@@ -102,10 +147,35 @@ pub fn Survey.next_round(edit self) -> List<Request> {
 
 // `savings` is none if the block couldn't be read.
 pub fn Survey.record(edit self, request: Request, savings: Savings?) {
+  proved require @has_group_for(request)
   claim @spent == old @spent and @requested == old @requested
+  claim @recorded == old @recorded + [Outcome { block: request.block, savings }]
 
+  // The result goes whole into its own group's tally, and into no other.
+  claim every figure: Figure {
+    figure.of(@tallies[request.group].total)
+      == figure.of((old @tallies)[request.group].total)
+        + if savings is some(sample) { figure.of(sample) } else { 0 }
+  }
+
+  claim @tallies[request.group].lost
+    == (old @tallies)[request.group].lost + if savings is none { request.block.size } else { 0 }
+  claim every i, tally in @tallies { i == request.group or identical(tally, (old @tallies)[i]) }
+
+  @recorded = proof_only(@recorded + [Outcome { block: request.block, savings }])
   edit tally = @tallies[request.group]
   if savings is some(sample) { tally.add(sample) } else { tally.add_lost(request.block.size) }
+  prove every folder: Int, figure: Figure {
+    tallied(@groups, @tallies, folder, figure, @groups.size)
+      == measured_in(@recorded, folder, figure)
+  } by {
+    sum_differs_at(
+      range_list(0, @groups.size),
+      request.group,
+      i => if @groups[i].folder == folder { figure.of(@tallies[i].total) } else { 0 },
+      i => if @groups[i].folder == folder { figure.of((old @tallies)[i].total) } else { 0 },
+    )
+  }
 }
 
 // Gives each folder one sample, from its largest group, so that as few as possible are unknown. It
