@@ -38,6 +38,10 @@ pub fn of(folders: [Folder], run: Survey) -> Findings {
       )
   }
 
+  // The total has every sample, and all of the folders but the unknown ones.
+  claim result.total.size == result.rows.sum(row => if row.outlook is none { 0 } else { row.size })
+  claim result.total.shows(run.measured(:size), run.measured(:quick), run.measured(:thorough))
+
   kind_totals = total_by_kind(run)
   var sums = List.filled(folders.size, Sum {})
   for i, group in run.groups {
@@ -52,7 +56,15 @@ pub fn of(folders: [Folder], run: Survey) -> Findings {
   }
 
   var total = Sum {}
-  for sum in sums {
+  for i, sum in sums {
+    invariant total.size == sums[..i].sum(done => if done.sampled == 0 { 0 } else { done.size })
+    invariant total.sampled
+      == range_list(0, i).sum(folder => measured_in(run.recorded, folder, :size))
+    invariant total.quick.measured
+      == range_list(0, i).sum(folder => measured_in(run.recorded, folder, :quick))
+    invariant total.thorough.measured
+      == range_list(0, i).sum(folder => measured_in(run.recorded, folder, :thorough))
+
     if sum.sampled > 0 { total.add(sum) }
   }
 
@@ -89,6 +101,7 @@ type Sum {
   thorough: Forecast = Forecast.new(),
 }
   claim @quick.unread == @size - @sampled and @thorough.unread == @size - @sampled
+  claim @quick.measured <= @sampled and @thorough.measured <= @sampled
 
 fn Sum.of(group: Group, tally: Tally, of_kind: Savings) -> Sum {
   Sum {

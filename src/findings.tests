@@ -74,6 +74,18 @@ test "a folder with no samples is unknown, and isn't in the total" {
   expect findings_for(drive, 0).total.outlook is none
 }
 
+// Each row's estimate is rounded to a byte by itself.
+test "the total's estimate is the sum of the rows'" (mixes: List<Mix>, percent: u8, seed: u32) {
+  var drive = Drive {}
+  for i, mix in mixes { drive.add(mix, [300, 5000 + i, 9 * block_size + 20_000]) }
+
+  found = findings_for(drive, drive.size() * percent / 250, seed)
+  quick = found.rows.sum(row => row.outlook?.quick.likely else 0)
+  thorough = found.rows.sum(row => row.outlook?.thorough.likely else 0)
+  expect ((found.total.outlook?.quick.likely else 0) - quick).abs() <= mixes.size
+  expect ((found.total.outlook?.thorough.likely else 0) - thorough).abs() <= mixes.size
+}
+
 test "a group with no samples is guessed from its own kind" {
   var drive = Drive {}
   drive.folders = [

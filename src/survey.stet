@@ -87,6 +87,11 @@ pub spec fn measured_in(outcomes: [Outcome], folder: Int, figure: Figure) -> Int
   })
 }
 
+// The same, over all of the folders.
+pub spec fn Survey.measured(self, figure: Figure) -> Int {
+  range_list(0, @folders.size).sum(folder => measured_in(@recorded, folder, figure))
+}
+
 // Adds up a figure over the tallies of those of the first `count` groups that are in this folder.
 pub spec fn tallied(
   all: [Group],
