@@ -113,6 +113,8 @@ pub spec fn Survey.has_group_for(self, request: Request) -> Bool {
   request.group < @groups.size and @groups[request.group].folder == request.block.folder
 }
 
+pub spec fn Survey.recorded_blocks(self) -> [Block] { @recorded.map(outcome => outcome.block) }
+
 pub spec fn blocks_of(requests: [Request]) -> [Block] { requests.map(request => request.block) }
 
 pub fn Survey.new(folders: [Folder], budget: Size, seed: Int) -> Survey {
