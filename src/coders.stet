@@ -24,8 +24,23 @@ pub fn Coder.pack(self, block: [u8]) -> List<u8>? {
 pub fn Coder.saving(self, block: [u8]) -> Size {
   require block.size <= block_size
   claim result <= block.size
+  claim result == saving_by(self, block)
 
   if @pack(block) is some(packed) { block.size - packed.size } else { 0 }
+}
+
+// The block's size less its real packed size.
+pub spec fn saving_by(coder: Coder, block: [u8]) -> Int {
+  require block.size <= block_size
+
+  if coder.pack(block) is some(packed) { block.size - packed.size } else { 0 }
+}
+
+pub spec fn Savings.are_of(self, block: [u8]) -> Bool {
+  block.size <= block_size
+    and @size == block.size
+    and @quick == saving_by(:quick, block)
+    and @thorough == saving_by(:thorough, block)
 }
 
 // What each coder saves on a block, or on several together.
@@ -34,6 +49,7 @@ pub data Savings { size: Size, quick: Size, thorough: Size }
 
 pub fn measure(block: [u8]) -> Savings {
   require block.size <= block_size
+  claim result.are_of(block)
 
   Savings {
     size: block.size,

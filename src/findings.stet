@@ -25,7 +25,7 @@ pub type Row { pub readonly size: Size, pub readonly sampled: Size, pub readonly
 pub data Findings { rows: List<Row>, total: Row }
 
 pub fn of(folders: [Folder], run: Survey) -> Findings {
-  proved require run.folders == folders
+  proved require identical(run.folders, folders)
   claim result.rows.size == folders.size
 
   // Each row has its own folder's files and samples, so it's unknown just if that has no sample.

@@ -61,7 +61,7 @@ pub type Survey {
 
   claim every method {
     @budget == old @budget
-      and @folders == old @folders
+      and identical(@folders, old @folders)
       and @groups.size == old @groups.size
       and every i, group in @groups { group.folder == (old @groups)[i].folder }
   }
@@ -119,7 +119,7 @@ pub spec fn blocks_of(requests: [Request]) -> [Block] { requests.map(request => 
 
 pub fn Survey.new(folders: [Folder], budget: Size, seed: Int) -> Survey {
   claim result.budget == budget and result.spent == 0
-  claim result.folders == folders and result.requested == [] and result.recorded == []
+  claim identical(result.folders, folders) and result.requested == [] and result.recorded == []
 
   all = groups.of(folders)
   Survey {
@@ -136,6 +136,7 @@ pub fn Survey.new(folders: [Folder], budget: Size, seed: Int) -> Survey {
 // recorded before the next call.
 pub fn Survey.next_round(edit self) -> List<Request> {
   claim @spent == old @spent + result.sum(request => request.block.size)
+  claim identical(@recorded, old @recorded)
   claim @requested == old @requested + blocks_of(result)
   claim every request in result { @has_group_for(request) }
 
