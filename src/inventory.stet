@@ -23,6 +23,8 @@ pub data Inventory {
   problems: List<io.Error>,  // for what couldn't be listed, and so is left out
 }
 
+pub fn Inventory.is_partial(self) -> Bool { @folders.any(folder => folder.is_partial) }
+
 // Lists the regular files, and follows no link. The files of a folder that's more than `depth`
 // levels down are counted with the folder above it at that level.
 pub fn list(drive: io.Folder, depth: Size?) -> Inventory {

@@ -15,19 +15,11 @@ const headings: List<Text> = [
 const alignments: List<Align> = [:right, :right, :right, :right, :left, :right, :right]
 
 pub fn text(drive: Inventory, found: Findings, budget: Size, units: Units) -> Text {
-  var lines: List<List<Text>> = [headings]
-  for i, row in found.rows {
-    folder = drive.folders[i]
-    lines.push(cells(row, "{folder.path}/", folder.is_partial, units))
-  }
+  claim result.starts_with(unicode.format_table(lines_for(drive, found, units), alignments))
 
   unknown_count = found.rows.count(row => row.outlook is none)
   unknown_size = drive.size - found.total.size
-  is_partial = drive.folders.any(folder => folder.is_partial)
-  total_name = if unknown_size > 0 { "total of known" } else { "total" }
-  lines.push(cells(found.total, total_name, is_partial, units))
-
-  var output = unicode.format_table(lines, alignments)
+  var output = unicode.format_table(lines_for(drive, found, units), alignments)
   output.add("\nRead {units.amount(found.total.sampled)} of {units.amount(drive.size)}, ")
   output.add("within a budget of {units.amount(budget)}.\n")
   if found.total.sampled < found.total.size {
@@ -39,14 +31,50 @@ pub fn text(drive: Inventory, found: Findings, budget: Size, units: Units) -> Te
     output.add("{unknown_count.with_noun("folder", "folders")} with no samples.\n")
   }
 
-  if is_partial {
+  if drive.is_partial() {
     output.add("A partial row leaves out files that couldn't be listed.\n")
   }
 
   output
 }
 
+fn lines_for(drive: Inventory, found: Findings, units: Units) -> List<List<Text>> {
+  claim result.size == found.rows.size + 2
+
+  // Each folder's line has its own row and its own name.
+  claim every i, row in found.rows {
+    drive.folders.get(i) is some(folder)
+      and is_line_for(result[i + 1], row, "{folder.path}/", folder.is_partial, units)
+  }
+
+  // The total is partial if any folder is, and is only called the total if it leaves out nothing.
+  claim is_line_for(
+    result[found.rows.size + 1],
+    found.total,
+    if found.total.size >= drive.size { "total" } else { "total of known" },
+    drive.folders.any(folder => folder.is_partial),
+    units,
+  )
+
+  var lines: List<List<Text>> = [headings]
+  for i, row in found.rows {
+    folder = drive.folders[i]
+    lines.push(cells(row, "{folder.path}/", folder.is_partial, units))
+  }
+
+  total_name = if found.total.size < drive.size { "total of known" } else { "total" }
+  lines.push(cells(found.total, total_name, drive.is_partial(), units))
+  lines
+}
+
 fn cells(row: Row, name: Str, is_partial: Bool, units: Units) -> List<Text> {
+  claim is_line_for(result, row, name, is_partial, units)
+
+  // Nothing is called exact that wasn't all listed and read.
+  claim if result[4] == "exact" or result[7] == "exact" {
+    row.sampled == row.size and not is_partial
+  }
+
   sizes: List<Text> = [units.cell(row.size), units.cell(row.sampled)]
   outlook = row.outlook else return sizes + ["unknown", "", "", "unknown", "", "", "-", name]
   advice = if outlook.coder is some(coder) { coder.name } else { "neither" }
@@ -56,8 +84,10 @@ fn cells(row: Row, name: Str, is_partial: Bool, units: Units) -> List<Text> {
     + [advice, name]
 }
 
-// A range is rounded outward, so that it still holds all that it did.
 fn saving_cells(row: Row, estimate: Estimate, is_partial: Bool, units: Units) -> List<Text> {
+  claim is_saving(result, row, estimate, is_partial, units)
+  claim if result[2] == "exact" { row.sampled == row.size and not is_partial }
+
   range = if is_partial {
     "partial"
   } else if row.sampled == row.size {
@@ -65,10 +95,21 @@ fn saving_cells(row: Row, estimate: Estimate, is_partial: Bool, units: Units) ->
   } else if units == :bytes {
     "{estimate.low}-{estimate.high}"
   } else {
-    "{100 * estimate.low / row.size}-{(100 * estimate.high).ceil_div(row.size)}%"
+    (low, high) = percent_range(estimate, row.size)
+    "{low}-{high}%"
   }
 
   [units.cell(estimate.likely), "{100 * estimate.likely / row.size}%", range]
+}
+
+fn percent_range(estimate: Estimate, size: Size) -> (Int, Int) {
+  require size > 0
+
+  // It's rounded outward, so it still holds all that it did, and by less than 1% at each end.
+  claim result.0 * size <= 100 * estimate.low < (result.0 + 1) * size
+  claim (result.1 - 1) * size < 100 * estimate.high <= result.1 * size
+
+  (100 * estimate.low / size, (100 * estimate.high).ceil_div(size))
 }
 
 fn Units.cell(self, size: Int) -> Text {
@@ -83,4 +124,44 @@ fn Units.amount(self, size: Int) -> Text {
     :rounded => @cell(size)
     :bytes => size.with_noun("byte", "bytes")
   }
+}
+
+// Whether the line has the row's figures, in the order of the headings.
+spec fn is_line_for(line: [Text], row: Row, name: [u8], is_partial: Bool, units: Units) -> Bool {
+  opaque
+  if line.size != 10 or line[9] != name { return false }
+  if not (is_size(line[0], row.size, units) and is_size(line[1], row.sampled, units)) {
+    return false
+  }
+
+  outlook = row.outlook else return line[2..9] == ["unknown", "", "", "unknown", "", "", "-"]
+  is_saving(line[2..5], row, outlook.quick, is_partial, units)
+    and is_saving(line[5..8], row, outlook.thorough, is_partial, units)
+    and line[8] == match outlook.coder {
+      some(:quick) => "quick"
+      some(:thorough) => "thorough"
+      none => "neither"
+    }
+}
+
+spec fn is_saving(
+  shown: [Text],
+  row: Row,
+  estimate: Estimate,
+  is_partial: Bool,
+  units: Units,
+) -> Bool {
+  [amount, percent, range] = shown else return false
+  if row.size == 0 or not is_size(amount, estimate.likely, units) { return false }
+  if percent != "{100 * estimate.likely / row.size}%" { return false }
+
+  if is_partial { return range == "partial" }
+  if row.sampled == row.size { return range == "exact" }
+  if units == :bytes { return range == "{estimate.low}-{estimate.high}" }
+  (low, high) = percent_range(estimate, row.size)
+  range == "{low}-{high}%"
+}
+
+spec fn is_size(shown: Text, size: Size, units: Units) -> Bool {
+  shown == if units == :bytes { "{size}" } else { printf.format_size(size, :decimal) }
 }
