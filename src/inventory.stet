@@ -28,6 +28,9 @@ pub fn Inventory.is_partial(self) -> Bool { @folders.any(folder => folder.is_par
 // Lists the regular files, and follows no link. The files of a folder that's more than `depth`
 // levels down are counted with the folder above it at that level.
 pub fn list(drive: io.Folder, depth: Size?) -> Inventory {
+  // So a budget of 100% covers every file that's listed.
+  claim if succeeds { result.size == size_of(result.folders) }
+
   var listing = Listing { depth }
   listing.add_folder(".")
   file_trees.walk_in(drive, entry => {
@@ -46,6 +49,7 @@ type Listing {
   size: Size = 0,
   problems: List<io.Error> = [],
 }
+  claim @size == size_of(@folders.values())
 
 fn Listing.visit(edit self, entry: WalkEntry, path: Str) {
   match entry.event {
@@ -85,15 +89,20 @@ fn Listing.add_problem(edit self, path: Str, take problem: io.Error) {
 
 // Leaves out the folders that only hold other folders, since those have rows of their own.
 fn Listing.finish(take self) -> Inventory {
+  claim result.size == size_of(result.folders)
+
   parents = Set.of(@folders.keys().filter(path => path != ".").map(path => "{parent_of(path)}"))
   var folders = List<Folder>()
-  for path, edit folder in @folders {
-    if folder.files.size > 0 or folder.is_partial or not parents.has(path) {
-      folders.push(replace(edit folder, Folder { path: "" }))
-    }
+  Listing { folders: by_path, size, problems, .. } = take self
+  all = by_path.into_list()
+  spec entries = all
+  for i, (path, folder) in take all {
+    invariant size_of(folders) == entries[..i].sum(entry => entry.1.size())
+
+    if folder.files.size > 0 or folder.is_partial or not parents.has(path) { folders.push(folder) }
   }
 
-  Inventory { folders, size: @size, problems: take @problems }
+  Inventory { folders, size, problems }
 }
 
 fn parent_of(path: Str) -> Str {

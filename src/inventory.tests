@@ -50,16 +50,24 @@ test "links and pipes add nothing" {
   expect listed().outline() == ".=1 a=2 a/b/c=3 z/y=4"
 }
 
-// Gives every file the same inode number, as files on different disks may have.
-type SameInodes {}
+// Changes what the disk says of its regular files.
+type Oddity =
+  | same_inodes          // as files on different disks may have
+  | vanishes(size: Int)  // the file of this size is gone when it's looked at
+  | turns_to_link(size: Int)
+  | is_huge(size: Int)
 
-SameInodes is FileInfo {
+Oddity is FileInfo {
   fn stat(self, at: system.At, follow: Bool) -> FileInfo.stat {
     found = FileInfo.stat(at, follow)
-    if found is :ok(file) and file.kind == :file {
-      :ok(Metadata { ..file, inode: 7 })
-    } else {
-      found
+    :ok(file) = found else return found
+    if file.kind != :file { return found }
+    match self {
+      :same_inodes => :ok(Metadata { ..file, inode: 7 })
+      :vanishes(size) if file.size == size => :failed(:missing)
+      :turns_to_link(size) if file.size == size => :ok(Metadata { ..file, kind: :link })
+      :is_huge(size) if file.size == size => :ok(Metadata { ..file, size: 1 << 56 })
+      else => found
     }
   }
 
@@ -85,8 +93,29 @@ test "files on different disks are both counted, even with one inode number" {
   Fs.files["disks/second/file"] = zeros(6)
   Fs.mount("disks/second/file")
   file_details.make_hard_link("disks/first/file", "disks/first/same")
-  with FileInfo = SameInodes {} {
+  with FileInfo = Oddity.same_inodes {
     expect list(io.Folder.open_to_read("disks"), none).outline() == "first=5 second=6"
+  }
+}
+
+test "files that have one name each are all counted, whatever their inode numbers" {
+  with FileInfo = Oddity.same_inodes { expect listed().outline() == ".=1 a=2 a/b/c=3 z/y=4" }
+}
+
+test "a file that goes while its folder is listed is left out, and is no problem" {
+  with FileInfo = each(Oddity.vanishes(3), Oddity.turns_to_link(3)) {
+    inventory = listed()
+    expect inventory.outline() == ".=1 a=2 a/b/c=0 z/y=4"
+    expect inventory.problems == [] and not inventory.is_partial()
+  }
+}
+
+test "a file that's too large to add up is a problem, and the rest go on" {
+  with FileInfo = Oddity.is_huge(4) {
+    inventory = listed()
+    expect inventory.outline() == ".=1 a=2 a/b/c=3 z/y=0"
+    expect inventory.problems == [io.Error { path: "z/y/x", reason: :too_large }]
+    expect inventory.folders.map(folder => folder.is_partial) == [false, false, false, true]
   }
 }
 
