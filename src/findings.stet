@@ -26,21 +26,12 @@ pub data Findings { rows: List<Row>, total: Row }
 
 pub fn of(folders: [Folder], run: Survey) -> Findings {
   proved require identical(run.folders, folders)
-  claim result.rows.size == folders.size
+  claim result.are_of(run)
 
-  // Each row has its own folder's files and samples, so it's unknown just if that has no sample.
-  claim every i, row in result.rows {
-    row.size == folders[i].size()
-      and row.shows(
-        measured_in(run.recorded, i, :size),
-        measured_in(run.recorded, i, :quick),
-        measured_in(run.recorded, i, :thorough),
-      )
+  // If every folder was read whole, so was the total, and it leaves out nothing.
+  claim if every i, folder in folders { measured_in(run.recorded, i, :size) == folder.size() } {
+    result.total.size == inventory.size_of(folders) and result.total.sampled == result.total.size
   }
-
-  // The total has every sample, and all of the folders but the unknown ones.
-  claim result.total.size == result.rows.sum(row => if row.outlook is none { 0 } else { row.size })
-  claim result.total.shows(run.measured(:size), run.measured(:quick), run.measured(:thorough))
 
   kind_totals = total_by_kind(run)
   var sums = List.filled(folders.size, Sum {})
@@ -69,6 +60,22 @@ pub fn of(folders: [Folder], run: Survey) -> Findings {
   }
 
   Findings { rows: sums.map(sum => sum.row()), total: total.row() }
+}
+
+// Each row has its own folder's files and samples, so it's unknown just if that has no sample. The
+// total has every sample, and all of the folders but the unknown ones.
+pub spec fn Findings.are_of(self, run: Survey) -> Bool {
+  @rows.size == run.folders.size
+    and (every i, row in @rows {
+      row.size == run.folders[i].size()
+        and row.shows(
+          measured_in(run.recorded, i, :size),
+          measured_in(run.recorded, i, :quick),
+          measured_in(run.recorded, i, :thorough),
+        )
+    })
+    and @total.size == @rows.sum(row => if row.outlook is none { 0 } else { row.size })
+    and @total.shows(run.measured(:size), run.measured(:quick), run.measured(:thorough))
 }
 
 // Whether the row is true to samples of this size, on which the coders saved these amounts. If it

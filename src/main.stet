@@ -37,7 +37,39 @@ fn main() -> u8 {
 fn estimate(options: Options) -> u8 {
   claim sampling.run.calls.size <= 1
   claim before sampling.run(_, _, limit, _) {
-    last budget.in_bytes(options.budget, _) returned given and limit == given
+    last inventory.list returned listed
+      and last budget.in_bytes(options.budget, listed.size) returned given
+      and limit == given
+  }
+
+  // What's printed is the report on that survey, of all the folders that were listed.
+  claim if succeeds { Stdout.write.calls.size == 1 }
+  claim before Stdout.write(printed) { last report.text returned text and printed == text.bytes }
+  claim before report.text(drive, found, limit, _) {
+    last inventory.list returned listed
+      and identical(drive, listed)
+      and last sampling.run returned sampled
+      and sampled.survey.budget == limit
+      and identical(sampled.survey.folders, listed.folders)
+      and found.are_of(sampled.survey)
+  }
+
+  // If the budget covers everything and it can all be read, each row and the total are read whole.
+  claim before report.text(drive, found, limit, _) {
+    last sampling.run returned sampled
+      and if limit >= drive.size and sampled.problems.is_empty() {
+        found.total.size == drive.size
+          and found.total.sampled == drive.size
+          and every row in found.rows { row.sampled == row.size }
+      }
+  }
+
+  // Each problem has a line, and the exit code is 0 just if there are none.
+  claim if succeeds {
+    last inventory.list returned listed
+      and last sampling.run returned sampled
+      and Log.line.calls.size == listed.problems.size + sampled.problems.size
+      and result == if listed.problems.is_empty() and sampled.problems.is_empty() { 0 } else { 1 }
   }
 
   drive = io.Folder.open_to_read(options.drive.path())

@@ -6,7 +6,7 @@ import system { Disk, Fs }
 import ./coders { Savings }
 import ./groups { Block, is_whole_drive }
 import ./inventory { File, Folder }
-import ./survey { Outcome, Request, Survey, blocks_of }
+import ./survey { Outcome, Request, Survey, blocks_of, measured_in }
 
 // `problems` has the first failure of each file that couldn't be read.
 pub data Sampled { survey: Survey, problems: List<io.Error> }
@@ -34,6 +34,13 @@ pub fn run(drive: io.Folder, folders: [Folder], budget: Size, seed: Int) -> Samp
 
   // A file is named if a block of it couldn't be read, and otherwise there are no problems.
   claim are_named(result.survey.recorded, folders, result.problems)
+
+  // So a budget that covers everything measures all of each folder, unless there's a problem.
+  claim if budget >= inventory.size_of(folders) and result.problems.is_empty() {
+    every i, folder in folders {
+      measured_in(result.survey.recorded, i, :size) == folder.size()
+    }
+  }
 
   var plan = Survey.new(folders, budget, seed), problems = Problems()
   loop {
@@ -72,12 +79,17 @@ pub fn run(drive: io.Folder, folders: [Folder], budget: Size, seed: Int) -> Samp
     prove plan.recorded_blocks() == earlier.map(outcome => outcome.block) + blocks_of(round)
   }
 
+  proof if problems.size == 0 { survey.all_is_measured(plan.recorded, plan.requested) }
   Sampled { survey: plan, problems: problems.values() }
 }
 
 fn measure_all(drive: io.Folder, folders: [Folder], round: [Request]) -> List<Reading> {
   claim if succeeds { were_read(blocks_of(round)) }
   claim result.size == round.size
+  claim every i, reading in result {
+    if reading is :measured(savings) { savings.size == round[i].block.size }
+  }
+
   claim every i, reading in result {
     file_of(round[i].block, folders) is some(file) and reading.is_of(round[i].block, drive, file)
   }

@@ -19,6 +19,11 @@ pub data Request { group: Size, block: Block }
 // `savings` is none if the block couldn't be read.
 pub data Outcome { block: Block, savings: Savings? }
 
+// Whether the block was measured whole, if it was at all.
+spec fn is_all_of(savings: Savings?, block: Block) -> Bool {
+  (savings?.size else block.size) == block.size
+}
+
 pub type Survey {
   pub readonly budget: Size,
   pub readonly spent: Size = 0,  // the size of all the blocks that have been requested
@@ -59,6 +64,8 @@ pub type Survey {
       == measured_in(@recorded, folder, figure)
   }
 
+  claim every outcome in @recorded { is_all_of(outcome.savings, outcome.block) }
+
   claim every method {
     @budget == old @budget
       and identical(@folders, old @folders)
@@ -85,6 +92,22 @@ pub spec fn measured_in(outcomes: [Outcome], folder: Int, figure: Figure) -> Int
       0
     }
   })
+}
+
+// If each of the blocks has one outcome, and was read whole, the samples add up to the blocks.
+pub proof fn all_is_measured(outcomes: [Outcome], blocks: [Block]) {
+  require is_permutation(outcomes.map(outcome => outcome.block), blocks)
+  require every outcome in outcomes {
+    outcome.savings is some(savings) and savings.size == outcome.block.size
+  }
+
+  claim every folder: Int {
+    measured_in(outcomes, folder, :size) == size_in_folder(blocks, folder)
+  } by {
+    recorded = outcomes.map(outcome => outcome.block)
+    prove measured_in(outcomes, folder, :size) == size_in_folder(recorded, folder)
+    permutation_sum(recorded, blocks, block => if block.folder == folder { block.size } else { 0 })
+  }
 }
 
 // The same, over all of the folders.
@@ -155,7 +178,7 @@ pub fn Survey.next_round(edit self) -> List<Request> {
 
 // `savings` is none if the block couldn't be read.
 pub fn Survey.record(edit self, request: Request, savings: Savings?) {
-  proved require @has_group_for(request)
+  proved require @has_group_for(request) and is_all_of(savings, request.block)
   claim @spent == old @spent and @requested == old @requested
   claim @recorded == old @recorded + [Outcome { block: request.block, savings }]
 
