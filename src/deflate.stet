@@ -29,10 +29,26 @@ data Codes { literals: [CodeLength; literal_symbols], distances: [CodeLength; di
 const fixed_codes = make_fixed_codes()
 const length_tokens = List.filled_by(max_length - min_length + 1, i => length_token(min_length + i))
 
-// Returns the stream, or none if it wouldn't be shorter than the block. The repeats have to be in
-// order, and mustn't overlap.
+// Whether the `length` bytes at `at` are in the block, and the same as those `distance` earlier.
+pub spec fn is_repeat(block: [u8], at: Int, length: Int, distance: Int) -> Bool {
+  1 <= distance <= at
+    and at + length <= block.size
+    and every i in at..at + length { block[i] == block[i - distance] }
+}
+
+// Whether the repeats are real, are in order, don't overlap, and are all before `end`.
+pub spec fn are_repeats(block: [u8], repeats: [Repeat], end: Int) -> Bool {
+  every i, repeat in repeats {
+    is_repeat(block, repeat.at, repeat.length, repeat.distance)
+      and repeat.at + repeat.length
+        <= if i + 1 < repeats.size { Int(repeats[i + 1].at) } else { end }
+  }
+}
+
+// Returns the stream, or none if it wouldn't be shorter than the block.
 pub fn encode(block: [u8], repeats: [Repeat]) -> List<u8>? {
   require block.size <= max_block_size
+  proved require are_repeats(block, repeats, block.size)
   claim if result is some(stream) { stream.size < block.size }
 
   (counts, extra_bits) = count_symbols(block, repeats)
