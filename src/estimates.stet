@@ -22,6 +22,7 @@ pub type Tally {
   pub readonly total: Savings = Savings.zero(),
   pub readonly lost: Size = 0,
   lost_count: Size = 0,
+  lost_squares: F64 = 0.0,
   size_squares: F64 = 0.0,
   moments: [Moments; 2] = [Moments {}; 2],  // for each coder
 }
@@ -52,6 +53,7 @@ pub fn Tally.add(edit self, sample: Savings) {
 pub fn Tally.add_lost(edit self, size: Size) {
   @lost += size
   @lost_count += 1
+  @lost_squares += F64(size).powi(2)
 }
 
 // The sum of the squares of how far each sample is from the share of them all, where 1 is the
@@ -63,6 +65,17 @@ fn Tally.scatter(self, coder: Coder) -> F64 {
 
   // Rounding can take the sum just below 0.
   max(squares - 2.0 * share * products + share * share * @size_squares, 0.0) / mean_size.powi(2)
+}
+
+// The variance of how many of the group's untried bytes can be read. It's 0 until a block is lost.
+fn Tally.readable_variance(self, size: Size, block_count: Size) -> F64 {
+  tried = F64(@total.size + @lost)
+  tries = @samples + @lost_count
+  if tries >= block_count { return 0.0 }
+
+  share = F64(@total.size) / tried
+  scatter = @size_squares * (1.0 - share).powi(2) + @lost_squares * share.powi(2)
+  ((F64(size) - tried) / tried).powi(2) * scatter * F64(block_count) / F64(block_count - tries)
 }
 
 // How much the results vary from block to block, with an allowance for what few samples can miss.
@@ -114,9 +127,10 @@ pub fn Tally.forecast(
   }
 
   // What can't be read is guessed to save nothing, though it might save everything. As much of the
-  // untried part is taken to be unreadable as of the part that was tried.
+  // untried part is taken to be unreadable as of the part that was tried, give or take by chance.
   readable = F64(unread - @lost) * F64(@total.size) / F64(@total.size + @lost)
   unreadable = F64(unread) - readable
+  readable_variance = @readable_variance(size, block_count)
 
   samples = F64(@samples)
   share = @total.share(coder)
@@ -135,9 +149,13 @@ pub fn Tally.forecast(
   Forecast {
     ..known,
     guess: share * readable,
-    below: Spread { variance: scale * (scatter + doubt * share.powi(2)), slack: lean * share },
+    below: Spread {
+      variance: scale * (scatter + doubt * share.powi(2)) + readable_variance * share.powi(2),
+      slack: lean * share,
+    },
     above: Spread {
-      variance: scale * (scatter + doubt * (1.0 - share).powi(2)),
+      variance: scale * (scatter + doubt * (1.0 - share).powi(2))
+        + readable_variance * (1.0 - share).powi(2),
       slack: lean * (1.0 - share) + unreadable,
     },
   }

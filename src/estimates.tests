@@ -63,3 +63,15 @@ test "what can't be read is guessed to save nothing, and may save everything" {
   expect tally.out_of(4).estimate() == Estimate { low: 1800, likely: 1800, high: 2800 }
   expect tally.out_of(8).estimate().likely == 3600
 }
+
+test "the range allows for chance in how much can't be read" {
+  var tally = tally_of(List.filled(100, 500))
+  for _ in 0..100 { tally.add_lost(1000) }
+
+  // Half of the untried 10 MB is taken to be readable, and 2.25 deviations of that are 803 kB.
+  // Those would save 402 kB, which combines with 80 kB for the doubt to give 410 kB.
+  estimate = tally.out_of(10_200).estimate()
+  expect estimate.likely == 2_550_000
+  expect (estimate.likely - estimate.low) / 1000 == 409
+  expect (estimate.high - estimate.likely - 5_100_000) / 1000 == 409
+}

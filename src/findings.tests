@@ -18,14 +18,15 @@ fn findings_for(drive: Drive, budget: Size, seed: Int = 1) -> Findings {
   of(drive.folders, drive.survey(budget, seed).0)
 }
 
-// What the thorough coder really saves in each folder.
-fn truths_of(drive: Drive) -> List<Int> {
+// What the coder really saves in each folder, if blocks that can't be read save this percentage.
+fn truths_of(drive: Drive, coder: Coder = :thorough, unreadable_percent: Int = 0) -> List<Int> {
   var truths = List.filled(drive.folders.size, 0)
   for i, folder in drive.folders {
     for position, file in folder.files {
       for at in 0..file.size by 65536 {
         block = Block { folder: i, file: position, at, size: min(file.size - at, 65536) }
-        truths[i] += drive.savings(block)?.thorough else 0
+        truths[i] += drive.savings(block).map(savings => savings.by(coder))
+          else (block.size * unreadable_percent / 100)
       }
     }
   }
@@ -45,8 +46,10 @@ fn drive_like(mix: Mix, folders: Int, files: Size) -> Drive {
   drive
 }
 
-fn Row.covers(self, truth: Int) -> Bool {
-  @outlook is some(outlook) and outlook.thorough.low <= truth <= outlook.thorough.high
+fn Row.covers(self, truth: Int, coder: Coder = :thorough) -> Bool {
+  outlook = @outlook else return false
+  estimate = if coder == :quick { outlook.quick } else { outlook.thorough }
+  estimate.low <= truth <= estimate.high
 }
 
 const readable_mixes: List<Mix> = [:steady, :half, :rare, :by_file]
@@ -107,27 +110,41 @@ test "a group with no samples is guessed from its own kind" {
     == Estimate { low: 32_768, likely: 33_268, high: 35_768 }
 }
 
+// Surveys the drive 200 times. Each coder's ranges have to hold 19 times in 20, both in the rows
+// and in the total, whichever of these percentages the unreadable blocks would save.
+fn expect_honest_ranges(drive: Drive, percent: Int, unreadable_percents: [Int]) {
+  reports = List.filled_by(200, seed => findings_for(drive, drive.size() * percent / 100, seed))
+  for coder in Coder.all {
+    for unreadable_percent in unreadable_percents {
+      truths = truths_of(drive, coder, unreadable_percent)
+      var rows = 0, missed_rows = 0, missed_totals = 0
+      for found in reports {
+        var total = 0
+        for i, row in found.rows {
+          if row.outlook is none { continue }
+          rows += 1
+          missed_rows += Int(not row.covers(truths[i], coder))
+          total += truths[i]
+        }
+
+        missed_totals += Int(not found.total.covers(total, coder))
+      }
+
+      expect 20 * missed_rows <= rows and 20 * missed_totals <= reports.size
+    }
+  }
+}
+
 test "the ranges hold the truth at least 19 times in 20" {
   set_time_limit(120s)
   (folders, files, percent) = each((1, 2000, 2), (1, 200, 30), (20, 100, 5), (300, 20, 20))
-  drive = drive_like(each(readable_mixes), folders, files)
-  truths = truths_of(drive)
-  var rows = 0, missed_rows = 0, missed_totals = 0
-  runs = 200
-  for seed in 0..runs {
-    found = findings_for(drive, drive.size() * percent / 100, seed)
-    var total = 0
-    for i, row in found.rows {
-      if row.outlook is none { continue }
-      rows += 1
-      missed_rows += Int(not row.covers(truths[i]))
-      total += truths[i]
-    }
+  expect_honest_ranges(drive_like(each(readable_mixes), folders, files), percent, [0])
+}
 
-    missed_totals += Int(not found.total.covers(total))
-  }
-
-  expect 20 * missed_rows <= rows and 20 * missed_totals <= runs
+test "the ranges hold when some files can't be read, whatever those would save" {
+  set_time_limit(120s)
+  (folders, files, percent) = each((1, 2000, 2), (1, 200, 30), (20, 100, 5), (300, 20, 20))
+  expect_honest_ranges(drive_like(:patchy, folders, files), percent, [0, 100])
 }
 
 // Chance errors nearly vanish over this many groups, and what's left is the lean of the sampling.

@@ -11,6 +11,7 @@ pub type Mix =
   | half     // half of the blocks vanish, and the others don't shrink
   | rare     // the same, but only one in ten vanishes
   | by_file  // each file has a share of its own
+  | patchy   // like steady, but one file in three can't be read
   | unreadable
 
 pub data Drive { folders: List<Folder> = [], mixes: List<Mix> = [] }
@@ -27,7 +28,8 @@ pub fn Drive.savings(self, block: Block) -> Savings? {
   var of_file = random.stream(block.folder, block.file)
   var of_block = random.stream(of_file.next(), block.at)
   percent = match @mixes[block.folder] {
-    :steady => 3 * u64(block.size).bit_width() + of_block.below(15)
+    :patchy if of_file.below(3) == 0 => return none
+    :steady | :patchy => 3 * u64(block.size).bit_width() + of_block.below(15)
     :half => 100 * of_block.below(2)
     :rare => 100 * Int(of_block.below(10) == 0)
     :by_file => of_file.below(101)
