@@ -44,6 +44,18 @@ test "the range is wider if results vary, and narrower with more samples" {
   expect varied.out_of(9999).estimate().width() > 2 * longer.out_of(9999).estimate().width()
 }
 
+test "a group counts as varied if either coder's results vary" {
+  var steady = Tally {}, only_quick = Tally {}, only_thorough = Tally {}
+  for i in 0..100 {
+    steady.add(Savings { size: 1000, quick: 500, thorough: 500 })
+    only_quick.add(Savings { size: 1000, quick: i % 2 * 1000, thorough: 500 })
+    only_thorough.add(Savings { size: 1000, quick: 500, thorough: i % 2 * 1000 })
+  }
+
+  expect only_quick.variance() == only_thorough.variance()
+  expect only_quick.variance() > 10.0 * steady.variance()
+}
+
 test "a group with no samples could save anything, however many there are" {
   var sum = Forecast {}
   for _ in 0..100 { sum.add(Tally {}.out_of(1)) }

@@ -103,11 +103,12 @@ test "a group with no samples is guessed from its own kind" {
 
   var run = Survey.new(drive.folders, block_size, 1)
   for request in run.next_round() {
-    run.record(request, Savings { size: block_size, quick: 0, thorough: 32_768 })
+    run.record(request, Savings { size: block_size, quick: 16_384, thorough: 32_768 })
   }
 
-  expect of(drive.folders, run).total.outlook?.thorough
-    == Estimate { low: 32_768, likely: 33_268, high: 35_768 }
+  outlook = of(drive.folders, run).total.outlook
+  expect outlook?.quick == Estimate { low: 16_384, likely: 16_634, high: 19_384 }
+  expect outlook?.thorough == Estimate { low: 32_768, likely: 33_268, high: 35_768 }
 }
 
 // Surveys the drive 200 times. Each coder's ranges have to hold 19 times in 20, both in the rows

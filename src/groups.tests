@@ -14,6 +14,15 @@ test "blocks are grouped by folder, kind and size" {
     == [(0, :text, 85_536, 2), (0, :text, 10, 1), (0, :photo, 30_000, 1), (1, :text, 196_608, 3)]
 }
 
+test size_band {
+  1024   => 0
+  1025   => 1
+  4096   => 1
+  4097   => 2
+  16_384 => 2
+  16_385 => 3
+}
+
 test "drawing everything gives each block once" (files: List<(Bool, FileSize)>, seed: u32) {
   folder = folder_of(files.map(((is_text, size)) => (if is_text { "a.txt" } else { "a" }, size)))
   var expected = List<(Int, Int, Int)>()

@@ -31,6 +31,9 @@ pub fn list(drive: io.Folder, depth: Size?) -> Inventory {
   // So a budget of 100% covers every file that's listed.
   claim if succeeds { result.size == size_of(result.folders) }
 
+  // Whatever can't be listed leaves a partial folder, so the total isn't called exact.
+  claim if succeeds { result.is_partial() == not result.problems.is_empty() }
+
   var listing = Listing { depth }
   listing.add_folder(".")
   file_trees.walk_in(drive, entry => {
@@ -50,6 +53,7 @@ type Listing {
   problems: List<io.Error> = [],
 }
   claim @size == size_of(@folders.values())
+  claim @folders.values().any(folder => folder.is_partial) == not @problems.is_empty()
 
 fn Listing.visit(edit self, entry: WalkEntry, path: Str) {
   match entry.event {
@@ -90,6 +94,7 @@ fn Listing.add_problem(edit self, path: Str, take problem: io.Error) {
 // Leaves out the folders that only hold other folders, since those have rows of their own.
 fn Listing.finish(take self) -> Inventory {
   claim result.size == size_of(result.folders)
+  claim result.is_partial() == not result.problems.is_empty()
 
   parents = Set.of(@folders.keys().filter(path => path != ".").map(path => "{parent_of(path)}"))
   var folders = List<Folder>()
@@ -98,6 +103,7 @@ fn Listing.finish(take self) -> Inventory {
   spec entries = all
   for i, (path, folder) in take all {
     invariant size_of(folders) == entries[..i].sum(entry => entry.1.size())
+    invariant folders.any(kept => kept.is_partial) == entries[..i].any(entry => entry.1.is_partial)
 
     if folder.files.size > 0 or folder.is_partial or not parents.has(path) { folders.push(folder) }
   }

@@ -35,6 +35,12 @@ test "each file is in its own folder, and a folder of folders is left out" {
     == [File { path: "a/b/c/none", size: 0 }, File { path: "a/b/c/two", size: 3 }]
 }
 
+test "hidden files and folders are counted" {
+  Fs.files["drive/.hidden"] = zeros(10)
+  Fs.files["drive/.git/config"] = zeros(20)
+  expect listed().outline() == ".=11 .git=20 a=2 a/b/c=3 z/y=4"
+}
+
 test "deeper folders are counted with the one above" {
   expect listed(depth: 0).outline() == ".=10"
   expect listed(depth: 1).outline() == ".=1 a=5 z=4"
@@ -125,6 +131,14 @@ test "a folder that can't be listed is a problem, and the rest go on" {
   expect inventory.outline() == ".=1 a=0 z/y=4"
   expect inventory.problems == [io.Error { path: "a", reason: :denied }]
   expect inventory.folders.map(folder => folder.is_partial) == [false, true, false]
+}
+
+test "a folder of folders keeps its row if a file in it can't be listed" {
+  Fs.files["drive/z/secret"] = zeros(9)
+  Fs.denied = ["drive/z/secret"]
+  inventory = listed()
+  expect inventory.outline() == ".=1 a=2 a/b/c=3 z=0 z/y=4"
+  expect inventory.folders.map(folder => folder.is_partial) == [false, false, false, true, false]
 }
 
 test "a problem marks the row that would have had its files" {

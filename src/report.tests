@@ -28,6 +28,20 @@ test "a report has estimated, exact and unknown rows" {
     """
 }
 
+test "an empty folder is unknown, but the total leaves out none of its bytes" {
+  var drive = Drive {}
+  drive.add(:steady, [500])
+  drive.add(:steady, [0])
+  lines = report_on(drive, 500, :bytes).lines()
+  expect lines[2].words().list() == ["0", "0", "unknown", "unknown", "-", "1/"]
+  expect lines[3].ends_with("  total")
+  expect lines[4..] == ["", "Read 500 bytes of 500 bytes, within a budget of 500 bytes."]
+
+  drive.add(:unreadable, [7])
+  expect report_on(drive, 507, :bytes)
+    .ends_with("The total leaves out 7 bytes in 2 folders with no samples.\n")
+}
+
 test "in bytes, nothing is rounded" {
   lines = report_on(three_folders(), 20_000_000, :bytes).lines()
   expect lines[1].words().list()[..5]

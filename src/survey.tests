@@ -47,6 +47,16 @@ test "of two groups that vary alike, the larger gets more samples" {
   expect samples[1] > 6 * samples[0]
 }
 
+// A sample that costs a sixteenth as much should be taken four times as often.
+test "of two groups that are alike, the one with shorter blocks gets more samples" {
+  var drive = Drive {}
+  drive.add(:half, [2000 * block_size])
+  drive.add(:half, List.filled(16 * 2000, block_size / 16))
+  (_, requests) = drive.survey(200 * block_size)
+  long = requests.count(request => request.block.folder == 0)
+  expect 3 * long < requests.size - long < 5 * long
+}
+
 test "a small folder gets a sample, even beside a huge one" {
   expect samples_of([(:half, 1), (:half, 1_000_000), (:half, 2)], 10) == [1, 8, 1]
 }
