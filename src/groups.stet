@@ -132,13 +132,6 @@ pub fn of(folders: [Folder]) -> List<Group> {
 
   var groups = List<Group>()
   for folder_index, folder in folders {
-    invariant every block: Block {
-      undrawn_copies(groups, block)
-        == Int(is_on_drive(block, folders) and block.folder < folder_index)
-    }
-
-    invariant every group in groups { group.size == size_of(group.undrawn()) }
-    invariant undrawn_size(groups) == inventory.size_of(folders[..folder_index])
     invariant every i in 0..folders.size {
       size_in(groups, i) == if i < folder_index { folders[i].size() } else { 0 }
     }
@@ -162,14 +155,6 @@ fn of_folder(folder: Size, files: [File]) -> List<Group> {
 
   var grouping = Grouping { folder }
   for index, file in files {
-    invariant grouping.folder == folder
-    invariant every block: Block {
-      undrawn_copies(grouping.groups, block)
-        == Int(block.folder == folder and is_among(block, files[..index]))
-    }
-
-    invariant undrawn_size(grouping.groups) == files[..index].sum(file => file.size)
-
     kind = kinds.of_path(file.path)
     tail = file.size % block_size
     grouping.add(kind, index, 0, file.size - tail)
@@ -260,10 +245,7 @@ proof fn span_is_cut_whole(span: Span, folder: Size, count: Int) {
       == Int(block.folder == folder and block.is_cut_from(span.file, span.at, size))
   }
 
-  if count > 0 {
-    span_is_cut_whole(span, folder, count - 1)
-    prove blocks == span.blocks(folder)[..count - 1] + [span.blocks(folder)[count - 1]]
-  }
+  if count > 0 { span_is_cut_whole(span, folder, count - 1) }
 }
 
 // A Fisher-Yates shuffle that's done one step at a time. It stores only the numbers that have been

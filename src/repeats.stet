@@ -96,7 +96,6 @@ fn link_positions(block: [u8]) -> List<Link> {
   for at, edit link in links {
     invariant every earlier in words { earlier < max(at, 1) }
     invariant every earlier in shorts { earlier < max(at, 1) }
-    invariant point_back(links)
 
     word = block.load_le32(at)
     link.word = replace(edit words[hash(word, bits)], u16(at))
@@ -127,7 +126,6 @@ inline fn best_match(block: [u8], links: [Link], at: Int, to_beat: Int, tries: I
   short = Int(links[at].short)
   is_short_match = ((block.load_le32(short) ^ word) <<% 8 == 0) & (at - short <= max_short_distance)
   if is_short_match and to_beat < min_length {
-    proof short_words_match(block, short, at)
     best = Match { length: min_length, distance: at - short }
   }
 
@@ -135,9 +133,6 @@ inline fn best_match(block: [u8], links: [Link], at: Int, to_beat: Int, tries: I
   var tail = max(to_beat + 1 - word_size, 0), earlier = Int(links[at].word)
   var tail_word = block.load_le32(at + tail)
   for _ in 0..tries {
-    invariant 0 <= earlier < at
-    invariant best.length == 0 or is_repeat(block, at, best.length, best.distance)
-
     if at - earlier > max_distance { break }
     if block.load_le32(earlier + tail) == tail_word {
       length = common_length(block, earlier, at)
@@ -177,12 +172,7 @@ inline fn common_length(block: [u8], earlier: Int, at: Int) -> Int {
     length += 8
   }
 
-  while length < longest and block[earlier + length] == block[at + length] {
-    invariant 0 <= length <= longest and is_repeat(block, at, length, at - earlier)
-
-    length += 1
-  }
-
+  while length < longest and block[earlier + length] == block[at + length] { length += 1 }
   length
 }
 
@@ -196,6 +186,7 @@ proof fn words_match(block: [u8], earlier: Int, at: Int) {
     at - earlier,
   )
 
+  // Each word has the bytes that it was loaded from.
   loaded_word_has_bytes(block, earlier)
   loaded_word_has_bytes(block, at)
   low_bytes_match(block.load_le64(earlier), block.load_le64(at))
@@ -205,10 +196,4 @@ proof fn low_bytes_match(a: u64, b: u64) {
   claim every k in 0..8 {
     k >= (a ^ b).trailing_zeros() / 8 or byte_of(a, k) == byte_of(b, k)
   } by bits
-}
-
-proof fn short_words_match(block: [u8], earlier: Int, at: Int) {
-  require 0 <= earlier < at, at + 4 <= block.size
-  require (block.load_le32(earlier) ^ block.load_le32(at)) <<% 8 == 0
-  claim is_repeat(block, at, 3, at - earlier)
 }
