@@ -1,5 +1,7 @@
 // Puts a drive's blocks into groups, and draws from a group at random.
 
+part proofs/groups
+
 import random { Rng }
 import ./coders { block_size }
 import ./inventory { File, Folder }
@@ -35,89 +37,11 @@ pub spec fn Group.undrawn(self) -> [Block] {
 // A stretch of a file. The group's blocks are numbered, and `first_block` is the first one here.
 data Span { file: Size, at: Size, size: Size, first_block: Size }
 
-spec fn Span.block_count(self) -> Int { @size.ceil_div(block_size) }
-
-spec fn Span.blocks(self, folder: Size) -> [Block] {
-  require @at + @size <= 1 << 56
-
-  range_list(0, @block_count()).map(i => {
-    Block {
-      folder,
-      file: @file,
-      at: @at + i * block_size,
-      size: min(@size - i * block_size, block_size),
-    }
-  })
-}
-
-spec fn Span.is_in(self, blocks: [Block]) -> Bool {
-  @first_block + @block_count() <= blocks.size
-    and every number in @first_block..@first_block + @block_count() {
-      skipped = (number - @first_block) * block_size
-      blocks[number].file == @file
-        and blocks[number].at == @at + skipped
-        and blocks[number].size == min(@size - skipped, block_size)
-    }
-}
-
-// Whether the spans take the numbers below `count` in turn, with no gap.
-spec fn are_numbered(spans: [Span], count: Int) -> Bool {
-  if spans.size == 0 { return count == 0 }
-  spans[0].first_block == 0 and every i, span in spans {
-    span.first_block + span.block_count()
-      == if i + 1 < spans.size { spans[i + 1].first_block } else { count }
-  }
-}
-
 table size_band(size: BlockSize) -> Int {
   1..=1024     => 0
   1025..=4096  => 1
   4097..=16384 => 2
   else         => 3
-}
-
-// Whether this is one of the pieces that a file is cut into, at each 64 KiB from its start.
-pub spec fn is_on_drive(block: Block, folders: [Folder]) -> Bool {
-  folders.get(block.folder) is some(folder) and is_among(block, folder.files)
-}
-
-pub spec fn is_among(block: Block, files: [File]) -> Bool {
-  files.get(block.file) is some(file)
-    and block.at % 65_536 == 0
-    and block.size == min(file.size - block.at, 65_536)
-}
-
-// The number of times that the block is still to be drawn.
-pub spec fn undrawn_copies(groups: [Group], block: Block) -> Int {
-  groups.sum(group => group.undrawn().count_of(block))
-}
-
-pub spec fn undrawn_size(groups: [Group]) -> Int { groups.sum(group => size_of(group.undrawn())) }
-
-pub spec fn size_of(blocks: [Block]) -> Int { blocks.sum(block => block.size) }
-
-pub spec fn undrawn_size_in(groups: [Group], folder: Int) -> Int {
-  groups.sum(group => if group.folder == folder { size_of(group.undrawn()) } else { 0 })
-}
-
-pub proof fn nothing_is_left(groups: [Group]) {
-  require every group in groups { group.undrawn().is_empty() }
-  claim every block: Block { undrawn_copies(groups, block) == 0 }
-  claim every folder: Int { undrawn_size_in(groups, folder) == 0 }
-}
-
-pub spec fn size_in_folder(blocks: [Block], folder: Int) -> Int {
-  blocks.sum(block => if block.folder == folder { block.size } else { 0 })
-}
-
-// Whether these are the drive's blocks, each just once, so that they add up to each folder's size.
-pub spec fn is_whole_drive(blocks: [Block], folders: [Folder]) -> Bool {
-  (every block: Block { blocks.count_of(block) == Int(is_on_drive(block, folders)) })
-    and every i, folder in folders { size_in_folder(blocks, i) == folder.size() }
-}
-
-pub spec fn size_in(groups: [Group], folder: Int) -> Int {
-  groups.sum(group => if group.folder == folder { group.size } else { 0 })
 }
 
 pub fn of(folders: [Folder]) -> List<Group> {
@@ -186,13 +110,6 @@ fn Grouping.add(edit self, kind: Kind, file: Size, at: Size, size: Size) {
   @groups[position].add(file, at, size)
 }
 
-spec fn Block.is_cut_from(self, file: Int, at: Int, size: Int) -> Bool {
-  @file == file
-    and @at >= at
-    and (@at - at) % block_size == 0
-    and @size == min(at + size - @at, block_size)
-}
-
 fn Group.add(edit self, file: Size, at: Size, size: Size) {
   proved require at + size <= 1 << 56
   claim @folder == old @folder and @size == old @size + size
@@ -232,22 +149,6 @@ pub fn Group.draw(edit self, edit rng: Rng) -> Block? {
   Block { folder: @folder, file: span.file, at: span.at + skipped, size }
 }
 
-// A span's first `count` blocks cover its first bytes, with no gap and no overlap.
-proof fn span_is_cut_whole(span: Span, folder: Size, count: Int) {
-  spec blocks = span.blocks(folder)[..count]
-  spec size = min(count * block_size, span.size)
-
-  require span.at + span.size <= 1 << 56, 0 <= count <= span.block_count()
-
-  claim size_of(blocks) == size
-  claim every block: Block {
-    blocks.count_of(block)
-      == Int(block.folder == folder and block.is_cut_from(span.file, span.at, size))
-  }
-
-  if count > 0 { span_is_cut_whole(span, folder, count - 1) }
-}
-
 // A Fisher-Yates shuffle that's done one step at a time. It stores only the numbers that have been
 // moved, so its memory depends on the draws and not on the size of the drive.
 type Deck { drawn: Size = 0, moved: Map<Int, Int> = Map() }
@@ -280,4 +181,43 @@ fn Deck.draw(edit self, count: Size, edit rng: Rng) -> Int? {
   @drawn += 1
   prove [number] + @left(count) == swapped
   number
+}
+
+// Whether this is one of the pieces that a file is cut into, at each 64 KiB from its start.
+pub spec fn is_on_drive(block: Block, folders: [Folder]) -> Bool {
+  folders.get(block.folder) is some(folder) and is_among(block, folder.files)
+}
+
+spec fn is_among(block: Block, files: [File]) -> Bool {
+  files.get(block.file) is some(file)
+    and block.at % 65_536 == 0
+    and block.size == min(file.size - block.at, 65_536)
+}
+
+// Whether these are the drive's blocks, each just once, so that they add up to each folder's size.
+pub spec fn is_whole_drive(blocks: [Block], folders: [Folder]) -> Bool {
+  (every block: Block { blocks.count_of(block) == Int(is_on_drive(block, folders)) })
+    and every i, folder in folders { size_in_folder(blocks, i) == folder.size() }
+}
+
+pub spec fn size_of(blocks: [Block]) -> Int { blocks.sum(block => block.size) }
+
+pub spec fn size_in_folder(blocks: [Block], folder: Int) -> Int {
+  blocks.sum(block => if block.folder == folder { block.size } else { 0 })
+}
+
+// The size of a folder's groups.
+pub spec fn size_in(groups: [Group], folder: Int) -> Int {
+  groups.sum(group => if group.folder == folder { group.size } else { 0 })
+}
+
+// The number of times that the block is still to be drawn.
+pub spec fn undrawn_copies(groups: [Group], block: Block) -> Int {
+  groups.sum(group => group.undrawn().count_of(block))
+}
+
+pub spec fn undrawn_size(groups: [Group]) -> Int { groups.sum(group => size_of(group.undrawn())) }
+
+pub spec fn undrawn_size_in(groups: [Group], folder: Int) -> Int {
+  groups.sum(group => if group.folder == folder { size_of(group.undrawn()) } else { 0 })
 }

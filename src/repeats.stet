@@ -1,5 +1,7 @@
 // Finds the parts of a block that repeat earlier parts.
 
+part proofs/repeats
+
 import ./deflate {
   Repeat, are_repeats, is_repeat, max_block_size, max_distance, max_length, min_length,
 }
@@ -174,26 +176,4 @@ inline fn common_length(block: [u8], earlier: Int, at: Int) -> Int {
 
   while length < longest and block[earlier + length] == block[at + length] { length += 1 }
   length
-}
-
-// Two words' bytes are the same, up to the first that has a bit of their difference.
-proof fn words_match(block: [u8], earlier: Int, at: Int) {
-  require 0 <= earlier < at, at + 8 <= block.size
-  claim is_repeat(
-    block,
-    at,
-    (block.load_le64(earlier) ^ block.load_le64(at)).trailing_zeros() / 8,
-    at - earlier,
-  )
-
-  // Each word has the bytes that it was loaded from.
-  loaded_word_has_bytes(block, earlier)
-  loaded_word_has_bytes(block, at)
-  low_bytes_match(block.load_le64(earlier), block.load_le64(at))
-}
-
-proof fn low_bytes_match(a: u64, b: u64) {
-  claim every k in 0..8 {
-    k >= (a ^ b).trailing_zeros() / 8 or byte_of(a, k) == byte_of(b, k)
-  } by bits
 }

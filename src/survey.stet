@@ -19,11 +19,6 @@ pub data Request { group: Size, block: Block }
 // `savings` is none if the block couldn't be read.
 pub data Outcome { block: Block, savings: Savings? }
 
-// Whether the block was measured whole, if it was at all.
-spec fn is_all_of(savings: Savings?, block: Block) -> Bool {
-  (savings?.size else block.size) == block.size
-}
-
 pub type Survey {
   pub readonly budget: Size,
   pub readonly spent: Size = 0,  // the size of all the blocks that have been requested
@@ -72,75 +67,6 @@ pub type Survey {
       and @groups.size == old @groups.size
       and every i, group in @groups { group.folder == (old @groups)[i].folder }
   }
-
-pub spec type Figure = size | quick | thorough
-
-pub spec fn Figure.of(self, savings: Savings) -> Int {
-  match self {
-    :size => savings.size
-    :quick => savings.quick
-    :thorough => savings.thorough
-  }
-}
-
-// Adds up a figure over those of a folder's blocks that could be read.
-pub spec fn measured_in(outcomes: [Outcome], folder: Int, figure: Figure) -> Int {
-  outcomes.sum(outcome => {
-    if outcome.block.folder == folder and outcome.savings is some(savings) {
-      figure.of(savings)
-    } else {
-      0
-    }
-  })
-}
-
-// If each of the blocks has one outcome, and was read whole, the samples add up to the blocks.
-pub proof fn all_is_measured(outcomes: [Outcome], blocks: [Block]) {
-  require is_permutation(outcomes.map(outcome => outcome.block), blocks)
-  require every outcome in outcomes {
-    outcome.savings is some(savings) and savings.size == outcome.block.size
-  }
-
-  claim every folder: Int {
-    measured_in(outcomes, folder, :size) == size_in_folder(blocks, folder)
-  } by {
-    recorded = outcomes.map(outcome => outcome.block)
-    prove measured_in(outcomes, folder, :size) == size_in_folder(recorded, folder)
-
-    // The order in which they were recorded doesn't change the sum.
-    permutation_sum(recorded, blocks, block => if block.folder == folder { block.size } else { 0 })
-  }
-}
-
-// The same, over all of the folders.
-pub spec fn Survey.measured(self, figure: Figure) -> Int {
-  range_list(0, @folders.size).sum(folder => measured_in(@recorded, folder, figure))
-}
-
-// Adds up a figure over the tallies of those of the first `count` groups that are in this folder.
-pub spec fn tallied(
-  all: [Group],
-  tallies: [Tally],
-  folder: Int,
-  figure: Figure,
-  count: Int,
-) -> Int {
-  require count <= all.size, count <= tallies.size
-
-  range_list(0, count)
-    .sum(i => if all[i].folder == folder { figure.of(tallies[i].total) } else { 0 })
-}
-
-pub spec fn Survey.covers_everything(self) -> Bool { @budget >= inventory.size_of(@folders) }
-
-// Whether the request's result would go to a group of the block's own folder.
-pub spec fn Survey.has_group_for(self, request: Request) -> Bool {
-  request.group < @groups.size and @groups[request.group].folder == request.block.folder
-}
-
-pub spec fn Survey.recorded_blocks(self) -> [Block] { @recorded.map(outcome => outcome.block) }
-
-pub spec fn blocks_of(requests: [Request]) -> [Block] { requests.map(request => request.block) }
 
 pub fn Survey.new(folders: [Folder], budget: Size, seed: Int) -> Survey {
   claim result.budget == budget and result.spent == 0
@@ -295,4 +221,78 @@ fn Survey.request_from(edit self, group: Size) -> Request? {
 
   @is_closed[group] = true
   none
+}
+
+pub spec fn Survey.covers_everything(self) -> Bool { @budget >= inventory.size_of(@folders) }
+
+// Whether the request's result would go to a group of the block's own folder.
+pub spec fn Survey.has_group_for(self, request: Request) -> Bool {
+  request.group < @groups.size and @groups[request.group].folder == request.block.folder
+}
+
+pub spec fn blocks_of(requests: [Request]) -> [Block] { requests.map(request => request.block) }
+
+pub spec fn Survey.recorded_blocks(self) -> [Block] { @recorded.map(outcome => outcome.block) }
+
+// Whether the block was measured whole, if it was at all.
+spec fn is_all_of(savings: Savings?, block: Block) -> Bool {
+  (savings?.size else block.size) == block.size
+}
+
+pub spec type Figure = size | quick | thorough
+
+pub spec fn Figure.of(self, savings: Savings) -> Int {
+  match self {
+    :size => savings.size
+    :quick => savings.quick
+    :thorough => savings.thorough
+  }
+}
+
+// Adds up a figure over those of a folder's blocks that could be read.
+pub spec fn measured_in(outcomes: [Outcome], folder: Int, figure: Figure) -> Int {
+  outcomes.sum(outcome => {
+    if outcome.block.folder == folder and outcome.savings is some(savings) {
+      figure.of(savings)
+    } else {
+      0
+    }
+  })
+}
+
+// The same, over all of the folders.
+pub spec fn Survey.measured(self, figure: Figure) -> Int {
+  range_list(0, @folders.size).sum(folder => measured_in(@recorded, folder, figure))
+}
+
+// Adds up a figure over the tallies of those of the first `count` groups that are in this folder.
+pub spec fn tallied(
+  all: [Group],
+  tallies: [Tally],
+  folder: Int,
+  figure: Figure,
+  count: Int,
+) -> Int {
+  require count <= all.size, count <= tallies.size
+
+  range_list(0, count)
+    .sum(i => if all[i].folder == folder { figure.of(tallies[i].total) } else { 0 })
+}
+
+// If each of the blocks has one outcome, and was read whole, the samples add up to the blocks.
+pub proof fn all_is_measured(outcomes: [Outcome], blocks: [Block]) {
+  require is_permutation(outcomes.map(outcome => outcome.block), blocks)
+  require every outcome in outcomes {
+    outcome.savings is some(savings) and savings.size == outcome.block.size
+  }
+
+  claim every folder: Int {
+    measured_in(outcomes, folder, :size) == size_in_folder(blocks, folder)
+  } by {
+    recorded = outcomes.map(outcome => outcome.block)
+    prove measured_in(outcomes, folder, :size) == size_in_folder(recorded, folder)
+
+    // The order in which they were recorded doesn't change the sum.
+    permutation_sum(recorded, blocks, block => if block.folder == folder { block.size } else { 0 })
+  }
 }
