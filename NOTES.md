@@ -31,8 +31,10 @@
   all the rest.
 - A folder that holds only other folders has no row. Rows are in the order of their paths.
 - Links, pipes and devices are left out. A file with several names counts once, under the first.
-  Disks that are mounted inside the folder are included.
+  Hidden files, and disks that are mounted inside the folder, are included.
 - A block that can't be read, or whose file has changed size since it was listed, uses up its part
   of the budget. It's guessed to save nothing, and the range allows for it to save everything.
+  As much of its group's untried part is guessed to be unreadable as of the part that was tried.
+- A file that vanishes while its folder is being listed is left out, and isn't a problem.
 - If something in a folder can't be listed, its row and the total say `partial` in place of a range.
 - Sizes are in powers of 1,000, as disks are sold. A percentage is rounded down, and a range outward.

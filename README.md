@@ -37,23 +37,53 @@ about the size of zlib's level 1, and `thorough` about 50 MB/s, to the size of l
 cores, reading all of 5 GB took a minute, and 1% of it took 4 seconds.
 
 ## What's proved
+The proofs start from the list of files, and end at the cells of the printed table. They're about
+runs that finish, and take Stet's libraries as given, including that work on several cores gives a
+plain loop's results.
+
+**Files and the budget**
 - The program has no way to change a file: it can only read.
-- The blocks that it plans to read never add up to more than the budget. It reads only planned
-  blocks, and no more than a block's size for each. That a planned block is read just once is only
-  tested, against the kernel's own count of bytes read.
-- A folder is unknown, with no recommendation, exactly when none of its groups has a sample.
-- If all of a folder's bytes were sampled, its savings are exactly the sums of what was recorded for
-  its groups, with no range. That a full budget samples every block once, and that the samples are
-  recorded rightly, is only tested.
-- A folder's range never goes below the saving that was measured, or above that plus the unread bytes.
+- The blocks that it plans to read never add up to more than the budget, and no block is planned
+  twice. It reads each planned block once, no more than its size, and nothing else. Those are
+  separate claims, as the prover can't add up bytes across cores. The sum is also tested against the
+  kernel's own count.
+
+**Exact figures**
+- With a budget that covers the listed files, as `100%` does, every block of each of them is read.
+- What's recorded for a block is its size less the size that the coder packs it to, for just that
+  part of its file, provided that the file doesn't change while it's read. It's counted once, in its
+  own folder's row and in the total.
+- So if all of those blocks can be read, each folder that holds any bytes shows the sums over its
+  blocks, to the byte, and so does the total.
+- Each repeat that a coder finds is really in the block. Writing the repeats and the other bytes as
+  DEFLATE is only tested.
+
+**Estimates**
+- A folder is unknown, with no recommendation, exactly when none of its blocks was measured. The
+  total's size is that of all the other folders.
+- A range, in a row or in the total, never goes below the saving that was measured, or above that
+  plus the unread bytes. Where it lies between those is only tested.
 - A coder is recommended exactly when one is estimated to save at least 5%, and the recommended
   one always reaches that.
 
+**The report**
+- Each line of the table has its own folder's name, figures and recommendation, and the last has the
+  total's. A range in percent is rounded outward.
+- A line says `exact` only if all of its bytes were read and it isn't partial. If listing met any
+  problem, a folder is marked partial, and so is the total.
+- A file with a block that couldn't be read is among the problems. Standard error gets as many lines
+  as there are problems, and after a report the exit code is 0 if there are none, and otherwise 1.
+
 ## What's only tested
-- Packed blocks unpack to the original, by a separate decoder that's written from RFC 1951. With a
-  full budget, the report matches the sizes of those blocks to the byte.
-- The ranges hold the truth at least 19 times in 20, on made-up drives whose savings are known.
-- Large and varied groups get more samples than small or steady ones.
-- Listing the drive, printing the report, and what happens to files that vanish, change or can't be read.
+- Listing the drive: that every file is found and put in the right folder, that a file with several
+  names counts once, and that files on different disks aren't taken for the same one.
+- Packed blocks unpack to the original, by a separate decoder that's written from RFC 1951.
+- The ranges hold the truth at least 19 times in 20, for both coders, on made-up drives whose savings
+  are known. That includes drives on which some files can't be read.
+- Draws are fair, large and varied groups get more samples than small or steady ones, and a budget
+  that's less than the drive is spent to within a block.
+- Reading the options, the table's headings and layout, the sentences below it, the wording of
+  problems, and exit code 2.
+- Noticing that a file has vanished or changed size.
 
 Most indexes and sums are checked as the program runs, and aren't proved.
