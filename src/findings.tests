@@ -111,10 +111,10 @@ test "a group with no samples is guessed from its own kind" {
   expect outlook?.thorough == Estimate { low: 32_768, likely: 33_268, high: 35_768 }
 }
 
-// Surveys the drive 200 times. Each coder's ranges have to hold 19 times in 20, both in the rows
+// Surveys the drive many times. Each coder's ranges have to hold 19 times in 20, both in the rows
 // and in the total, whichever of these percentages the unreadable blocks would save.
-fn expect_honest_ranges(drive: Drive, percent: Int, unreadable_percents: [Int]) {
-  reports = List.filled_by(200, seed => findings_for(drive, drive.size() * percent / 100, seed))
+fn expect_honest_ranges(drive: Drive, percent: Int, unreadable_percents: [Int], runs: Size = 200) {
+  reports = List.filled_by(runs, seed => findings_for(drive, drive.size() * percent / 100, seed))
   for coder in Coder.all {
     for unreadable_percent in unreadable_percents {
       truths = truths_of(drive, coder, unreadable_percent)
@@ -154,4 +154,25 @@ test "the total's range holds over thousands of folders with rare odd blocks" {
   drive = drive_like(:rare, 4000, 50)
   found = findings_for(drive, drive.size() * each(15, 40) / 100, seed: each(0..3))
   expect found.total.covers(truths_of(drive).sum())
+}
+
+// Each folder has files of these sizes, in these numbers.
+fn drive_of(mix: Mix, folders: Int, files: [(Size, Size)]) -> Drive {
+  sizes = files.flat_map(((size, count)) => List.filled(count, size))
+  var drive = Drive {}
+  for _ in 0..folders { drive.add(mix, sizes) }
+  drive
+}
+
+test "the total holds when each folder has many thumbnails and a dump that shrinks" {
+  drive = drive_of(:at_least(block_size), 500, [(17_000, 8), (2 * block_size, 1)])
+  expect_honest_ranges(drive, 10, [0], runs: 20)
+}
+
+test "a range allows for a few long logs among many short ones" {
+  expect_honest_ranges(drive_of(:at_least(1000), 1, [(3, 2000), (1000, 2)]), 10, [0])
+}
+
+test "the last of the budget isn't spent on just the short blocks" {
+  expect_honest_ranges(drive_of(:at_least(1000), 2000, [(3, 50), (1000, 1)]), 2, [0], runs: 20)
 }

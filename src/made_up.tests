@@ -13,6 +13,8 @@ pub type Mix =
   | by_file  // each file has a share of its own
   | patchy   // like steady, but one file in three can't be read
   | unreadable
+  | at_least(Size)  // blocks of at least this size vanish, and the others don't shrink
+  | under(Size)     // the other way around
 
 pub data Drive { folders: List<Folder> = [], mixes: List<Mix> = [] }
 
@@ -34,6 +36,8 @@ pub fn Drive.savings(self, block: Block) -> Savings? {
     :rare => 100 * Int(of_block.below(10) == 0)
     :by_file => of_file.below(101)
     :unreadable => return none
+    :at_least(size) => 100 * Int(block.size >= size)
+    :under(size) => 100 * Int(block.size < size)
   }
 
   saving = block.size * percent / 100
