@@ -176,3 +176,21 @@ test "a range allows for a few long logs among many short ones" {
 test "the last of the budget isn't spent on just the short blocks" {
   expect_honest_ranges(drive_of(:at_least(1000), 2000, [(3, 50), (1000, 1)]), 2, [0], runs: 20)
 }
+
+// Each pair of lengths is in one size band, so the long and the short blocks share a group. One
+// folder shows a range that's too narrow, and many show a lean, which doesn't cancel between them.
+test "the ranges hold however a group's savings go with the lengths of its blocks" {
+  set_time_limit(120s)
+  (short, long) = each((3, 1000), (100, 1000), (17_000, block_size))
+  one_in = each(2, 10, 100)
+  mix = each(Mix.at_least(long), Mix.under(long))
+  (folders, files, percent, runs) =
+    each((1, 1000, 3, 100), (1000, 10, 3, 20), (1000, 10, 15, 20), (1500, 50, 40, 3))
+
+  var rng = random.new(1), drive = Drive {}
+  for _ in 0..folders {
+    drive.add(mix, List.filled_by(files, _ => if rng.below(one_in) == 0 { long } else { short }))
+  }
+
+  expect_honest_ranges(drive, percent, [0], runs)
+}
