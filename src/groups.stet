@@ -131,7 +131,10 @@ fn Group.add(edit self, file: Size, at: Size, size: Size) {
 
 pub fn Group.drawn_count(self) -> Size { @deck.drawn }
 
-// Returns a block that hasn't been drawn yet, each as likely as the others, or none if all have.
+// Returns a block that hasn't been drawn yet, or none if all have. In the first draw a block's
+// chance goes by its size, and after that each is as likely as the others. So the chance of a set
+// of samples goes by its size, which makes the share that it saves right on average, however small
+// the set is (Midzuno's scheme). With even chances throughout, it would lean to the short blocks'.
 pub fn Group.draw(edit self, edit rng: Rng) -> Block? {
   claim (result is none) == (old self).undrawn().is_empty()
   claim if result is some(block) {
@@ -142,11 +145,30 @@ pub fn Group.draw(edit self, edit rng: Rng) -> Block? {
 
   claim @folder == old @folder and @size == old @size
 
-  number = try @deck.draw(@block_count, edit rng)
+  number = if @deck.drawn == 0 and @block_count > 0 {
+    @deck.draw_at(@block_holding(rng.below(@size)), @block_count)
+  } else {
+    try @deck.draw(@block_count, edit rng)
+  }
+
   span = @spans[@spans.partition_point(span => span.first_block <= number) - 1]
   skipped = (number - span.first_block) * block_size
   size = min(span.size - skipped, block_size)
   Block { folder: @folder, file: span.file, at: span.at + skipped, size }
+}
+
+// Returns the number of the block that has this one of the group's bytes.
+fn Group.block_holding(self, byte: Int) -> Int {
+  require byte >= 0
+  claim 0 <= result < @block_count
+
+  var rest = byte
+  for span in @spans {
+    if rest < span.size { return span.first_block + rest / block_size }
+    rest -= span.size
+  }
+
+  panic("a group's spans add up to its size")
 }
 
 // A Fisher-Yates shuffle that's done one step at a time. It stores only the numbers that have been
@@ -172,8 +194,15 @@ fn Deck.draw(edit self, count: Size, edit rng: Rng) -> Int? {
   }
 
   if @drawn >= count { return none }
+  @draw_at(@drawn + rng.below(count - @drawn), count)
+}
 
-  place = @drawn + rng.below(count - @drawn)
+// Draws the number that's at this place. Before the first draw, each number is at its own.
+fn Deck.draw_at(edit self, place: Int, count: Size) -> Int {
+  require @drawn <= place < count
+  claim if (old self).is_within(count) { @is_within(count) }
+  claim is_permutation((old self).left(count), [result] + @left(count))
+
   spec swapped = @left(count).swapped(0, place - @drawn)
   number = @moved.get(place) else place
   @moved[place] = @moved.get(@drawn) else @drawn

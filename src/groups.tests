@@ -48,6 +48,22 @@ test "every order of the draws is as likely as another" {
   expect seen.size == 24 and seen.all((_, count) => 150 < count < 250)
 }
 
+test "a group's first draw goes by size, and its second by even chances" {
+  folder = folder_of([("a", 2 * 65536), ("b", 16_385), ("c", 65536 + 32_768)])
+  var rng = random.new(1), firsts = Map<(Int, Int), Int>(), seconds = Map<(Int, Int), Int>()
+  for _ in 0..15_000 {
+    var groups = of([folder])
+    first = groups[0].draw(edit rng) else panic("the group has five blocks")
+    second = groups[0].draw(edit rng) else panic("the group has five blocks")
+    firsts.increment((first.file, first.at))
+    if (first.file, first.at) == (0, 0) { seconds.increment((second.file, second.at)) }
+  }
+
+  expect firsts.map((place, count) => (place, (count + 125) / 250 * 250)).sorted()
+    == [((0, 0), 4000), ((0, 65536), 4000), ((1, 0), 1000), ((2, 0), 4000), ((2, 65536), 2000)]
+  expect seconds.size == 4 and seconds.all((_, count) => 900 < count < 1100)
+}
+
 test "a huge file costs no memory until it's drawn from" {
   var rng = random.new(1), groups = of([folder_of([("disk.img", 1 << 56)])])
   expect groups[0].block_count == 1 << 40
