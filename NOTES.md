@@ -24,7 +24,8 @@
 ## Other rules that a user would notice
 - A file's kind comes from its extension, whatever its case. Unknown extensions are one kind.
 - Each folder gets one sample first, largest groups first, until half the budget is spent.
-- A block is read whole or not at all, so up to 64 KiB of the budget may go unused.
+- A block is read whole or not at all. Unless the budget covers everything, a group gets no more
+  samples once its longest block wouldn't fit. So up to 64 KiB of the budget may go unused.
 - In a folder that has samples, a group with none is guessed to be like the rest of its kind on the
   drive, or to save nothing if that kind has no samples. The range allows for anything there.
 - The total leaves out unknown folders, and says how much they hold. Its `Use` is for one coder on

@@ -19,6 +19,7 @@ pub type Group {
   pub readonly kind: Kind,
   pub readonly size: Size = 0,
   pub readonly block_count: Size = 0,
+  pub readonly longest: Size = 0,                   // the size of its longest block
   blocks: ProofOnly<List<Block>> = proof_only([]),  // in the order of their numbers
   spans: List<Span> = [],
   deck: Deck = Deck {},
@@ -125,6 +126,7 @@ fn Group.add(edit self, file: Size, at: Size, size: Size) {
   @spans.push(span)
   @size += size
   @block_count += size.ceil_div(block_size)
+  @longest = max(@longest, min(size, block_size))
   prove @undrawn() == (old self).undrawn() + span.blocks(@folder)
   proof span_is_cut_whole(span, @folder, span.block_count())
 }

@@ -12,6 +12,7 @@ test "blocks are grouped by folder, kind and size" {
 
   expect of(folders).map(group => (group.folder, group.kind, group.size, group.block_count))
     == [(0, :text, 85_536, 2), (0, :text, 10, 1), (0, :photo, 30_000, 1), (1, :text, 196_608, 3)]
+  expect of(folders).map(group => group.longest) == [65_536, 10, 30_000, 65_536]
 }
 
 test size_band {

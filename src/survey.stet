@@ -25,6 +25,7 @@ pub type Survey {
   pub readonly groups: List<Group>,
   pub readonly tallies: List<Tally>,  // one for each group
   is_closed: List<Bool>,              // whether each group has run out of blocks, or of budget
+  reads_everything: Bool,
   request_count: Size = 0,
   rng: Rng,
   pub readonly folders: ProofOnly<List<Folder>>,
@@ -32,6 +33,7 @@ pub type Survey {
   pub readonly recorded: ProofOnly<List<Outcome>> = proof_only([]),
 }
   claim @spent <= @budget and @spent == size_of(@requested)
+  claim @reads_everything == @covers_everything()
   claim @tallies.size == @groups.size and @is_closed.size == @groups.size
   claim every i, folder in @folders { groups.size_in(@groups, i) == folder.size() }
 
@@ -78,6 +80,7 @@ pub fn Survey.new(folders: [Folder], budget: Size, seed: Int) -> Survey {
     tallies: List.filled(all.size, Tally.new()),
     is_closed: List.filled(all.size, false),
     groups: all,
+    reads_everything: budget >= folders.sum(folder => folder.files.sum(file => file.size)),
     rng: random.new(seed),
     folders: proof_only(folders),
   }
@@ -203,8 +206,8 @@ fn Survey.candidate(self, position: Size) -> Candidate {
   Candidate { group: position, urgency: gain / (size / F64(group.block_count)) }
 }
 
-// Draws a block and charges the budget for it. If it doesn't fit, the group is closed, since
-// drawing again until one did would favor the short blocks.
+// Draws a block and charges the budget for it. The group is closed as soon as one of its blocks
+// might not fit, since taking just those that do would favor the short ones.
 fn Survey.request_from(edit self, group: Size) -> Request? {
   claim if result is some(request) {
     @requested == old @requested + [request.block] and @has_group_for(request)
@@ -212,7 +215,8 @@ fn Survey.request_from(edit self, group: Size) -> Request? {
     @requested == old @requested and @is_closed == (old @is_closed).with_item_at(group, true)
   }
 
-  if @groups[group].draw(edit @rng) is some(block) and block.size <= @budget - @spent {
+  is_affordable = @reads_everything or @groups[group].longest <= @budget - @spent
+  if is_affordable and @groups[group].draw(edit @rng) is some(block) {
     @spent += block.size
     @request_count += 1
     @requested = proof_only(@requested + [block])

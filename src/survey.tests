@@ -70,3 +70,10 @@ test "a group that can't be read doesn't attract the budget" {
   samples = samples_of([(:unreadable, 10_000), (:half, 10_000)], 500)
   expect samples[1] > 3 * samples[0]
 }
+
+test "a group isn't drawn from if its longest block wouldn't fit" (seed: u32) {
+  var drive = Drive {}
+  drive.add(:half, List.filled(50, 100) + [1000])
+  expect drive.survey(999, seed).1 == []
+  expect drive.survey(1000, seed).1.size == 1
+}
