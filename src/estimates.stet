@@ -10,7 +10,7 @@ import ./coders { Coder, Savings }
 const deviations = 2.25
 
 // Samples that all agree may just have missed the odd blocks out. So each end of a range is worked
-// out as if this many more samples had come in at that extreme.
+// out as if this many more samples, as long as any in the group, had come in at that extreme.
 const doubt = 2.0
 
 // The bytes saved. The truth is from `low` to `high` at least 19 times in 20.
@@ -79,10 +79,11 @@ fn Tally.readable_variance(self, size: Size, block_count: Size) -> F64 {
 }
 
 // How much the results vary from block to block, with an allowance for what few samples can miss.
-// Blocks that can't be read count as steady, so that they don't attract the budget.
-pub fn Tally.variance(self) -> F64 {
+// `weight` is the size of the group's longest block over that of its average one. Blocks that can't
+// be read count as steady, so that they don't attract the budget.
+pub fn Tally.variance(self, weight: F64) -> F64 {
   scatter = if @samples == 0 { 0.0 } else { max(@scatter(:quick), @scatter(:thorough)) }
-  (scatter + doubt / 2.0) / F64(max(@samples + @lost_count, 1))
+  (scatter + doubt / 2.0 * weight.powi(2)) / F64(max(@samples + @lost_count, 1))
 }
 
 // How far the truth may be from a guess, in one direction.
@@ -106,13 +107,14 @@ pub type Forecast {
   above: Spread = Spread {},
 }
 
-// `size` and `block_count` are the whole group's. If it has no samples, it's guessed to save
-// `usual_share`, and the range allows for anything.
+// `size`, `block_count` and `longest` are the whole group's. If it has no samples, it's guessed to
+// save `usual_share`, and the range allows for anything.
 pub fn Tally.forecast(
   self,
   coder: Coder,
   size: Size,
   block_count: Size,
+  longest: Size,
   usual_share: F64,
 ) -> Forecast {
   require @total.size + @lost <= size
@@ -142,19 +144,24 @@ pub fn Tally.forecast(
     readable.powi(2) * (1.0 / samples + 1.0 / blocks_left) / samples
   }
 
+  // What the longest block weighs in average samples, but no more than all of them, since one block
+  // can't move the share further than to an extreme.
+  weight = samples * min(F64(longest) / F64(@total.size), 1.0)
+  missed = doubt * weight.powi(2)
+
   // Groups whose first samples happen to agree get few more, and so aren't corrected. That leans
   // the same way in all groups that are alike. It only shows in the ones that did vary, so each of
-  // those allows for up to one sample's weight, even if it was read whole.
-  lean = F64(size) * (scatter / (scatter + doubt)).sqrt() / samples
+  // those allows for up to that one block's weight, even if it was read whole.
+  lean = F64(size) * (scatter / (scatter + missed)).sqrt() * weight / samples
   Forecast {
     ..known,
     guess: share * readable,
     below: Spread {
-      variance: scale * (scatter + doubt * share.powi(2)) + readable_variance * share.powi(2),
+      variance: scale * (scatter + missed * share.powi(2)) + readable_variance * share.powi(2),
       slack: lean * share,
     },
     above: Spread {
-      variance: scale * (scatter + doubt * (1.0 - share).powi(2))
+      variance: scale * (scatter + missed * (1.0 - share).powi(2))
         + readable_variance * (1.0 - share).powi(2),
       slack: lean * (1.0 - share) + unreadable,
     },

@@ -8,8 +8,8 @@ fn tally_of(savings: [Size]) -> Tally {
   tally
 }
 
-fn Tally.out_of(self, block_count: Size) -> Forecast {
-  @forecast(:thorough, 1000 * block_count, block_count, usual_share: 0.3)
+fn Tally.out_of(self, block_count: Size, longest: Size = 1000) -> Forecast {
+  @forecast(:thorough, 1000 * block_count, block_count, longest, usual_share: 0.3)
 }
 
 fn Estimate.width(self) -> Int { @high - @low }
@@ -22,7 +22,7 @@ test "a group that was read whole is exact" {
 test "the unread blocks save the same share as the samples" {
   tally = tally_of([100, 300])
   expect tally.out_of(10).estimate().likely == 2000
-  expect tally.forecast(:quick, 10_000, 10, usual_share: 0.3).estimate().likely == 1000
+  expect tally.forecast(:quick, 10_000, 10, 1000, usual_share: 0.3).estimate().likely == 1000
 }
 
 test "one sample rules out nothing" {
@@ -35,11 +35,16 @@ test "samples that all agree still leave room for odd blocks" {
     == Estimate { low: 0, likely: 0, high: 319_786 }
 }
 
+test "the blocks that were missed may be the group's longest" {
+  // That's four times the room that's left above.
+  expect tally_of(List.filled(100, 0)).out_of(10_100, longest: 4000).estimate().high == 1_279_141
+}
+
 test "the range is wider if results vary, and narrower with more samples" {
   steady = tally_of(List.filled(100, 500))
   varied = tally_of(List.filled_by(100, i => i % 2 * 1000))
   longer = tally_of(List.filled_by(400, i => i % 2 * 1000))
-  expect varied.variance() > 10.0 * steady.variance()
+  expect varied.variance(weight: 1.0) > 10.0 * steady.variance(weight: 1.0)
   expect varied.out_of(9999).estimate().width() > 4 * steady.out_of(9999).estimate().width()
   expect varied.out_of(9999).estimate().width() > 2 * longer.out_of(9999).estimate().width()
 }
@@ -52,8 +57,8 @@ test "a group counts as varied if either coder's results vary" {
     only_thorough.add(Savings { size: 1000, quick: 500, thorough: i % 2 * 1000 })
   }
 
-  expect only_quick.variance() == only_thorough.variance()
-  expect only_quick.variance() > 10.0 * steady.variance()
+  expect only_quick.variance(weight: 1.0) == only_thorough.variance(weight: 1.0)
+  expect only_quick.variance(weight: 1.0) > 10.0 * steady.variance(weight: 1.0)
 }
 
 test "a group with no samples could save anything, however many there are" {

@@ -111,11 +111,12 @@ type Sum {
   claim @quick.measured <= @sampled and @thorough.measured <= @sampled
 
 fn Sum.of(group: Group, tally: Tally, of_kind: Savings) -> Sum {
+  Group { size, block_count, longest, .. } = group
   Sum {
-    size: group.size,
+    size,
     sampled: tally.total.size,
-    quick: tally.forecast(:quick, group.size, group.block_count, of_kind.share(:quick)),
-    thorough: tally.forecast(:thorough, group.size, group.block_count, of_kind.share(:thorough)),
+    quick: tally.forecast(:quick, size, block_count, longest, of_kind.share(:quick)),
+    thorough: tally.forecast(:thorough, size, block_count, longest, of_kind.share(:thorough)),
   }
 }
 

@@ -170,7 +170,7 @@ test "the total holds when each folder has many thumbnails and a dump that shrin
 }
 
 test "a range allows for a few long logs among many short ones" {
-  expect_honest_ranges(drive_of(:at_least(1000), 1, [(3, 2000), (1000, 2)]), 10, [0])
+  expect_honest_ranges(drive_of(:at_least(1000), 1, [(3, 20_000), (1000, 20)]), 3, [0])
 }
 
 test "the last of the budget isn't spent on just the short blocks" {
@@ -185,7 +185,7 @@ test "the ranges hold however a group's savings go with the lengths of its block
   one_in = each(2, 10, 100)
   mix = each(Mix.at_least(long), Mix.under(long))
   (folders, files, percent, runs) =
-    each((1, 1000, 3, 100), (1000, 10, 3, 20), (1000, 10, 15, 20), (1500, 50, 40, 3))
+    each((1, 5000, 3, 100), (1000, 10, 3, 20), (1000, 10, 15, 20), (1500, 50, 40, 3))
 
   var rng = random.new(1), drive = Drive {}
   for _ in 0..folders {

@@ -202,8 +202,10 @@ fn Survey.further_round(edit self) -> List<Request> {
 fn Survey.candidate(self, position: Size) -> Candidate {
   group = @groups[position]
   size = F64(group.size)
-  gain = @tallies[position].variance() * (size / (F64(group.drawn_count()) + 0.5)).powi(2)
-  Candidate { group: position, urgency: gain / (size / F64(group.block_count)) }
+  mean_size = size / F64(group.block_count)
+  variance = @tallies[position].variance(F64(group.longest) / mean_size)
+  gain = variance * (size / (F64(group.drawn_count()) + 0.5)).powi(2)
+  Candidate { group: position, urgency: gain / mean_size }
 }
 
 // Draws a block and charges the budget for it. The group is closed as soon as one of its blocks

@@ -57,6 +57,15 @@ test "of two groups that are alike, the one with shorter blocks gets more sample
   expect 3 * long < requests.size - long < 5 * long
 }
 
+test "of two steady groups, the one that may hide longer blocks gets more samples" {
+  var drive = Drive {}
+  drive.add(:at_least(0), List.filled(5000, 100))
+  drive.add(:at_least(0), List.filled(4990, 100) + [1000])
+  (_, requests) = drive.survey(50_000)
+  even = requests.count(request => request.block.folder == 0)
+  expect requests.size - even > 3 * even
+}
+
 test "a small folder gets a sample, even beside a huge one" {
   expect samples_of([(:half, 1), (:half, 1_000_000), (:half, 2)], 10) == [1, 8, 1]
 }
