@@ -194,3 +194,7 @@ test "the ranges hold however a group's savings go with the lengths of its block
 
   expect_honest_ranges(drive, percent, [0], runs)
 }
+
+test "the total holds when many folders get one try, and some files can't be read" {
+  expect_honest_ranges(drive_of(:patchy, 3000, [(block_size, 10)]), 6, [0, 100], runs: 20)
+}
