@@ -198,3 +198,10 @@ test "the ranges hold however a group's savings go with the lengths of its block
 test "the total holds when many folders get one try, and some files can't be read" {
   expect_honest_ranges(drive_of(:patchy, 3000, [(block_size, 10)]), 6, [0, 100], runs: 20)
 }
+
+test "the ranges hold however many files can't be read, and however few tries a folder gets" {
+  set_time_limit(120s)
+  mix = Mix.locked(each(5, 30, 60, 90))
+  files: List<(Size, Size)> = each([(block_size, 10)], [(block_size, 5), (10_000, 10), (500, 5)])
+  expect_honest_ranges(drive_of(mix, 2000, files), each(5, 12, 25, 50), [0, 100], runs: 5)
+}

@@ -7,11 +7,12 @@ import ./inventory { File, Folder }
 import ./survey { Request, Survey }
 
 pub type Mix =
-  | steady   // each block saves about 60%, or less if it's short
-  | half     // half of the blocks vanish, and the others don't shrink
-  | rare     // the same, but only one in ten vanishes
-  | by_file  // each file has a share of its own
-  | patchy   // like steady, but one file in three can't be read
+  | steady      // each block saves about 60%, or less if it's short
+  | half        // half of the blocks vanish, and the others don't shrink
+  | rare        // the same, but only one in ten vanishes
+  | by_file     // each file has a share of its own
+  | patchy      // like steady, but one file in three can't be read
+  | locked(u8)  // the same, with this percentage of the files
   | unreadable
   | at_least(Size)  // blocks of at least this size vanish, and the others don't shrink
   | under(Size)     // the other way around
@@ -31,7 +32,8 @@ pub fn Drive.savings(self, block: Block) -> Savings? {
   var of_block = random.stream(of_file.next(), block.at)
   percent = match @mixes[block.folder] {
     :patchy if of_file.below(3) == 0 => return none
-    :steady | :patchy => 3 * u64(block.size).bit_width() + of_block.below(15)
+    :locked(files) if of_file.below(100) < files => return none
+    :steady | :patchy | :locked(_) => 3 * u64(block.size).bit_width() + of_block.below(15)
     :half => 100 * of_block.below(2)
     :rare => 100 * Int(of_block.below(10) == 0)
     :by_file => of_file.below(101)
