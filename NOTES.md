@@ -29,7 +29,7 @@
 - In a folder that has samples, a group with none is guessed to be like the rest of its kind on the
   drive, or to save nothing if that kind has no samples. The range allows for anything there.
 - The total leaves out unknown folders, and says how much they hold. Its `Use` is for one coder on
-  all the rest.
+  all the rest. Its range is wider if folders are unknown because their blocks couldn't be read.
 - A folder that holds only other folders has no row. Rows are in the order of their paths.
 - Links, pipes and devices are left out. A file with several names counts once, under the first.
   Hidden files, and disks that are mounted inside the folder, are included.

@@ -78,6 +78,12 @@ fn Tally.readable_variance(self, size: Size, block_count: Size) -> F64 {
   ((F64(size) - tried) / tried).powi(2) * scatter * F64(block_count) / F64(block_count - tries)
 }
 
+// How many of the group's untried bytes each try stands for, which is 0 if there were none.
+pub fn Tally.untried_per_try(self, size: Size) -> F64 {
+  tries = @samples + @lost_count
+  if tries == 0 { 0.0 } else { F64(size - @total.size - @lost) / F64(tries) }
+}
+
 // How much the results vary from block to block, with an allowance for what few samples can miss.
 // `weight` is the size of the group's longest block over that of its average one. Blocks that can't
 // be read count as steady, so that they don't attract the budget.
@@ -176,6 +182,12 @@ pub fn Forecast.add(edit self, other: Forecast) {
   @guess += other.guess
   @below = @below.plus(other.below)
   @above = @above.plus(other.above)
+}
+
+// Allows for an error of this many more bytes either way.
+pub fn Forecast.widen(edit self, slack: F64) {
+  @below.slack += slack
+  @above.slack += slack
 }
 
 pub fn Forecast.estimate(self) -> Estimate {

@@ -59,6 +59,9 @@ pub fn of(folders: [Folder], run: Survey) -> Findings {
     if sum.sampled > 0 { total.add(sum) }
   }
 
+  slack = slack_for_unknown(run, sums)
+  total.quick.widen(slack)
+  total.thorough.widen(slack)
   Findings { rows: sums.map(sum => sum.row()), total: total.row() }
 }
 
@@ -87,6 +90,20 @@ pub spec fn Row.shows(self, sampled: Int, quick: Int, thorough: Int) -> Bool {
     and is_possible(outlook.thorough, thorough, @size - sampled)
     and (sampled != @size
       or (is_exactly(outlook.quick, quick) and is_exactly(outlook.thorough, thorough)))
+}
+
+// A folder whose tries were all lost is left out of the total. So those that are in it may have had
+// better luck, and hold more that can't be read than their tries show. On average, the known
+// folders gain as much by that as the unknown ones lose, and no group is out by more than one try's
+// worth.
+fn slack_for_unknown(run: Survey, sums: [Sum]) -> F64 {
+  var in_known = 0.0, in_unknown = 0.0
+  for i, group in run.groups {
+    one_try = run.tallies[i].untried_per_try(group.size)
+    if sums[group.folder].sampled > 0 { in_known += one_try } else { in_unknown += one_try }
+  }
+
+  min(in_known, in_unknown)
 }
 
 // A group with no samples is guessed to be like the rest of its kind on the drive.

@@ -205,3 +205,13 @@ test "the ranges hold however many files can't be read, and however few tries a 
   files: List<(Size, Size)> = each([(block_size, 10)], [(block_size, 5), (10_000, 10), (500, 5)])
   expect_honest_ranges(drive_of(mix, 2000, files), each(5, 12, 25, 50), [0, 100], runs: 5)
 }
+
+test "folders that can't be read widen the total by no more than one of its samples' worth" {
+  var drive = drive_of(:unreadable, 300, [(block_size, 100)])
+  drive.add(:steady, [10_000 * block_size])
+  found = findings_for(drive, 1000 * block_size)
+  (some(row), some(total)) = (found.rows[300].outlook, found.total.outlook) else panic("no samples")
+  one_sample = (found.total.size - found.total.sampled) * block_size / found.total.sampled
+  expect (row.thorough.low - total.thorough.low - one_sample).abs() <= 1
+  expect (total.thorough.high - row.thorough.high - one_sample).abs() <= 1
+}
