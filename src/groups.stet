@@ -25,7 +25,7 @@ pub type Group {
   deck: Deck = Deck {},
 }
   claim @blocks.size == @block_count and @deck.is_within(@block_count)
-  claim every block in @blocks { block.folder == @folder }
+  claim every block in @blocks { block.folder == @folder and block.size <= @longest }
   claim are_numbered(@spans, @block_count)
   claim every span in @spans { span.is_in(@blocks) }
 
@@ -145,14 +145,19 @@ pub fn Group.draw(edit self, edit rng: Rng) -> Block? {
     identical(self, old self)
   }
 
+  claim if result is some(block) { block.size <= old @longest }
   claim @folder == old @folder and @size == old @size
 
-  number = if @deck.drawn == 0 and @block_count > 0 {
-    @deck.draw_at(@block_holding(rng.below(@size)), @block_count)
+  if @deck.drawn >= @block_count { return none }
+
+  // Before the first draw, each number is at its own place.
+  place = if @deck.drawn == 0 {
+    @block_holding(rng.below(@size))
   } else {
-    try @deck.draw(@block_count, edit rng)
+    @deck.drawn + rng.below(@block_count - @deck.drawn)
   }
 
+  number = @deck.draw(place, @block_count)
   span = @spans[@spans.partition_point(span => span.first_block <= number) - 1]
   skipped = (number - span.first_block) * block_size
   size = min(span.size - skipped, block_size)
@@ -186,21 +191,8 @@ spec fn Deck.left(self, count: Int) -> [Int] {
   range_list(@drawn, count).map(place => @moved.get(place) else place)
 }
 
-fn Deck.draw(edit self, count: Size, edit rng: Rng) -> Int? {
-  claim if (old self).is_within(count) { @is_within(count) }
-  claim (result is none) == (old @drawn >= count)
-  claim if result is some(number) {
-    is_permutation((old self).left(count), [number] + @left(count))
-  } else {
-    identical(self, old self)
-  }
-
-  if @drawn >= count { return none }
-  @draw_at(@drawn + rng.below(count - @drawn), count)
-}
-
-// Draws the number that's at this place. Before the first draw, each number is at its own.
-fn Deck.draw_at(edit self, place: Int, count: Size) -> Int {
+// Takes out the number that's at this place.
+fn Deck.draw(edit self, place: Int, count: Size) -> Int {
   require @drawn <= place < count
   claim if (old self).is_within(count) { @is_within(count) }
   claim is_permutation((old self).left(count), [result] + @left(count))

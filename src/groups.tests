@@ -39,11 +39,11 @@ test "drawing everything gives each block once" (files: List<(Bool, FileSize)>, 
   expect drawn.sorted() == expected
 }
 
-test "every order of the draws is as likely as another" {
-  var rng = random.new(1), seen = Map<List<Int?>, Int>()
+test "every order of equal blocks is as likely as another" {
+  var rng = random.new(1), seen = Map<List<Size?>, Int>()
   for _ in 0..4800 {
-    var deck = Deck {}
-    seen.increment(List.filled_by(4, _ => deck.draw(4, edit rng)))
+    var groups = of([folder_of([("a", 4 * 65536)])])
+    seen.increment(List.filled_by(4, _ => groups[0].draw(edit rng)?.at))
   }
 
   expect seen.size == 24 and seen.all((_, count) => 150 < count < 250)

@@ -219,6 +219,10 @@ fn Survey.request_from(edit self, group: Size) -> Request? {
 
   is_affordable = @reads_everything or @groups[group].longest <= @budget - @spent
   if is_affordable and @groups[group].draw(edit @rng) is some(block) {
+    // If the budget covers everything, what's left of it covers what's left to draw.
+    prove undrawn_size(@groups) >= 0
+    prove size_of((old @groups)[group].undrawn()) == block.size + size_of(@groups[group].undrawn())
+    prove undrawn_size(old @groups) == block.size + undrawn_size(@groups)
     @spent += block.size
     @request_count += 1
     @requested = proof_only(@requested + [block])
