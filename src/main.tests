@@ -100,6 +100,16 @@ test "a file that can't be listed is named, and its folder and the total are par
   })
 }
 
+test "a folder that can't be listed doesn't look like an empty one" with scenarios {
+  with_office(() => {
+    io.make_folders("drive/empty")
+    file_details.chmod("drive/scans", 0)
+    report = run_command("drive").stdout
+    expect row_of(report, "empty/") == "0 B 0 B unknown unknown - empty/"
+    expect row_of(report, "scans/") == "0 B 0 B unknown partial unknown partial - scans/"
+  })
+}
+
 test "a file that's listed and then can't be read is named, and may save anything" with scenarios {
   with_office(() => {
     file_details.chmod("drive/letters/note.txt", 0)
