@@ -75,6 +75,9 @@ fn cells(row: Row, name: Str, is_partial: Bool, units: Units) -> List<Text> {
     row.sampled == row.size and not is_partial
   }
 
+  // Whatever wasn't all listed says so, whether or not it has samples.
+  claim if is_partial { result[4] == "partial" and result[7] == "partial" }
+
   sizes: List<Text> = [units.cell(row.size), units.cell(row.sampled)]
   outlook = row.outlook else return sizes + ["unknown", "", "", "unknown", "", "", "-", name]
   advice = if outlook.coder is some(coder) { coder.name } else { "neither" }
