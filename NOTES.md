@@ -37,5 +37,6 @@
   of the budget. It's guessed to save nothing, and the range allows for it to save everything.
   As much of its group's untried part is guessed to be unreadable as of the part that was tried.
 - A file that vanishes while its folder is being listed is left out, and isn't a problem.
-- If something in a folder can't be listed, its row and the total say `partial` in place of a range.
+- If something in a folder can't be listed, its row and the total say `partial` in place of a range,
+  even if they're unknown.
 - Sizes are in powers of 1,000, as disks are sold. A percentage is rounded down, and a range outward.

@@ -79,7 +79,11 @@ fn cells(row: Row, name: Str, is_partial: Bool, units: Units) -> List<Text> {
   claim if is_partial { result[4] == "partial" and result[7] == "partial" }
 
   sizes: List<Text> = [units.cell(row.size), units.cell(row.sampled)]
-  outlook = row.outlook else return sizes + ["unknown", "", "", "unknown", "", "", "-", name]
+  outlook = row.outlook else {
+    range = if is_partial { "partial" } else { "" }
+    return sizes + ["unknown", "", range, "unknown", "", range, "-", name]
+  }
+
   advice = if outlook.coder is some(coder) { coder.name } else { "neither" }
   sizes
     + saving_cells(row, outlook.quick, is_partial, units)
@@ -137,7 +141,11 @@ spec fn is_line_for(line: [Text], row: Row, name: [u8], is_partial: Bool, units:
     return false
   }
 
-  outlook = row.outlook else return line[2..9] == ["unknown", "", "", "unknown", "", "", "-"]
+  outlook = row.outlook else {
+    range = if is_partial { "partial" } else { "" }
+    return line[2..9] == ["unknown", "", range, "unknown", "", range, "-"]
+  }
+
   is_saving(line[2..5], row, outlook.quick, is_partial, units)
     and is_saving(line[5..8], row, outlook.thorough, is_partial, units)
     and line[8] == match outlook.coder {
