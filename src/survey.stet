@@ -300,7 +300,6 @@ pub proof fn all_is_measured(outcomes: [Outcome], blocks: [Block]) {
     measured_in(outcomes, folder, :size) == size_in_folder(blocks, folder)
   } by {
     recorded = outcomes.map(outcome => outcome.block)
-    prove measured_in(outcomes, folder, :size) == size_in_folder(recorded, folder)
 
     // The order in which they were recorded doesn't change the sum.
     permutation_sum(recorded, blocks, block => if block.folder == folder { block.size } else { 0 })
