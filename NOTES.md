@@ -3,14 +3,28 @@
 ## Open questions about the spec
 - **What is a file's "real packed size"?** The spec names no format. Here each 64 KiB block is
   packed by itself as DEFLATE, much as a compressing file system does, and a block that wouldn't
-  shrink is kept as it is. A file's packed size is the sum over its blocks. Rounding to disk
-  clusters isn't modeled, and a sparse file counts at its full length.
+  shrink is kept as it is. A file's packed size is the sum over its blocks.
+- **Should a saving be in disk space?** Here it's in the files' lengths, which can promise space
+  that compression won't free. A sparse file of 107 GB that takes no space "saves" 107 GB, with no
+  warning. Files that each fit in one cluster "save" 46%, where a compressing disk would free
+  nothing. The alternative is to skip holes and round to clusters, which needs the disk's cluster
+  size.
+- **What if a file changes during the run?** Here only a change of size is noticed. A database
+  that's rewritten in place is still `exact`, on a mix of its old and new blocks. A log that grows
+  by a line is a problem and is guessed to save nothing, so its folder can get `neither`. The
+  alternative is to compare modification times, and to measure a file that has grown up to its
+  listed size.
+- **Should a partial row keep its range?** Here it doesn't, so one folder that can't be opened, such
+  as lost+found, leaves the total with no range. The alternative is a range for what was listed.
 - **Does a folder include its subfolders?** Here it doesn't, unless `--depth` says so, and every
   byte is in exactly one row.
 - **What about a folder that holds no bytes?** It can have no samples, so it's unknown, even when
   the budget covers everything.
 - **What counts as a byte read?** The contents of files that the program asks for. Listing folders
-  isn't counted, and nor is any read-ahead by the system, which may also record access times.
+  isn't counted, and nor is what the system adds by reading ahead or in whole pages. That was a
+  fifth more on large files, and 16 times as much on tiny ones. The system may also record access
+  times. The alternative is to charge each block for whole pages, so that `100%` would be more than
+  the drive.
 
 ## Rules that must always hold
 1. No file is ever changed.
@@ -39,4 +53,5 @@
 - A file that vanishes while its folder is being listed is left out, and isn't a problem.
 - If something in a folder can't be listed, its row and the total say `partial` in place of a range,
   even if they're unknown.
-- Sizes are in powers of 1,000, as disks are sold. A percentage is rounded down, and a range outward.
+- Sizes are in powers of 1,000, as disks are sold. A percentage is rounded down, and a range
+  outward.

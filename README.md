@@ -8,11 +8,11 @@ Build it with `stet release -o out/savings`, and give it the folder at the top o
 
     $ out/savings drive --budget 20%
        Size      Read  Quick saves    %  Range   Thorough saves    %  Range   Use       Folder
-     2.2 MB  421.9 kB       1.0 MB  48%  25-73%          1.1 MB  52%  27-75%  thorough  ledgers/
-     2.5 MB  457.6 kB       1.6 MB  64%  39-79%          1.7 MB  68%  41-82%  thorough  letters/
-     6.6 MB    1.4 MB       4.5 MB  68%  43-90%          4.5 MB  68%  43-90%  quick     mixed/
-     3.0 MB  524.3 kB          0 B   0%  0-37%              0 B   0%  0-37%   neither   photos/
-    14.2 MB    2.8 MB       7.1 MB  50%  37-64%          7.3 MB  51%  38-65%  quick     total
+     2.2 MB  407.7 kB       1.0 MB  48%  25-73%          1.1 MB  52%  27-76%  thorough  ledgers/
+     2.5 MB  469.1 kB       1.6 MB  64%  37-80%          1.7 MB  69%  39-83%  thorough  letters/
+     6.6 MB    1.5 MB       3.4 MB  52%  28-76%          3.4 MB  52%  28-76%  quick     mixed/
+     3.0 MB  458.8 kB          0 B   0%  0-42%              0 B   0%  0-42%   neither   photos/
+    14.2 MB    2.8 MB       6.1 MB  42%  30-58%          6.3 MB  44%  31-59%  quick     total
 
     Read 2.8 MB of 14.2 MB, within a budget of 2.8 MB.
     Each range holds the true saving at least 19 times in 20.
@@ -29,8 +29,12 @@ if no coder saves 5% of the folder. It's `thorough` if that saves at least 3% of
 `quick`, or is the only one to reach 5%, and otherwise it's `quick`. It goes by the estimates, so
 look at the range too.
 
+Sizes are the files' lengths, and not the space that they take on the disk. So the savings are too
+high for sparse files, such as some disk images, and for files of a few kilobytes. `exact` is for
+files that stay as they are during the run, so on a busy drive, run it on a snapshot.
+
 The exit code is 0, or 1 if something couldn't be read (standard error names it), or 2 for a wrong
-option or folder.
+option or folder. It's 101 if the report couldn't be written.
 
 Both coders write DEFLATE. On one core, on C headers and programs, `quick` packs about 160 MB/s, to
 about the size of zlib's level 1, and `thorough` about 50 MB/s, to the size of level 9. On four
@@ -46,7 +50,7 @@ plain loop's results.
 - The blocks that it plans to read never add up to more than the budget, and no block is planned
   twice. It reads each planned block once, no more than its size, and nothing else. Those are
   separate claims, as the prover can't add up bytes across cores. The sum is also tested against the
-  kernel's own count.
+  kernel's own count. That's what the program asks for, and the system may fetch more from the disk.
 
 **Exact figures**
 - With a budget that covers the listed files, as `100%` does, every block of each of them is read.
@@ -70,7 +74,7 @@ plain loop's results.
 - Each line of the table has its own folder's name, figures and recommendation, and the last has the
   total's. A range in percent is rounded outward.
 - A line says `exact` only if all of its bytes were read and it isn't partial. If listing met any
-  problem, a folder is marked partial, and so is the total.
+  problem, a folder's line says `partial`, and so does the total's, even if they're unknown.
 - A file with a block that couldn't be read is among the problems. Standard error gets as many lines
   as there are problems, and after a report the exit code is 0 if there are none, and otherwise 1.
 
@@ -78,12 +82,15 @@ plain loop's results.
 - Listing the drive: that every file is found and put in the right folder, that a file with several
   names counts once, and that files on different disks aren't taken for the same one.
 - Packed blocks unpack to the original, by a separate decoder that's written from RFC 1951.
-- The ranges hold the truth at least 19 times in 20, for both coders, on made-up drives whose savings
-  are known. That includes drives on which some files can't be read.
-- Draws are fair, large and varied groups get more samples than small or steady ones, and a budget
-  that's less than the drive is spent to within a block.
-- Reading the options, the table's headings and layout, the sentences below it, the wording of
-  problems, and exit code 2.
-- Noticing that a file has vanished or changed size.
+- The ranges hold the truth at least 19 times in 20, for both coders, on made-up drives whose
+  savings are known. That includes drives on which some files can't be read, and those on which long
+  blocks save more or less than short ones.
+- Draws don't favor short blocks, large and varied groups get more samples than small or steady
+  ones, and a budget that's less than the drive is spent to within a block.
+- That `thorough` has to gain 3% to be recommended over `quick`.
+- Reading the options, the default budget, the table's headings and layout, the sentences below it,
+  the wording of problems, and exit code 2.
+- That a file which is there and unchanged does get read, and that one which has vanished or changed
+  size is noticed.
 
 Most indexes and sums are checked as the program runs, and aren't proved.
