@@ -1,0 +1,32 @@
+#!/usr/bin/env python3
+# Runs the built program on a drive, before and after a real sparse image of 107.4 GB is put on it.
+# The other files come to 30 MB, or to as many as the argument says, such as 1400.
+import os
+import random
+import subprocess
+import sys
+
+megabytes = int(sys.argv[1]) if len(sys.argv) > 1 else 30
+rng = random.Random(1)
+os.makedirs("drive/office")
+for number in range(megabytes):
+    with open(f"drive/office/{number}.dat", "wb") as file:
+        file.write(rng.randbytes(786_000) + bytes(214_000))
+
+
+def report(*arguments):
+    result = subprocess.run([os.environ["PROGRAM"], "drive", *arguments], capture_output=True, text=True)
+    assert (result.returncode, result.stderr) == (0, ""), result
+    return result.stdout
+
+
+by_default, by_share = report(), report("--bytes", "--budget", "5%")
+with open("drive/office/disk.img", "wb") as image:
+    image.truncate(100 << 30)
+os.link("drive/office/disk.img", "drive/office/same.img")
+
+rounded = "Left out as sparse: 1 file of 107.4 GB, taking 0 B on the disk.\n"
+assert report() == by_default + rounded, report()
+
+in_bytes = "Left out as sparse: 1 file of 107,374,182,400 bytes, taking 0 bytes on the disk.\n"
+assert report("--bytes", "--budget", "5%") == by_share + in_bytes
