@@ -1,7 +1,8 @@
 import file_details
 import system { FakeDisk }
-import unix { FileInfo, Metadata }
+import unix { FileInfo }
 import ./contents { zeros }
+import ./oddities { Oddity }
 
 fn office_disk() -> FakeDisk {
   var disk = FakeDisk.new()
@@ -54,44 +55,6 @@ test "links and pipes add nothing" {
   file_details.make_hard_link("drive/a/one", "drive/z/y/again")
   file_details.make_pipe("drive/pipe", 0o600)
   expect listed().outline() == ".=1 a=2 a/b/c=3 z/y=4"
-}
-
-// Changes what the disk says of its regular files.
-type Oddity =
-  | same_inodes          // as files on different disks may have
-  | vanishes(size: Int)  // the file of this size is gone when it's looked at
-  | turns_to_link(size: Int)
-  | is_huge(size: Int)
-
-Oddity is FileInfo {
-  fn stat(self, at: system.At, follow: Bool) -> FileInfo.stat {
-    found = FileInfo.stat(at, follow)
-    :ok(file) = found else return found
-    if file.kind != :file { return found }
-    match self {
-      :same_inodes => :ok(Metadata { ..file, inode: 7 })
-      :vanishes(size) if file.size == size => :failed(:missing)
-      :turns_to_link(size) if file.size == size => :ok(Metadata { ..file, kind: :link })
-      :is_huge(size) if file.size == size => :ok(Metadata { ..file, size: 1 << 56 })
-      else => found
-    }
-  }
-
-  forward stat_of,
-    id_of,
-    open_parent,
-    read_folder,
-    read_names,
-    read_link_in,
-    disk_space,
-    get_attribute,
-    read_attributes,
-    check_access,
-    has_writer_in,
-    real_path_of,
-    take_cause,
-    forget_causes,
-    are_new_files_private
 }
 
 test "files on different disks are both counted, even with one inode number" {

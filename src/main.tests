@@ -1,10 +1,12 @@
 // These tests run the real main on a simulated machine.
 
 import file_details
+import unix { FileInfo }
 import server/scenarios { CommandResult, main_host, read_file_bytes, run_command, write_file }
 import ./coders { Coder }
 import ./contents { noise, prose, zeros }
 import ./inflate { inflate }
+import ./oddities { Oddity }
 
 fn office_files() -> List<(Text, List<u8>)> {
   [
@@ -207,5 +209,49 @@ test "a budget that covers everything gives the real packed sizes" (files: Files
 
       expect row_of(report, "{place.name}/").starts_with("{size} {size} {quick} {thorough} ")
     }
+  })
+}
+
+// A file has this much data, and a hole of this size. They fall on both sides of each edge of the
+// rule for sparse files.
+type DataBlocks = Int where it is 0 | 10 | 17_000 | 18_000
+type Hole = Int where it is 0 | 999_999 | 1_000_000 | 1_023_999 | 1_024_000 | 3_000_000
+type HoledFiles = List<(Place, DataBlocks, Hole, Bool)> where it.size <= 4
+
+test "any sparse file is left out as a link is, and is counted once in the last line" (
+  files: HoledFiles,
+) with scenarios {
+  set_time_limit(120s)
+  holes = Oddity.takes(Map.of(files, ((_, blocks, hole, _)) => (512 * blocks + hole, Int(blocks))))
+  scenarios.run(() => with FileInfo = holes { main() }, autostart: false, () => {
+    for drive in ["real", "linked"] {
+      for place in Place.all { write_file("{drive}/{place.name}/note.txt", prose(300)) }
+    }
+
+    var count = 0, lengths = 0, spaces = 0
+    for i, (place, blocks, hole, has_two_names) in files {
+      space = 512 * blocks
+      path: Path = "real/{place.name}/{i}.img"
+      io.save(path, zeros(space + hole))
+      if has_two_names {
+        file_details.make_hard_link(path, "real/{place.name}/{i}.same")
+      }
+
+      if hole >= 1_000_000 and space <= 9 * hole {
+        (count, lengths, spaces) = (count + 1, lengths + space + hole, spaces + space)
+        file_details.make_symlink("note.txt", "linked/{place.name}/{i}.img")
+      } else {
+        file_details.make_hard_link(path, "linked/{place.name}/{i}.img")
+      }
+    }
+
+    var expected = run_command("linked --bytes --budget 40%").stdout
+    expect not expected.contains("sparse")
+    if count > 0 {
+      expected.add("Left out as sparse: {count.with_noun("file")} of {lengths.with_noun("byte")}, ")
+      expected.add("taking {spaces.with_noun("byte")} on the disk.\n")
+    }
+
+    expect run_command("real --bytes --budget 40%") == CommandResult { stdout: expected }
   })
 }
