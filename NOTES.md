@@ -4,11 +4,6 @@
 - **What is a file's "real packed size"?** The spec names no format. Here each 64 KiB block is
   packed by itself as DEFLATE, much as a compressing file system does, and a block that wouldn't
   shrink is kept as it is. A file's packed size is the sum over its blocks.
-- **Should a saving be in disk space?** Here it's in the files' lengths, which can promise space
-  that compression won't free. A sparse file of 107 GB that takes no space "saves" 107 GB, with no
-  warning. Files that each fit in one cluster "save" 46%, where a compressing disk would free
-  nothing. The alternative is to skip holes and round to clusters, which needs the disk's cluster
-  size.
 - **What if a file changes during the run?** Here only a change of size is noticed. A database
   that's rewritten in place is still `exact`, on a mix of its old and new blocks. A log that grows
   by a line is a problem and is guessed to save nothing, so its folder can get `neither`. The
@@ -34,6 +29,8 @@
 5. A packed size is real: those bytes unpack to the original.
 6. The uncertainty is honest: the truth is within the range at least 19 times in 20.
 7. Further samples go to the large groups whose results vary most.
+8. Unless they're asked for, sparse files add nothing to a saving and use none of the budget, and the
+   report says that they were left out.
 
 ## Other rules that a user would notice
 - A file's kind comes from its extension, whatever its case. Unknown extensions are one kind.
@@ -47,6 +44,9 @@
 - A folder that holds only other folders has no row. Rows are in the order of their paths.
 - Links, pipes and devices are left out. A file with several names counts once, under the first.
   Hidden files, and disks that are mounted inside the folder, are included.
+- A sparse file is in no row, no total and no share for a budget, including the default. It's no
+  problem, however long it is, and makes nothing partial. With several names it counts once in the
+  last line. A folder that holds nothing else is shown as if it were empty.
 - A block that can't be read, or whose file has changed size since it was listed, uses up its part
   of the budget. It's guessed to save nothing, and the range allows for it to save everything.
   As much of its group's untried part is guessed to be unreadable as of the part that was tried.

@@ -22,6 +22,7 @@ Build it with `stet release -o out/savings`, and give it the folder at the top o
 | `-b`, `--budget SIZE` | The most to read, as in `500MB`, `2GiB` or `5%`. The default is 1%, but at least 20 MB. `100%` gives exact figures. |
 | `-d`, `--depth N` | Counts folders that are more than N levels down with the one above. Try `--depth 1` if many are unknown, or their ranges are wide. |
 | `--bytes` | Prints sizes and ranges in bytes, without rounding. |
+| `--with-sparse` | Counts sparse files by their lengths, instead of leaving them out. |
 | `--seed N` | Draws other samples. The same seed gives the same report on the same files. |
 
 A row covers a folder's own files. Its packed size is its size less the saving. `Use` is `neither`
@@ -29,8 +30,18 @@ if no coder saves 5% of the folder. It's `thorough` if that saves at least 3% of
 `quick`, or is the only one to reach 5%, and otherwise it's `quick`. It goes by the estimates, so
 look at the range too.
 
-Sizes are the files' lengths, and not the space that they take on the disk. So the savings are too
-high for sparse files, such as some disk images, and for files of a few kilobytes. `exact` is for
+Sparse files, such as some disk images, are left out as links are, since their holes take no space
+that compression could free. A file is sparse if the space that it takes is at least 1,000,000 bytes
+less than its length, and at most nine tenths of it. That includes one that the disk has already
+compressed so far. If there are any, the report ends with a line like this:
+
+    Left out as sparse: 1 file of 107.4 GB, taking 0 B on the disk.
+
+The real data in a sparse file isn't estimated. All other sizes are the files' lengths, and not the
+space that they take on the disk. So smaller holes still count as savings, and the savings are too
+high for files of a few kilobytes.
+
+`exact` is for
 files that stay as they are during the run, so on a busy drive, run it on a snapshot.
 
 The exit code is 0, or 1 if something couldn't be read (standard error names it), or 2 for a wrong

@@ -4,6 +4,12 @@ import file_trees { WalkEntry }
 import io
 import system
 
+// The unit in which the system counts the space that a file takes.
+const space_unit = 512
+
+// A sparse file takes at least this many bytes less than its length.
+const least_holes = 1_000_000
+
 // Paths start at the top of the drive, and the top's own is ".".
 pub data File { path: Text, size: Size }
 
@@ -17,24 +23,29 @@ pub spec fn Folder.size(self) -> Int { @files.sum(file => file.size) }
 
 pub spec fn size_of(folders: [Folder]) -> Int { folders.sum(folder => folder.size()) }
 
+// The sparse files that were left out. A single one can be as long as the largest Int.
+pub data Sparse { count: Size = 0, length: i128 = 0, space: i128 = 0 }
+
 pub data Inventory {
   folders: List<Folder>,
   size: Size,
   problems: List<io.Error>,  // for what couldn't be listed, and so is left out
+  sparse: Sparse = Sparse {},
 }
 
 pub fn Inventory.is_partial(self) -> Bool { @folders.any(folder => folder.is_partial) }
 
 // Lists the regular files, and follows no link. The files of a folder that's more than `depth`
-// levels down are counted with the folder above it at that level.
-pub fn list(drive: io.Folder, depth: Size?) -> Inventory {
+// levels down are counted with the folder above it at that level. Sparse files are only added
+// up, unless `with_sparse` has them listed like the others.
+pub fn list(drive: io.Folder, depth: Size?, with_sparse: Bool = false) -> Inventory {
   // So a budget of 100% covers every file that's listed.
   claim if succeeds { result.size == size_of(result.folders) }
 
   // Whatever can't be listed leaves a partial folder, so the total isn't called exact.
   claim if succeeds { result.is_partial() == not result.problems.is_empty() }
 
-  var listing = Listing { depth }
+  var listing = Listing { depth, with_sparse }
   listing.add_folder(".")
   file_trees.walk_in(drive, entry => {
     path = system.decode_file_name(entry.relative_path)
@@ -47,10 +58,12 @@ pub fn list(drive: io.Folder, depth: Size?) -> Inventory {
 
 type Listing {
   depth: Size?,
+  with_sparse: Bool,
   folders: Map<Text, Folder> = Map(),
   hard_links: Set<(Int, Int)> = Set(),  // the devices and inodes of files that have several names
   size: Size = 0,
   problems: List<io.Error> = [],
+  sparse: Sparse = Sparse {},
 }
   claim @size == size_of(@folders.values())
   claim @folders.values().any(folder => folder.is_partial) == not @problems.is_empty()
@@ -78,11 +91,24 @@ fn Listing.add_file(edit self, entry: WalkEntry, path: Str) {
   if @hard_links.has(identity) { return }
   if metadata.links > 1 { @hard_links.add(identity) }
 
+  space = i128(metadata.blocks) * space_unit
+  if not @with_sparse and is_sparse(metadata.size, space) {
+    @sparse.count += 1
+    @sparse.length += metadata.size
+    @sparse.space += space
+    return
+  }
+
   // Only a sparse file can claim to be so large.
   size = Size.of(metadata.size) else fail file_trees.error_at(entry, :too_large)
   @size = Size.of(@size + size) else fail file_trees.error_at(entry, :too_large)
 
   @folders[cut_to_depth(parent_of(path), @depth)].files.push(File { path, size })
+}
+
+// A file that the disk has already compressed this far counts as sparse too.
+fn is_sparse(length: i128, space: i128) -> Bool {
+  length - space >= least_holes and 10 * space <= 9 * length
 }
 
 fn Listing.add_problem(edit self, path: Str, take problem: io.Error) {
@@ -98,7 +124,7 @@ fn Listing.finish(take self) -> Inventory {
 
   parents = Set.of(@folders.keys().filter(path => path != ".").map(path => "{parent_of(path)}"))
   var folders = List<Folder>()
-  Listing { folders: by_path, size, problems, .. } = take self
+  Listing { folders: by_path, size, problems, sparse, .. } = take self
   all = by_path.into_list()
   spec entries = all
   for i, (path, folder) in take all {
@@ -108,7 +134,7 @@ fn Listing.finish(take self) -> Inventory {
     if folder.files.size > 0 or folder.is_partial or not parents.has(path) { folders.push(folder) }
   }
 
-  Inventory { folders, size, problems }
+  Inventory { folders, size, problems, sparse }
 }
 
 fn parent_of(path: Str) -> Str {

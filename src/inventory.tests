@@ -21,7 +21,9 @@ fn office_disk() -> FakeDisk {
 
 with Fs, Disk, FileInfo, FileControl = office_disk()
 
-fn listed(depth: Size? = none) -> Inventory { list(io.Folder.open_to_read("drive"), depth) }
+fn listed(depth: Size? = none, with_sparse: Bool = false) -> Inventory {
+  list(io.Folder.open_to_read("drive"), depth, with_sparse)
+}
 
 fn Inventory.outline(self) -> Text {
   @folders.map(folder => "{folder.path}={folder.files.sum(file => file.size)}").join(" ")
@@ -79,9 +81,32 @@ test "a file that goes while its folder is listed is left out, and is no problem
   }
 }
 
-test "a file that's too large to add up is a problem, and the rest go on" {
-  with FileInfo = Oddity.is_huge(4) {
+test is_sparse {
+  0, 0                   => false
+  1, 4096                => false
+  999_999, 0             => false
+  1_000_000, 0           => true
+  1_004_095, 4096        => false
+  1_004_096, 4096        => true
+  19_999_999, 18_000_000 => false
+  20_000_000, 18_000_000 => true
+  20_000_000, 30_000_000 => false
+  107_374_182_400, 0     => true
+}
+
+test "a sparse file is no problem, however long it is" {
+  Fs.files["drive/z/again"] = zeros(4)
+  with FileInfo = Oddity.is_huge(4, Int.max_value()) {
     inventory = listed()
+    expect inventory.outline() == ".=1 a=2 a/b/c=3 z/y=0"
+    expect inventory.size == 6 and inventory.problems == [] and not inventory.is_partial()
+    expect inventory.sparse.count == 2 and inventory.sparse.length == 2 * i128(Int.max_value())
+  }
+}
+
+test "a file that's too large to add up is a problem, and the rest go on" {
+  with FileInfo = Oddity.is_huge(4, 1 << 56) {
+    inventory = listed(with_sparse: true)
     expect inventory.outline() == ".=1 a=2 a/b/c=3 z/y=0"
     expect inventory.problems == [io.Error { path: "z/y/x", reason: :too_large }]
     expect inventory.folders.map(folder => folder.is_partial) == [false, false, false, true]

@@ -16,11 +16,12 @@ claim never uses sampling.read_block except [sampling.run]
 
 // Estimates what compression would save in each folder, by reading samples. It changes no file.
 data Options {
-  drive: cli.File,  // the folder at the top of the drive
-  budget: Budget?,  // read at most this much, as in 500MB or 5% (default: 1%, but at least 20MB)
-  depth: Size?,     // count folders that are more than N levels down with the one above
-  bytes: Bool,      // print sizes in bytes, without rounding
-  seed: Int = 1,    // another seed draws other samples
+  drive: cli.File,    // the folder at the top of the drive
+  budget: Budget?,    // read at most this much, as in 500MB or 5% (default: 1%, but at least 20MB)
+  depth: Size?,       // count folders that are more than N levels down with the one above
+  bytes: Bool,        // print sizes in bytes, without rounding
+  with_sparse: Bool,  // count sparse files by their lengths, instead of leaving them out
+  seed: Int = 1,      // another seed draws other samples
 }
 
 Options is cli.Cli {
@@ -73,7 +74,7 @@ fn estimate(options: Options) -> u8 {
   }
 
   drive = io.Folder.open_to_read(options.drive.path())
-  listed = inventory.list(drive, options.depth)
+  listed = inventory.list(drive, options.depth, options.with_sparse)
   limit = budget.in_bytes(options.budget, listed.size)
   sampled = sampling.run(drive, listed.folders, limit, options.seed)
 

@@ -7,7 +7,7 @@ pub type Oddity =
   | same_inodes          // as files on different disks may have
   | vanishes(size: Int)  // the file of this size is gone when it's looked at
   | turns_to_link(size: Int)
-  | is_huge(size: Int)
+  | is_huge(size: Int, length: Int)
   | takes(blocks: Map<Int, Int>)  // a file of each size takes that many blocks of 512 bytes
 
 pub Oddity is FileInfo {
@@ -19,7 +19,7 @@ pub Oddity is FileInfo {
       :same_inodes => :ok(Metadata { ..file, inode: 7 })
       :vanishes(size) if file.size == size => :failed(:missing)
       :turns_to_link(size) if file.size == size => :ok(Metadata { ..file, kind: :link })
-      :is_huge(size) if file.size == size => :ok(Metadata { ..file, size: 1 << 56 })
+      :is_huge(size, length) if file.size == size => :ok(Metadata { ..file, size: length })
       :takes(by_size) if by_size.get(file.size) is some(blocks) => :ok(Metadata { ..file, blocks })
       else => found
     }

@@ -4,7 +4,7 @@ import printf
 import unicode { Align }
 import ./estimates { Estimate }
 import ./findings { Findings, Row }
-import ./inventory { Inventory }
+import ./inventory { Inventory, Sparse }
 
 pub type Units = rounded | bytes
 
@@ -35,7 +35,14 @@ pub fn text(drive: Inventory, found: Findings, budget: Size, units: Units) -> Te
     output.add("A partial row leaves out files that couldn't be listed.\n")
   }
 
+  if drive.sparse.count > 0 { output.add(sparse_line(drive.sparse, units)) }
+
   output
+}
+
+fn sparse_line(sparse: Sparse, units: Units) -> Text {
+  files = "{sparse.count.with_noun("file", "files")} of {units.amount(sparse.length)}"
+  "Left out as sparse: {files}, taking {units.amount(sparse.space)} on the disk.\n"
 }
 
 fn lines_for(drive: Inventory, found: Findings, units: Units) -> List<List<Text>> {
@@ -126,10 +133,14 @@ fn Units.cell(self, size: Int) -> Text {
   }
 }
 
-fn Units.amount(self, size: Int) -> Text {
-  match self {
-    :rounded => @cell(size)
-    :bytes => size.with_noun("byte", "bytes")
+fn Units.amount(self, size: i128) -> Text {
+  match (self, Int.of(size)) {
+    (:rounded, some(bytes)) => @cell(bytes)
+    (:bytes, some(bytes)) => bytes.with_noun("byte", "bytes")
+
+    // The lengths of sparse files can add up to more than an Int holds.
+    (:rounded, none) => "{(F64(size) / 1e18).to_fixed(1)} EB"
+    (:bytes, none) => "{size.text().with_commas()} bytes"
   }
 }
 

@@ -55,3 +55,20 @@ test "a folder's name can't break the table or drive the terminal" {
   drive.folders[0].path = "a\nb\u{1b}[2J"
   expect report_on(drive, 0, :rounded).lines()[1].ends_with("  a\u{fffd}b\u{fffd}[2J/")
 }
+
+test "the sparse files come last, in any amount" {
+  var drive = three_folders()
+  drive.folders[1].is_partial = true
+  sparse = Sparse { count: 1200, length: 2 * i128(Int.max_value()), space: 4096 }
+  listed = Inventory { folders: drive.folders, size: drive.size(), problems: [], sparse }
+  found = findings.of(drive.folders, drive.survey(500).0)
+  (units, amounts) = each(
+    (Units.rounded, "18.4 EB, taking 4.1 kB"),
+    (Units.bytes, "18,446,744,073,709,551,614 bytes, taking 4,096 bytes"),
+  )
+
+  expect text(listed, found, 500, units).lines().last_items(2) == [
+    "A partial row leaves out files that couldn't be listed.",
+    "Left out as sparse: 1,200 files of {amounts} on the disk.",
+  ]
+}

@@ -13,8 +13,13 @@ for folder in range(2000):
 PYTHON
 truncate -s 4TB drive/server.vhd
 
-"$PROGRAM" drive --budget 200MB > report
+"$PROGRAM" drive --budget 200MB --with-sparse > report
 test "$(grep -c '/job[0-9]*/$' report)" = 2000
 test "$(grep -c unknown report)" = 0
 grep -Eq '^ *4\.0 TB .* 99% .* quick +total$' report
 grep -Eq '^Read (199\.9|200\.0) MB of 4\.0 TB' report
+test "$(grep -c sparse report)" = 0
+
+"$PROGRAM" drive --budget 200MB > report
+grep -q '^Read 10\.8 MB of 10\.8 MB' report
+test "$(tail -n 1 report)" = 'Left out as sparse: 1 file of 4.0 TB, taking 0 B on the disk.'

@@ -30,3 +30,19 @@ assert report() == by_default + rounded, report()
 
 in_bytes = "Left out as sparse: 1 file of 107,374,182,400 bytes, taking 0 bytes on the disk.\n"
 assert report("--bytes", "--budget", "5%") == by_share + in_bytes
+
+# At each edge of the rule, one byte more of length makes a file sparse.
+for written in [4096, 18_432_000]:
+    with open("drive/edge.img", "wb") as image:
+        image.write(bytes(written))
+        image.flush()
+        os.fsync(image.fileno())
+    space = 512 * os.stat("drive/edge.img").st_blocks
+    edge = max(space + 1_000_000, (10 * space + 8) // 9)
+
+    os.truncate("drive/edge.img", edge - 1)
+    assert report("--bytes").endswith(in_bytes), report("--bytes")
+
+    os.truncate("drive/edge.img", edge)
+    both = f"2 files of {(100 << 30) + edge:,} bytes, taking {space:,} bytes on the disk.\n"
+    assert report("--bytes").endswith(both), report("--bytes")
