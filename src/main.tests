@@ -154,6 +154,78 @@ test "a wrong folder or option gives no report" with scenarios {
   })
 }
 
+fn with_books(scene: fn()) {
+  ledger = List.filled_by(28, day => "2026-03-{(day + 1).zero_pad(2)},rent,1200.00\n").join("")
+  scenarios.run(main, autostart: false, () => {
+    write_file("drive/books/ledger.csv", ledger)
+    write_file("drive/notes/hi.txt", "Hello\n")
+    scene()
+  })
+}
+
+test "--with-sparse changes nothing on a drive with no sparse files" with scenarios {
+  with_books(() => {
+    option = each("", "--with-sparse")
+    whole = """
+      Size  Read  Quick saves    %  Range  Thorough saves    %  Range  Use      Folder
+       672   672          583  86%  exact             585  87%  exact  quick    books/
+         6     6            0   0%  exact               0   0%  exact  neither  notes/
+       678   678          583  85%  exact             585  86%  exact  quick    total
+
+      Read 678 bytes of 678 bytes, within a budget of 678 bytes.
+
+      """
+
+    expect run_command("drive --bytes -b 100% {option}") == CommandResult { stdout: whole }
+
+    some_of_it = """
+      Size  Read  Quick saves    %  Range  Thorough saves    %  Range  Use    Folder
+       672   672          583  86%  exact             585  87%  exact  quick  books/
+         6     0      unknown                     unknown              -      notes/
+       672   672          583  86%  exact             585  87%  exact  quick  total of known
+
+      Read 672 bytes of 678 bytes, within a budget of 672 bytes.
+      The total leaves out 6 bytes in 1 folder with no samples.
+
+      """
+
+    expect run_command("drive --bytes -b 672 {option}") == CommandResult { stdout: some_of_it }
+
+    nothing = """
+       Size  Read  Quick saves  %  Range  Thorough saves  %  Range  Use  Folder
+      672 B   0 B      unknown                   unknown            -    books/
+        6 B   0 B      unknown                   unknown            -    notes/
+        0 B   0 B      unknown                   unknown            -    total of known
+
+      Read 0 B of 678 B, within a budget of 0 B.
+      The total leaves out 678 B in 2 folders with no samples.
+
+      """
+
+    expect run_command("drive {option} -b 0") == CommandResult { stdout: nothing }
+    expect run_command("missing {option}")
+      == CommandResult { exit_code: 2, stderr: "savings: \"missing\": no such file or folder\n" }
+  })
+}
+
+test "zeros that are really on the disk are measured" with scenarios {
+  scenarios.run(main, autostart: false, () => {
+    write_file("drive/vm/disk.img", zeros(600))
+    write_file("drive/vm/new/empty.log", "")
+    expected = """
+      Size  Read  Quick saves    %  Range  Thorough saves    %  Range  Use    Folder
+       600   600          592  98%  exact             592  98%  exact  quick  vm/
+         0     0      unknown                     unknown              -      vm/new/
+       600   600          592  98%  exact             592  98%  exact  quick  total
+
+      Read 600 bytes of 600 bytes, within a budget of 600 bytes.
+
+      """
+
+    expect run_command("drive -b 100% --bytes") == CommandResult { stdout: expected }
+  })
+}
+
 type Place = top | left | right
 type Filling = words | random | blank
 type Length = empty | short(u8) | medium(u16) | around_a_block(u8)
