@@ -115,6 +115,22 @@ fn read_block(drive: io.Folder, file: File, block: Block) -> List<u8> {
   claim Disk.read_at.calls.sum(call => if call.result is :ok(size) { size } else { 0 })
     <= block.size
 
+  // A block is lost only if the system fails, or its file no longer has all that was listed.
+  claim if fails {
+    io.Folder.open failed _
+      or io.File.size failed _
+      or io.File.read_exact failed _
+      or io.File.read_exact(_, block.at, block.size) returned none
+      or (last io.File.size returned size and size < file.size)
+  }
+
+  // It's read from its listed place, whatever has been added after that.
+  claim if succeeds {
+    last io.File.read_exact(opened, block.at, block.size) returned some(bytes)
+      and opened.name == drive.name_of(file.path)
+      and result == bytes
+  }
+
   opened = drive.open(file.path)
   if opened.size() != file.size { fail opened.error(:changed) }
   opened.read_exact(block.at, block.size) else fail opened.error(:changed)

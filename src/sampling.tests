@@ -49,6 +49,26 @@ test "each block is read from its own place" {
   }
 }
 
+type Addition = Int where 0 <= it <= 2 * block_size
+
+test "adding to the end of any file after it's listed changes nothing that's found" (
+  additions: [Addition; 3],
+  percent: u8,
+) {
+  set_time_limit(120s)
+  Fs.files["drive/b/empty.log"] = []
+  budget = drive_size * Int(percent) / 200
+  quiet = sample(budget, () => {})
+  busy = sample(budget, () => {
+    for i, name in ["a/letter.txt", "b/photo.jpg", "b/empty.log"] {
+      io.Folder.open_to_edit("drive").open_to_write(name).add(noise(additions[i]))
+    }
+  })
+
+  expect busy.problems == []
+  expect busy.survey.spent == quiet.survey.spent and busy.survey.tallies == quiet.survey.tallies
+}
+
 type Mishap = denied | removed | grown | shrunk | made_link | made_pipe
 
 test "a file that can't be read is one problem, and the rest go on" {
