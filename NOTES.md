@@ -4,11 +4,6 @@
 - **What is a file's "real packed size"?** The spec names no format. Here each 64 KiB block is
   packed by itself as DEFLATE, much as a compressing file system does, and a block that wouldn't
   shrink is kept as it is. A file's packed size is the sum over its blocks.
-- **What if a file changes during the run?** Here only a change of size is noticed. A database
-  that's rewritten in place is still `exact`, on a mix of its old and new blocks. A log that grows
-  by a line is a problem and is guessed to save nothing, so its folder can get `neither`. The
-  alternative is to compare modification times, and to measure a file that has grown up to its
-  listed size.
 - **Should a partial row keep its range?** Here it doesn't, so one folder that can't be opened, such
   as lost+found, leaves the total with no range. The alternative is a range for what was listed.
 - **Does a folder include its subfolders?** Here it doesn't, unless `--depth` says so, and every
@@ -31,6 +26,7 @@
 7. Further samples go to the large groups whose results vary most.
 8. Unless they're asked for, sparse files add nothing to a saving and use none of the budget, and the
    report says that they were left out.
+9. Adding to the end of a file after it's listed changes nothing in the report.
 
 ## Other rules that a user would notice
 - A file's kind comes from its extension, whatever its case. Unknown extensions are one kind.
@@ -47,7 +43,7 @@
 - A sparse file is in no row, no total and no share for a budget, including the default. It's no
   problem, however long it is, and makes nothing partial. With several names it counts once in the
   last line. A folder that holds nothing else is shown as if it were empty.
-- A block that can't be read, or whose file has changed size since it was listed, uses up its part
+- A block that can't be read, or whose file is gone or shorter than it was listed, uses up its part
   of the budget. It's guessed to save nothing, and the range allows for it to save everything.
   As much of its group's untried part is guessed to be unreadable as of the part that was tried.
 - A file that vanishes while its folder is being listed is left out, and isn't a problem.

@@ -41,8 +41,10 @@ The real data in a sparse file isn't estimated. All other sizes are the files' l
 space that they take on the disk. So smaller holes still count as savings, and the savings are too
 high for files of a few kilobytes.
 
-`exact` is for
-files that stay as they are during the run, so on a busy drive, run it on a snapshot.
+A file that grows during the run, such as a log, is measured up to the length that it had when it
+was listed. One that's shorter by the time it's read, or gone, is a problem. One that's rewritten in
+place is measured as it's found, so even `exact` can be for a mix of its old and new blocks. If that
+matters, run it on a snapshot.
 
 The exit code is 0, or 1 if something couldn't be read (standard error names it), or 2 for a wrong
 option or folder. It's 101 if the report couldn't be written.

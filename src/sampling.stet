@@ -109,7 +109,8 @@ fn measure(drive: io.Folder, file: File, block: Block) -> Reading {
   :measured(coders.measure(bytes))
 }
 
-// A file whose size has changed since it was listed no longer has the blocks that were planned.
+// A file that has grown since it was listed still has the blocks that were planned. One that's
+// shorter may have been written again, so even the blocks that it still has aren't used.
 fn read_block(drive: io.Folder, file: File, block: Block) -> List<u8> {
   claim never uses Fs.read except [Disk.read_at]
   claim Disk.read_at.calls.sum(call => if call.result is :ok(size) { size } else { 0 })
@@ -132,7 +133,7 @@ fn read_block(drive: io.Folder, file: File, block: Block) -> List<u8> {
   }
 
   opened = drive.open(file.path)
-  if opened.size() != file.size { fail opened.error(:changed) }
+  if opened.size() < file.size { fail opened.error(:changed) }
   opened.read_exact(block.at, block.size) else fail opened.error(:changed)
 }
 
@@ -167,7 +168,7 @@ spec fn is_true_to_file(savings: Savings, block: Block, drive: io.Folder, file: 
 
 spec fn is_true_to_contents(savings: Savings, block: Block, file: File, contents: [u8]) -> Bool {
   opaque
-  contents.size == file.size
+  contents.size >= file.size
     and block.at + block.size <= contents.size
     and savings.are_of(contents[block.at..block.at + block.size])
 }

@@ -69,7 +69,7 @@ test "adding to the end of any file after it's listed changes nothing that's fou
   expect busy.survey.spent == quiet.survey.spent and busy.survey.tallies == quiet.survey.tallies
 }
 
-type Mishap = denied | removed | grown | shrunk | made_link | made_pipe
+type Mishap = denied | removed | one_byte_short | shrunk | made_link | made_pipe
 
 test "a file that can't be read is one problem, and the rest go on" {
   path: Path = "drive/a/letter.txt"
@@ -79,7 +79,7 @@ test "a file that can't be read is one problem, and the rest go on" {
     match mishap {
       :denied => file_details.chmod(path, 0)
       :removed => {}
-      :grown => io.save(path, prose(3 * block_size))
+      :one_byte_short => io.save(path, prose(2 * block_size + 499))
       :shrunk => io.save(path, prose(block_size))
       :made_link => file_details.make_symlink("../b/photo.jpg", path)
       :made_pipe => file_details.make_pipe(path, 0o600)
@@ -89,7 +89,7 @@ test "a file that can't be read is one problem, and the rest go on" {
   reason: system.FsError = match mishap {
     :denied => :denied
     :removed => :missing
-    :grown | :shrunk => :changed
+    :one_byte_short | :shrunk => :changed
     :made_link => :link
     :made_pipe => :not_file
   }
