@@ -112,6 +112,25 @@ test "a folder that can't be listed doesn't look like an empty one" with scenari
   })
 }
 
+test "a locked lost+found leaves the total its range" with scenarios {
+  with_office(() => {
+    (option, total) = each(
+      ("", "285.8 kB 220.0 kB 180.3 kB 63% 45-69% partial 189.8 kB 66% 47-71% partial"),
+      (
+        "--bytes",
+        "285836 220000 180318 63% 130006-195842 partial 189826 66% 135349-201185 partial",
+      ),
+    )
+
+    io.make_folders("drive/lost+found")
+    file_details.chmod("drive/lost+found", 0)
+    result = run_command("drive --budget 220kB {option}")
+    expect row_of(result.stdout, "total") == "{total} thorough total"
+    expect result.exit_code == 1
+    expect result.stdout.ends_with("A partial row leaves out files that couldn't be listed.\n")
+  })
+}
+
 test "a file that's listed and then can't be read is named, and may save anything" with scenarios {
   with_office(() => {
     file_details.chmod("drive/letters/note.txt", 0)
