@@ -83,7 +83,9 @@ fn cells(row: Row, name: Str, is_partial: Bool, units: Units) -> List<Text> {
   }
 
   // Whatever wasn't all listed says so, whether or not it has samples.
-  claim if is_partial { result[4] == "partial" and result[7] == "partial" }
+  claim if is_partial {
+    result[4].ends_with("partial") and result[7].ends_with("partial")
+  }
 
   sizes: List<Text> = [units.cell(row.size), units.cell(row.sampled)]
   outlook = row.outlook else {
@@ -177,11 +179,15 @@ spec fn is_saving(
   if row.size == 0 or not is_size(amount, estimate.likely, units) { return false }
   if percent != "{100 * estimate.likely / row.size}%" { return false }
 
-  if is_partial { return range == "partial" }
-  if row.sampled == row.size { return range == "exact" }
-  if units == :bytes { return range == "{estimate.low}-{estimate.high}" }
+  if row.sampled == row.size {
+    return range == if is_partial { "partial" } else { "exact" }
+  }
+
+  // Whatever has unread bytes has its range, partial or not.
+  mark = if is_partial { " partial" } else { "" }
+  if units == :bytes { return range == "{estimate.low}-{estimate.high}{mark}" }
   (low, high) = percent_range(estimate, row.size)
-  range == "{low}-{high}%"
+  range == "{low}-{high}%{mark}"
 }
 
 spec fn is_size(shown: Text, size: Size, units: Units) -> Bool {
