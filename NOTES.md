@@ -4,8 +4,6 @@
 - **What is a file's "real packed size"?** The spec names no format. Here each 64 KiB block is
   packed by itself as DEFLATE, much as a compressing file system does, and a block that wouldn't
   shrink is kept as it is. A file's packed size is the sum over its blocks.
-- **Should a partial row keep its range?** Here it doesn't, so one folder that can't be opened, such
-  as lost+found, leaves the total with no range. The alternative is a range for what was listed.
 - **Does a folder include its subfolders?** Here it doesn't, unless `--depth` says so, and every
   byte is in exactly one row.
 - **What about a folder that holds no bytes?** It can have no samples, so it's unknown, even when
@@ -27,6 +25,7 @@
 8. Unless they're asked for, sparse files add nothing to a saving and use none of the budget, and the
    report says that they were left out.
 9. Adding to the end of a file after it's listed changes nothing in the report.
+10. A partial line always says `partial`, and never `exact`.
 
 ## Other rules that a user would notice
 - A file's kind comes from its extension, whatever its case. Unknown extensions are one kind.
@@ -47,7 +46,7 @@
   of the budget. It's guessed to save nothing, and the range allows for it to save everything.
   As much of its group's untried part is guessed to be unreadable as of the part that was tried.
 - A file that vanishes while its folder is being listed is left out, and isn't a problem.
-- If something in a folder can't be listed, its row and the total say `partial` in place of a range,
-  even if they're unknown.
+- A partial `total of known` says just `partial` if its known folders were read whole, since the
+  unknown folders' bytes aren't in it.
 - Sizes are in powers of 1,000, as disks are sold. A percentage is rounded down, and a range
   outward.

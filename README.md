@@ -30,6 +30,10 @@ if no coder saves 5% of the folder. It's `thorough` if that saves at least 3% of
 `quick`, or is the only one to reach 5%, and otherwise it's `quick`. It goes by the estimates, so
 look at the range too.
 
+If something in a folder can't be listed, such as a locked lost+found, its row and the total are
+partial. They give the range for what was listed and then say so, as in `21-29% partial`. If all of
+that was read, or the row is unknown, it says just `partial`.
+
 Sparse files, such as some disk images, are left out as links are, since their holes take no space
 that compression could free. A file is sparse if the space that it takes is at least 1,000,000 bytes
 less than its length, and at most nine tenths of it. That includes one that the disk has already

@@ -104,15 +104,14 @@ fn saving_cells(row: Row, estimate: Estimate, is_partial: Bool, units: Units) ->
   claim is_saving(result, row, estimate, is_partial, units)
   claim if result[2] == "exact" { row.sampled == row.size and not is_partial }
 
-  range = if is_partial {
-    "partial"
-  } else if row.sampled == row.size {
-    "exact"
+  mark = if is_partial { " partial" } else { "" }
+  range = if row.sampled == row.size {
+    if is_partial { "partial" } else { "exact" }
   } else if units == :bytes {
-    "{estimate.low}-{estimate.high}"
+    "{estimate.low}-{estimate.high}{mark}"
   } else {
     (low, high) = percent_range(estimate, row.size)
-    "{low}-{high}%"
+    "{low}-{high}%{mark}"
   }
 
   [units.cell(estimate.likely), "{100 * estimate.likely / row.size}%", range]

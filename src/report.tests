@@ -28,6 +28,31 @@ test "a report has estimated, exact and unknown rows" {
     """
 }
 
+test "a partial row has its range, unless it's unknown or all that was listed was read" {
+  var drive = three_folders()
+  for edit folder in drive.folders { folder.is_partial = true }
+  expect report_on(drive, 20_000_000, :rounded) == """
+       Size     Read  Quick saves    %  Range           Thorough saves    %  Range           Use       Folder
+     2.0 GB  19.9 MB       1.0 GB  51%  51-53% partial          1.2 GB  57%  56-59% partial  thorough  0/
+      500 B    500 B        130 B  26%  partial                  145 B  29%  partial         thorough  1/
+    70.0 kB      0 B      unknown       partial                unknown       partial         -         2/
+     2.0 GB  19.9 MB       1.0 GB  51%  51-53% partial          1.2 GB  57%  56-59% partial  thorough  total of known
+
+    Read 19.9 MB of 2.0 GB, within a budget of 20.0 MB.
+    Each range holds the true saving at least 19 times in 20.
+    The total leaves out 70.0 kB in 1 folder with no samples.
+    A partial row leaves out files that couldn't be listed.
+
+    """
+}
+
+test "a partial total has no range if all of its known folders were read" {
+  var drive = three_folders()
+  drive.folders[0].is_partial = true
+  expect report_on(drive, 500, :bytes).lines()[4].words().list().join(" ")
+    == "500 500 130 26% partial 145 29% partial thorough total of known"
+}
+
 test "an empty folder is unknown, but the total leaves out none of its bytes" {
   var drive = Drive {}
   drive.add(:steady, [500])
