@@ -58,9 +58,9 @@ about the size of zlib's level 1, and `thorough` about 50 MB/s, to the size of l
 cores, reading all of 5 GB took a minute, and 1% of it took 4 seconds.
 
 ## What's proved
-The proofs start from the list of files, and end at the cells of the printed table. They're about
-runs that finish, and take Stet's libraries as given, including that work on several cores gives a
-plain loop's results.
+Most of the proofs start from the list of files, and end at the cells of the printed table. They're
+about runs that finish, and take Stet's libraries as given, including that work on several cores
+gives a plain loop's results.
 
 **Files and the budget**
 - The program has no way to change a file: it can only read.
@@ -68,6 +68,12 @@ plain loop's results.
   twice. It reads each planned block once, no more than its size, and nothing else. Those are
   separate claims, as the prover can't add up bytes across cores. The sum is also tested against the
   kernel's own count. That's what the program asks for, and the system may fetch more from the disk.
+
+**Sparse files**
+- Without `--with-sparse`, the step that lists a file never counts one that's sparse, so it isn't
+  among the files that are read or that a share is taken of. Under its first name it's added to the
+  sparse files' number, length and space, and is no problem.
+- If that number isn't 0, the report ends with the line on them. With `--with-sparse`, it's 0.
 
 **Exact figures**
 - With a budget that covers the listed files, as `100%` does, every block of each of them is read.
@@ -96,6 +102,8 @@ plain loop's results.
   as there are problems, and after a report the exit code is 0 if there are none, and otherwise 1.
 
 ## What's only tested
+- That no other file is taken for sparse, at both edges of the rule, and that the whole report is
+  the same as with links in the sparse files' places, apart from its last line.
 - Listing the drive: that every file is found and put in the right folder, that a file with several
   names counts once, and that files on different disks aren't taken for the same one.
 - Packed blocks unpack to the original, by a separate decoder that's written from RFC 1951.

@@ -45,6 +45,8 @@ pub fn list(drive: io.Folder, depth: Size?, with_sparse: Bool = false) -> Invent
   // Whatever can't be listed leaves a partial folder, so the total isn't called exact.
   claim if succeeds { result.is_partial() == not result.problems.is_empty() }
 
+  claim if succeeds and with_sparse { result.sparse.count == 0 }
+
   var listing = Listing { depth, with_sparse }
   listing.add_folder(".")
   file_trees.walk_in(drive, entry => {
@@ -83,6 +85,28 @@ fn Listing.add_folder(edit self, path: Str) {
 }
 
 fn Listing.add_file(edit self, entry: WalkEntry, path: Str) {
+  // Unless it's asked for, a sparse file is in no folder and is no problem. It's added to the
+  // sparse ones under the first of its names, and no other file is.
+  claim if last file_trees.metadata_of returned some(file)
+      and file.kind == :file
+      and not (old @hard_links).has((file.device, file.inode))
+      and not (old @with_sparse)
+      and is_sparse(file.size, 512 * file.blocks) {
+    succeeds
+      and identical(@folders, old @folders)
+      and @sparse.count == old @sparse.count + 1
+      and @sparse.length == old @sparse.length + file.size
+      and @sparse.space == old @sparse.space + 512 * file.blocks
+  } else {
+    @sparse == old @sparse
+  }
+
+  // No file that's counted unasked promises 1 MB, and a tenth of itself, that isn't on the disk.
+  claim if @size != old @size and not (old @with_sparse) {
+    last file_trees.metadata_of returned some(file)
+      and @size - old @size - 512 * file.blocks < max(1_000_000, file.size.ceil_div(10))
+  }
+
   metadata = file_trees.metadata_of(entry) else return
   if metadata.kind != :file { return }
 

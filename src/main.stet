@@ -36,6 +36,7 @@ fn main() -> u8 {
 }
 
 fn estimate(options: Options) -> u8 {
+  claim before inventory.list(_, _, with_sparse) { with_sparse == options.with_sparse }
   claim sampling.run.calls.size <= 1
   claim before sampling.run(_, _, limit, _) {
     last inventory.list returned listed

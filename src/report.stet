@@ -16,6 +16,7 @@ const alignments: List<Align> = [:right, :right, :right, :right, :left, :right, 
 
 pub fn text(drive: Inventory, found: Findings, budget: Size, units: Units) -> Text {
   claim result.starts_with(unicode.format_table(lines_for(drive, found, units), alignments))
+  claim if drive.sparse.count > 0 { result.ends_with(sparse_line(drive.sparse, units)) }
 
   unknown_count = found.rows.count(row => row.outlook is none)
   unknown_size = drive.size - found.total.size
