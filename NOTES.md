@@ -1,18 +1,7 @@
 # Notes
 
 ## Open questions about the spec
-- **What is a file's "real packed size"?** The spec names no format. Here each 64 KiB block is
-  packed by itself as DEFLATE, much as a compressing file system does, and a block that wouldn't
-  shrink is kept as it is. A file's packed size is the sum over its blocks.
-- **Does a folder include its subfolders?** Here it doesn't, unless `--depth` says so, and every
-  byte is in exactly one row.
-- **What about a folder that holds no bytes?** It can have no samples, so it's unknown, even when
-  the budget covers everything.
-- **What counts as a byte read?** The contents of files that the program asks for. Listing folders
-  isn't counted, and nor is what the system adds by reading ahead or in whole pages. That was a
-  fifth more on large files, and 16 times as much on tiny ones. The system may also record access
-  times. The alternative is to charge each block for whole pages, so that `100%` would be more than
-  the drive.
+There are none.
 
 ## Rules that must always hold
 1. No file is ever changed.
@@ -28,6 +17,13 @@
 10. A partial line always says `partial`, and never `exact`.
 
 ## Other rules that a user would notice
+- A file's packed size is the sum over its 64 KiB blocks, each packed by itself as DEFLATE. A block
+  that wouldn't shrink is kept as it is. The table's figures are in file lengths.
+- A file that's rewritten in place is measured as it's found.
+- A row covers a folder's own files, unless `--depth` says otherwise.
+- A folder with no bytes is unknown, even when the budget covers everything.
+- The budget counts the contents that the program asks for. It doesn't count listing folders, or
+  what the system adds by reading ahead or in whole pages.
 - A file's kind comes from its extension, whatever its case. Unknown extensions are one kind.
 - Each folder gets one sample first, largest groups first, until half the budget is spent.
 - A block is read whole or not at all. Unless the budget covers everything, a group gets no more

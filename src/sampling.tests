@@ -69,6 +69,15 @@ test "adding to the end of any file after it's listed changes nothing that's fou
   expect busy.survey.spent == quiet.survey.spent and busy.survey.tallies == quiet.survey.tallies
 }
 
+test "a file that's rewritten in place is measured as it's found" {
+  rewritten = sample(drive_size, () => {
+    io.open_to_write("drive/a/letter.txt").write_at(0, noise(2 * block_size + 500))
+  })
+
+  expect rewritten.problems == []
+  expect rewritten.total() == Savings { size: drive_size, quick: 0, thorough: 0 }
+}
+
 type Mishap = denied | removed | one_byte_short | shrunk | made_link | made_pipe
 
 test "a file that can't be read is one problem, and the rest go on" {
