@@ -82,6 +82,8 @@ gives a plain loop's results.
   own folder's row and in the total.
 - So if all of those blocks can be read, each folder that holds any bytes shows the sums over its
   blocks, to the byte, and so does the total.
+- A block is read from its listed place, and is lost only if the system fails, or its file is
+  shorter than it was listed. So it's never lost because the file grew.
 - Each repeat that a coder finds is really in the block. Writing the repeats and the other bytes as
   DEFLATE is only tested.
 
@@ -97,7 +99,8 @@ gives a plain loop's results.
 - Each line of the table has its own folder's name, figures and recommendation, and the last has the
   total's. A range in percent is rounded outward.
 - A line says `exact` only if all of its bytes were read and it isn't partial. If listing met any
-  problem, a folder's line says `partial`, and so does the total's, even if they're unknown.
+  problem, a folder's line says `partial`, and so does the total's, even if they're unknown. Any
+  line with samples and unread bytes gives its range, whether or not it's partial.
 - A file with a block that couldn't be read is among the problems. Standard error gets as many lines
   as there are problems, and after a report the exit code is 0 if there are none, and otherwise 1.
 
@@ -115,7 +118,7 @@ gives a plain loop's results.
 - That `thorough` has to gain 3% to be recommended over `quick`.
 - Reading the options, the default budget, the table's headings and layout, the sentences below it,
   the wording of problems, and exit code 2.
-- That a file which is there and unchanged does get read, and that one which has vanished or changed
-  size is noticed.
+- That the whole report stays the same when files grow after they're listed, and that a file which
+  has vanished is noticed.
 
 Most indexes and sums are checked as the program runs, and aren't proved.
