@@ -70,10 +70,11 @@ gives a plain loop's results.
   kernel's own count. That's what the program asks for, and the system may fetch more from the disk.
 
 **Sparse files**
-- Without `--with-sparse`, the step that lists a file never counts one that's sparse, so it isn't
-  among the files that are read or that a share is taken of. Under its first name it's added to the
-  sparse files' number, length and space, and is no problem.
-- If that number isn't 0, the report ends with the line on them. With `--with-sparse`, it's 0.
+- Unless it's told to, the step that lists a file never counts one that's sparse, so it isn't among
+  the files that are read or that a share is taken of. Under its first name it's added to the sparse
+  files' number, length and space, and is no problem.
+- If the report is given any sparse files, it ends with the line on them. With `--with-sparse`, it's
+  given none. Carrying the option to that step, and its sums back, is otherwise only tested.
 
 **Exact figures**
 - With a budget that covers the listed files, as `100%` does, every block of each of them is read.
@@ -119,6 +120,6 @@ gives a plain loop's results.
 - Reading the options, the default budget, the table's headings and layout, the sentences below it,
   the wording of problems, and exit code 2.
 - That the whole report stays the same when files grow after they're listed, and that a file which
-  has vanished is noticed.
+  has vanished or shrunk is noticed.
 
 Most indexes and sums are checked as the program runs, and aren't proved.

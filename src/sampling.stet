@@ -101,6 +101,7 @@ fn measure_all(drive: io.Folder, folders: [Folder], round: [Request]) -> List<Re
 
 fn measure(drive: io.Folder, file: File, block: Block) -> Reading {
   claim result.is_of(block, drive, file)
+  claim if result is :failed(_) { read_block failed _ }
 
   bytes = read_block(drive, file, block) catch e {
     return :failed(io.Error { path: file.path, reason: e.reason })
