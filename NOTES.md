@@ -6,7 +6,8 @@ There are none.
 ## Rules that must always hold
 1. No file is ever changed.
 2. The bytes read never exceed the budget.
-3. When the budget covers everything, the figures are the real packed sizes, to the byte.
+3. When the budget covers everything, the figures are the real packed sizes, to the byte, or in
+   whole clusters if there's a cluster size.
 4. A folder with no samples is reported as unknown, and gets no recommendation.
 5. A packed size is real: those bytes unpack to the original.
 6. The uncertainty is honest: the truth is within the range at least 19 times in 20.
@@ -15,10 +16,20 @@ There are none.
    report says that they were left out.
 9. Adding to the end of a file after it's listed changes nothing in the report.
 10. A partial line always says `partial`, and never `exact`.
+11. On any drive, `Enough` or `Not enough` is wrong at most 1 time in 20, even though the plan picks
+    the folders whose samples looked best. `Enough` is right if the plan really frees the need.
+12. If everything was read, the verdict is right and never `Can't tell`, and no folder can be
+    dropped from the plan.
+13. With the same cluster size, `--need` reads the same blocks and prints the same report above its
+    verdict.
+14. An unknown folder is never in a plan.
 
 ## Other rules that a user would notice
 - A file's packed size is the sum over its 64 KiB blocks, each packed by itself as DEFLATE. A block
-  that wouldn't shrink is kept as it is. The table's figures are in file lengths.
+  that wouldn't shrink is kept as it is.
+- A block saves its size less its packed size, each first rounded up to whole clusters. Every
+  saving, range and `Use` goes by that. `Size`, `Read` and the budget are in file lengths, and a
+  percentage is of `Size`.
 - A file that's rewritten in place is measured as it's found.
 - A row covers a folder's own files, unless `--depth` says otherwise.
 - A folder with no bytes is unknown, even when the budget covers everything.
@@ -30,6 +41,8 @@ There are none.
   samples once its longest block wouldn't fit. So up to 64 KiB of the budget may go unused.
 - In a folder that has samples, a group with none is guessed to be like the rest of its kind on the
   drive, or to save nothing if that kind has no samples. The range allows for anything there.
+  With clusters of more than a byte, it's also guessed to save nothing if each of its blocks fits in
+  one.
 - The total leaves out unknown folders, and says how much they hold. Its `Use` is for one coder on
   all the rest. Its range is wider if folders are unknown because their blocks couldn't be read.
 - A folder that holds only other folders has no row. Rows are in the order of their paths.
@@ -46,3 +59,9 @@ There are none.
   unknown folders' bytes aren't in it.
 - Sizes are in powers of 1,000, as disks are sold. A percentage is rounded down, and a range
   outward.
+- The verdict isn't shy. With `--depth 1` and the default budget, a drive of 1.4 GB whose five
+  folders would free about 320 MB nearly always gets `Enough` for 200 MB and `Not enough` for 500 MB.
+- `At least` allows for the luck of picking, so it can be below the low end of a folder's own range.
+  It never falls from one line of a plan to the next.
+- Blocks that can't be read are never counted on to free anything, and the high figure allows for
+  them to free everything. So they can cause `Can't tell` at any budget.
