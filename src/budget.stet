@@ -28,9 +28,12 @@ pub Budget is FromText {
       return :share(try Millionths.of((try Percent.read(number)).units))
     }
 
-    :size(try Size.of(try SizeBase.decimal.parse_size(text)))
+    :size(try parse_size(text))
   }
 }
+
+// Every option's size is written in this way.
+pub fn parse_size(text: Str) -> Size? { Size.of(try SizeBase.decimal.parse_size(text)) }
 
 pub fn in_bytes(budget: Budget?, drive_size: Size) -> Size {
   // A share is never rounded up, and 100% covers everything.

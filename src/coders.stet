@@ -1,5 +1,6 @@
 // The coders. Each finds repeats in its own way, and then writes them with prefix codes.
 
+import ./clusters { Cluster }
 import ./deflate
 import ./repeats
 
@@ -20,41 +21,42 @@ pub fn Coder.pack(self, block: [u8]) -> List<u8>? {
   deflate.encode(block, found)
 }
 
-// Packs the block, and returns how many bytes that saves.
-pub fn Coder.saving(self, block: [u8]) -> Size {
+// Packs the block, and returns how many bytes of the disk that saves.
+pub fn Coder.saving(self, block: [u8], cluster: Cluster) -> Size {
   require block.size <= block_size
   claim result <= block.size
-  claim result == saving_by(self, block)
+  claim result == saving_by(self, block, cluster)
 
-  if @pack(block) is some(packed) { block.size - packed.size } else { 0 }
+  if @pack(block) is some(packed) { cluster.freed(block.size, packed.size) } else { 0 }
 }
 
-// The block's size less its real packed size.
-pub spec fn saving_by(coder: Coder, block: [u8]) -> Int {
+// The block's size less its real packed size, each in whole clusters.
+pub spec fn saving_by(coder: Coder, block: [u8], cluster: Cluster) -> Int {
   require block.size <= block_size
 
-  if coder.pack(block) is some(packed) { block.size - packed.size } else { 0 }
+  packed = coder.pack(block) else return 0
+  cluster.space_for(block.size) - cluster.space_for(packed.size)
 }
 
-pub spec fn Savings.are_of(self, block: [u8]) -> Bool {
+pub spec fn Savings.are_of(self, block: [u8], cluster: Cluster) -> Bool {
   block.size <= block_size
     and @size == block.size
-    and @quick == saving_by(:quick, block)
-    and @thorough == saving_by(:thorough, block)
+    and @quick == saving_by(:quick, block, cluster)
+    and @thorough == saving_by(:thorough, block, cluster)
 }
 
 // What each coder saves on a block, or on several together.
 pub data Savings { size: Size, quick: Size, thorough: Size }
   where quick <= size and thorough <= size
 
-pub fn measure(block: [u8]) -> Savings {
+pub fn measure(block: [u8], cluster: Cluster) -> Savings {
   require block.size <= block_size
-  claim result.are_of(block)
+  claim result.are_of(block, cluster)
 
   Savings {
     size: block.size,
-    quick: Coder.quick.saving(block),
-    thorough: Coder.thorough.saving(block),
+    quick: Coder.quick.saving(block, cluster),
+    thorough: Coder.thorough.saving(block, cluster),
   }
 }
 

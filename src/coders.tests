@@ -1,10 +1,11 @@
+import ./clusters { one_byte }
 import ./contents { noise, prose, zeros }
 import ./inflate { inflate }
 
 fn expect_round_trip(block: [u8]) {
   for coder in Coder.all {
     stored = coder.pack(block) else block
-    expect coder.saving(block) == block.size - stored.size
+    expect coder.saving(block, one_byte) == block.size - stored.size
     expect (if stored.size < block.size { inflate(stored) } else { stored }) == block
   }
 }
@@ -46,18 +47,19 @@ test "a repeat is used only if it's near enough" {
   block = "~".bytes + noise(200) + zeros(distance - 200) + noise(200)
   expect_round_trip(block)
   for coder in Coder.all {
-    expect (block.size - coder.saving(block) < 400) == (distance == deflate.max_distance)
+    expect (block.size - coder.saving(block, one_byte) < 400) == (distance == deflate.max_distance)
   }
 }
 
 test "zeros nearly vanish, prose shrinks, and noise stays as it is" {
   coder = each(Coder.all)
-  expect coder.saving(zeros(block_size)) > block_size - 100
-  expect coder.saving(prose(block_size)) > block_size * 3 / 4
-  expect coder.saving(noise(block_size)) == 0
+  expect coder.saving(zeros(block_size), one_byte) > block_size - 100
+  expect coder.saving(prose(block_size), one_byte) > block_size * 3 / 4
+  expect coder.saving(noise(block_size), one_byte) == 0
 }
 
 test "the thorough coder packs prose tighter than the quick one" {
   block = prose(block_size)
-  expect Coder.thorough.saving(block) > Coder.quick.saving(block) + block_size / 50
+  expect Coder.thorough.saving(block, one_byte)
+    > Coder.quick.saving(block, one_byte) + block_size / 50
 }

@@ -49,7 +49,7 @@ pub spec fn are_repeats(block: [u8], repeats: [Repeat], end: Int) -> Bool {
 pub fn encode(block: [u8], repeats: [Repeat]) -> List<u8>? {
   require block.size <= max_block_size
   proved require are_repeats(block, repeats, block.size)
-  claim if result is some(stream) { stream.size < block.size }
+  claim if result is some(stream) { 0 < stream.size < block.size }
 
   (counts, extra_bits) = count_symbols(block, repeats)
   own_codes = Codes {

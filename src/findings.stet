@@ -1,5 +1,6 @@
 // Adds up a survey's groups into a row for each folder, and recommends a coder for it.
 
+import ./clusters { Cluster }
 import ./coders { Coder, Savings }
 import ./estimates { Estimate, Forecast, Tally }
 import ./groups { Group }
@@ -21,12 +22,13 @@ pub type Row { pub readonly size: Size, pub readonly sampled: Size, pub readonly
     outlook.coder == recommend(@size, outlook.quick.likely, outlook.thorough.likely)
   }
 
-// There's a row for each folder, in their order. The total leaves out the unknown ones.
-pub data Findings { rows: List<Row>, total: Row }
+// There's a row for each folder, in their order. The total leaves out the unknown ones. `cluster`
+// is the one that the samples' savings were counted in.
+pub data Findings { rows: List<Row>, total: Row, cluster: Cluster }
 
-pub fn of(folders: [Folder], run: Survey) -> Findings {
+pub fn of(folders: [Folder], run: Survey, cluster: Cluster = clusters.one_byte) -> Findings {
   proved require identical(run.folders, folders)
-  claim result.are_of(run)
+  claim result.are_of(run) and result.cluster == cluster
 
   // If every folder was read whole, so was the total, and it leaves out nothing.
   claim if every i, folder in folders { measured_in(run.recorded, i, :size) == folder.size() } {
@@ -62,7 +64,7 @@ pub fn of(folders: [Folder], run: Survey) -> Findings {
   slack = slack_for_unknown(run, sums)
   total.quick.widen(slack)
   total.thorough.widen(slack)
-  Findings { rows: sums.map(sum => sum.row()), total: total.row() }
+  Findings { rows: sums.map(sum => sum.row()), total: total.row(), cluster }
 }
 
 // Each row has its own folder's files and samples, so it's unknown just if that has no sample. The

@@ -2,6 +2,7 @@ import cli
 import io
 import system { Fs }
 import ./budget { Budget }
+import ./clusters { Cluster }
 import ./findings
 import ./inventory
 import ./report
@@ -18,6 +19,7 @@ claim never uses sampling.read_block except [sampling.run]
 data Options {
   drive: cli.File,    // the folder at the top of the drive
   budget: Budget?,    // read at most this much, as in 500MB or 5% (default: 1%, but at least 20MB)
+  cluster: Cluster?,  // count savings in whole clusters of this size, as a disk does
   depth: Size?,       // count folders that are more than N levels down with the one above
   bytes: Bool,        // print sizes in bytes, without rounding
   with_sparse: Bool,  // count sparse files by their lengths, instead of leaving them out
@@ -25,7 +27,11 @@ data Options {
 }
 
 Options is cli.Cli {
-  drive as "FOLDER", budget as "-b --budget SIZE", depth as "-d --depth N", seed as "--seed N"
+  drive as "FOLDER",
+  budget as "-b --budget SIZE",
+  cluster as "--cluster SIZE",
+  depth as "-d --depth N",
+  seed as "--seed N"
 }
 
 // Exits with 1 if the report is missing something that couldn't be read, and 2 if there's no
@@ -38,7 +44,7 @@ fn main() -> u8 {
 fn estimate(options: Options) -> u8 {
   claim before inventory.list(_, _, with_sparse) { with_sparse == options.with_sparse }
   claim sampling.run.calls.size <= 1
-  claim before sampling.run(_, _, limit, _) {
+  claim before sampling.run(_, _, limit, _, _) {
     last inventory.list returned listed
       and last budget.in_bytes(options.budget, listed.size) returned given
       and limit == given
@@ -77,9 +83,10 @@ fn estimate(options: Options) -> u8 {
   drive = io.Folder.open_to_read(options.drive.path())
   listed = inventory.list(drive, options.depth, options.with_sparse)
   limit = budget.in_bytes(options.budget, listed.size)
-  sampled = sampling.run(drive, listed.folders, limit, options.seed)
+  cluster = options.cluster else clusters.one_byte
+  sampled = sampling.run(drive, listed.folders, limit, options.seed, cluster)
 
-  found = findings.of(listed.folders, sampled.survey)
+  found = findings.of(listed.folders, sampled.survey, cluster)
   Stdout.write(report.text(listed, found, limit, if options.bytes { :bytes } else { :rounded }))
 
   problems = listed.problems + sampled.problems

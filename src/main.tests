@@ -173,10 +173,17 @@ test "a wrong folder or option gives no report" with scenarios {
   })
 }
 
+// Each month is 672 bytes.
+fn ledger(months: Size = 1) -> Text {
+  List
+    .filled_by(28, day => "2026-03-{(day + 1).zero_pad(2)},rent,1200.00\n")
+    .join("")
+    .repeat(months)
+}
+
 fn with_books(scene: fn()) {
-  ledger = List.filled_by(28, day => "2026-03-{(day + 1).zero_pad(2)},rent,1200.00\n").join("")
   scenarios.run(main, autostart: false, () => {
-    write_file("drive/books/ledger.csv", ledger)
+    write_file("drive/books/ledger.csv", ledger())
     write_file("drive/notes/hi.txt", "Hello\n")
     scene()
   })
@@ -227,6 +234,42 @@ test "--with-sparse changes nothing on a drive with no sparse files" with scenar
   })
 }
 
+test "--cluster counts savings in whole clusters, and says so" with scenarios {
+  with_books(() => {
+    expected = """
+       Size   Read  Quick saves    %  Range  Thorough saves    %  Range  Use      Folder
+      672 B  672 B        512 B  76%  exact           512 B  76%  exact  quick    books/
+        6 B    6 B          0 B   0%  exact             0 B   0%  exact  neither  notes/
+      678 B  678 B        512 B  75%  exact           512 B  75%  exact  quick    total
+
+      Read 678 B of 678 B, within a budget of 678 B.
+      Savings are in whole clusters of 512 bytes.
+
+      """
+
+    expect run_command("drive -b 100% --cluster 512") == CommandResult { stdout: expected }
+    expect run_command("drive --cluster 1") == run_command("drive")
+  })
+}
+
+test "the line on clusters comes straight after the one on what was read" with scenarios {
+  with_office(() => {
+    expect run_command("drive -b 220kB --cluster 64KiB").stdout.lines().last_items(3) == [
+      "Read 220.0 kB of 285.8 kB, within a budget of 220.0 kB.",
+      "Savings are in whole clusters of 65,536 bytes.",
+      "Each range holds the true saving at least 19 times in 20.",
+    ]
+  })
+}
+
+test "a wrong size gives no report, and its option is named" with scenarios {
+  with_books(() => {
+    (option, size) = each(("--cluster", "3000"), ("--cluster", "0"), ("--cluster", "128KiB"))
+    result = run_command("drive {option} {size}")
+    expect result.exit_code == 2 and result.stdout == "" and result.stderr.contains(option)
+  })
+}
+
 test "zeros that are really on the disk are measured" with scenarios {
   scenarios.run(main, autostart: false, () => {
     write_file("drive/vm/disk.img", zeros(600))
@@ -250,22 +293,24 @@ type Filling = words | random | blank
 type Length = empty | short(u8) | medium(u16) | around_a_block(u8)
 type Files = List<(Place, Filling, Length)> where it.size <= 5
 
+type ClusterBits = Int where 0 <= it <= 16
+
 // Packs the file as a compressing disk would, and checks that each block can be unpacked.
-fn real_packed_size(coder: Coder, bytes: [u8]) -> Int {
-  var size = 0
+fn real_saving(coder: Coder, bytes: [u8], cluster: Size) -> Int {
+  var clusters_freed = 0
   for block in bytes.chunks(65_536) {
-    if coder.pack(block) is some(packed) {
-      expect inflate(packed) == block
-      size += packed.size
-    } else {
-      size += block.size
-    }
+    packed = coder.pack(block) else continue
+    expect inflate(packed) == block
+    clusters_freed += block.chunks(cluster).count() - packed.chunks(cluster).count()
   }
 
-  size
+  clusters_freed * cluster
 }
 
-test "a budget that covers everything gives the real packed sizes" (files: Files) with scenarios {
+test "a budget that covers everything gives the real packed sizes" (
+  files: Files,
+  cluster_bits: ClusterBits,
+) with scenarios {
   set_time_limit(120s)
   scenarios.run(main, autostart: false, files: [("drive/top/first", "x")], () => {
     var stored: List<(Place, List<u8>)> = [(:top, copy "x".bytes)]
@@ -287,18 +332,21 @@ test "a budget that covers everything gives the real packed sizes" (files: Files
       stored.push((place, bytes))
     }
 
-    report = run_command("drive --bytes --budget {stored.sum(file => file.1.size)}").stdout
-    for place in Place.all {
-      own = stored.filter(file => file.0 == place).map(file => file.1)
-      size = own.sum(bytes => bytes.size)
-      if size == 0 { continue }
+    budget = stored.sum(file => file.1.size)
+    for (option, cluster) in [("", 1), ("--cluster {1 << cluster_bits}", 1 << cluster_bits)] {
+      report = run_command("drive --bytes --budget {budget} {option}").stdout
+      for place in Place.all {
+        own = stored.filter(file => file.0 == place).map(file => file.1)
+        size = own.sum(bytes => bytes.size)
+        if size == 0 { continue }
 
-      [quick, thorough] = Coder.all.map(coder => {
-        saved = size - own.sum(bytes => real_packed_size(coder, bytes))
-        "{saved} {100 * saved / size}% exact"
-      }) else panic("there are two coders")
+        [quick, thorough] = Coder.all.map(coder => {
+          saved = own.sum(bytes => real_saving(coder, bytes, cluster))
+          "{saved} {100 * saved / size}% exact"
+        }) else panic("there are two coders")
 
-      expect row_of(report, "{place.name}/").starts_with("{size} {size} {quick} {thorough} ")
+        expect row_of(report, "{place.name}/").starts_with("{size} {size} {quick} {thorough} ")
+      }
     }
   })
 }

@@ -23,6 +23,10 @@ pub fn text(drive: Inventory, found: Findings, budget: Size, units: Units) -> Te
   var output = unicode.format_table(lines_for(drive, found, units), alignments)
   output.add("\nRead {units.amount(found.total.sampled)} of {units.amount(drive.size)}, ")
   output.add("within a budget of {units.amount(budget)}.\n")
+  if found.cluster.size > 1 {
+    output.add("Savings are in whole clusters of {Units.bytes.amount(found.cluster.size)}.\n")
+  }
+
   if found.total.sampled < found.total.size {
     output.add("Each range holds the true saving at least 19 times in 20.\n")
   }

@@ -3,6 +3,7 @@
 import cores
 import io
 import system { Disk, Fs }
+import ./clusters { Cluster }
 import ./coders { Savings }
 import ./groups { Block, is_whole_drive }
 import ./inventory { File, Folder }
@@ -14,7 +15,13 @@ pub data Sampled { survey: Survey, problems: List<io.Error> }
 type Reading = measured(Savings) | failed(io.Error)
 type Problems = Map<Text, io.Error>
 
-pub fn run(drive: io.Folder, folders: [Folder], budget: Size, seed: Int) -> Sampled {
+pub fn run(
+  drive: io.Folder,
+  folders: [Folder],
+  budget: Size,
+  seed: Int,
+  cluster: Cluster,
+) -> Sampled {
   // A survey never asks for more than its budget, and nothing else is read.
   claim result.survey.budget == budget and Survey.new.calls.size == 1
   claim identical(result.survey.folders, folders)
@@ -30,7 +37,9 @@ pub fn run(drive: io.Folder, folders: [Folder], budget: Size, seed: Int) -> Samp
   claim if budget >= inventory.size_of(folders) { is_whole_drive(result.survey.requested, folders) }
 
   // What's recorded for a block is what the coders really save on that part of its file.
-  claim every outcome in result.survey.recorded { is_true_to_drive(outcome, drive, folders) }
+  claim every outcome in result.survey.recorded {
+    is_true_to_drive(outcome, drive, folders, cluster)
+  }
 
   // A file is named if a block of it couldn't be read, and otherwise there are no problems.
   claim are_named(result.survey.recorded, folders, result.problems)
@@ -46,7 +55,7 @@ pub fn run(drive: io.Folder, folders: [Folder], budget: Size, seed: Int) -> Samp
   loop {
     invariant plan.budget == budget and identical(plan.folders, folders)
     invariant were_read(plan.requested) and is_permutation(plan.recorded_blocks(), plan.requested)
-    invariant every outcome in plan.recorded { is_true_to_drive(outcome, drive, folders) }
+    invariant every outcome in plan.recorded { is_true_to_drive(outcome, drive, folders, cluster) }
     invariant are_noted(plan.recorded, folders, problems)
 
     var round = plan.next_round()
@@ -61,7 +70,7 @@ pub fn run(drive: io.Folder, folders: [Folder], budget: Size, seed: Int) -> Samp
       blocks_of(round).count_of(block) == blocks_of(planned).count_of(block)
     }
 
-    readings = measure_all(drive, folders, round)
+    readings = measure_all(drive, folders, round, cluster)
     for i, request in round {
       invariant identical(plan.recorded, earlier + outcomes_of(round, readings, i))
       invariant are_noted(plan.recorded, folders, problems)
@@ -83,7 +92,12 @@ pub fn run(drive: io.Folder, folders: [Folder], budget: Size, seed: Int) -> Samp
   Sampled { survey: plan, problems: problems.values() }
 }
 
-fn measure_all(drive: io.Folder, folders: [Folder], round: [Request]) -> List<Reading> {
+fn measure_all(
+  drive: io.Folder,
+  folders: [Folder],
+  round: [Request],
+  cluster: Cluster,
+) -> List<Reading> {
   claim if succeeds { were_read(blocks_of(round)) }
   claim result.size == round.size
   claim every i, reading in result {
@@ -91,23 +105,24 @@ fn measure_all(drive: io.Folder, folders: [Folder], round: [Request]) -> List<Re
   }
 
   claim every i, reading in result {
-    file_of(round[i].block, folders) is some(file) and reading.is_of(round[i].block, drive, file)
+    file_of(round[i].block, folders) is some(file)
+      and reading.is_of(round[i].block, drive, file, cluster)
   }
 
   cores.map(round, request => {
-    measure(drive, folders[request.block.folder].files[request.block.file], request.block)
+    measure(drive, folders[request.block.folder].files[request.block.file], request.block, cluster)
   })
 }
 
-fn measure(drive: io.Folder, file: File, block: Block) -> Reading {
-  claim result.is_of(block, drive, file)
+fn measure(drive: io.Folder, file: File, block: Block, cluster: Cluster) -> Reading {
+  claim result.is_of(block, drive, file, cluster)
   claim if result is :failed(_) { read_block failed _ }
 
   bytes = read_block(drive, file, block) catch e {
     return :failed(io.Error { path: file.path, reason: e.reason })
   }
 
-  :measured(coders.measure(bytes))
+  :measured(coders.measure(bytes, cluster))
 }
 
 // A file that has grown since it was listed still has the blocks that were planned. One that's
@@ -149,34 +164,51 @@ spec fn file_of(block: Block, folders: [Folder]) -> File? {
   (try folders.get(block.folder)).files.get(block.file)
 }
 
-pub spec fn is_true_to_drive(outcome: Outcome, drive: io.Folder, folders: [Folder]) -> Bool {
+pub spec fn is_true_to_drive(
+  outcome: Outcome,
+  drive: io.Folder,
+  folders: [Folder],
+  cluster: Cluster,
+) -> Bool {
   file_of(outcome.block, folders) is some(file)
     and if outcome.savings is some(savings) {
-      is_true_to_file(savings, outcome.block, drive, file)
+      is_true_to_file(savings, outcome.block, drive, file, cluster)
     } else {
       true
     }
 }
 
 // Whether these are the savings on that part of the file, if it didn't change while it was read.
-spec fn is_true_to_file(savings: Savings, block: Block, drive: io.Folder, file: File) -> Bool {
+spec fn is_true_to_file(
+  savings: Savings,
+  block: Block,
+  drive: io.Folder,
+  file: File,
+  cluster: Cluster,
+) -> Bool {
   savings.size == block.size and every contents: List<u8> {
     if io.holds(drive.name_of(file.path), contents) {
-      is_true_to_contents(savings, block, file, contents)
+      is_true_to_contents(savings, block, file, contents, cluster)
     }
   }
 }
 
-spec fn is_true_to_contents(savings: Savings, block: Block, file: File, contents: [u8]) -> Bool {
+spec fn is_true_to_contents(
+  savings: Savings,
+  block: Block,
+  file: File,
+  contents: [u8],
+  cluster: Cluster,
+) -> Bool {
   opaque
   contents.size >= file.size
     and block.at + block.size <= contents.size
-    and savings.are_of(contents[block.at..block.at + block.size])
+    and savings.are_of(contents[block.at..block.at + block.size], cluster)
 }
 
-spec fn Reading.is_of(self, block: Block, drive: io.Folder, file: File) -> Bool {
+spec fn Reading.is_of(self, block: Block, drive: io.Folder, file: File, cluster: Cluster) -> Bool {
   match self {
-    :measured(savings) => is_true_to_file(savings, block, drive, file)
+    :measured(savings) => is_true_to_file(savings, block, drive, file, cluster)
     :failed(problem) => problem.path == file.path
   }
 }

@@ -19,7 +19,7 @@ fn sample(budget: Size, meanwhile: fn() fails io.Error) -> Sampled {
   drive = io.Folder.open_to_read("drive")
   listed = inventory.list(drive, none)
   meanwhile()
-  run(drive, listed.folders, budget, seed: 1)
+  run(drive, listed.folders, budget, seed: 1, cluster: clusters.one_byte)
 }
 
 fn Sampled.total(self) -> Savings {
@@ -41,7 +41,9 @@ test "no more than the budget comes from the disk" {
 }
 
 test "each block is read from its own place" {
-  blocks = prose(2 * block_size + 500).chunks(block_size).map(block => coders.measure(block))
+  blocks = prose(2 * block_size + 500)
+    .chunks(block_size)
+    .map(block => coders.measure(block, clusters.one_byte))
   expect sample(drive_size, () => {}).total() == Savings {
     size: drive_size,
     quick: blocks.sum(block => block.quick),
