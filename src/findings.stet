@@ -45,7 +45,7 @@ pub fn of(folders: [Folder], run: Survey, cluster: Cluster = clusters.one_byte) 
         and sum.thorough.measured == tallied(run.groups, run.tallies, folder, :thorough, i)
     }
 
-    sums[group.folder].add(Sum.of(group, run.tallies[i], kind_totals[Int(group.kind)]))
+    sums[group.folder].add(Sum.of(group, run.tallies[i], kind_totals[Int(group.kind)], cluster))
   }
 
   var total = Sum {}
@@ -129,13 +129,16 @@ type Sum {
   claim @quick.unread == @size - @sampled and @thorough.unread == @size - @sampled
   claim @quick.measured <= @sampled and @thorough.measured <= @sampled
 
-fn Sum.of(group: Group, tally: Tally, of_kind: Savings) -> Sum {
+fn Sum.of(group: Group, tally: Tally, of_kind: Savings, cluster: Cluster) -> Sum {
   Group { size, block_count, longest, .. } = group
+
+  // Blocks that already fit in one cluster free nothing, however well the rest of their kind does.
+  usual = if cluster.size > 1 and longest <= cluster.size { Savings.zero() } else { of_kind }
   Sum {
     size,
     sampled: tally.total.size,
-    quick: tally.forecast(:quick, size, block_count, longest, of_kind.share(:quick)),
-    thorough: tally.forecast(:thorough, size, block_count, longest, of_kind.share(:thorough)),
+    quick: tally.forecast(:quick, size, block_count, longest, usual.share(:quick)),
+    thorough: tally.forecast(:thorough, size, block_count, longest, usual.share(:thorough)),
   }
 }
 

@@ -15,7 +15,7 @@ test recommend {
 }
 
 fn findings_for(drive: Drive, budget: Size, seed: Int = 1) -> Findings {
-  of(drive.folders, drive.survey(budget, seed).0)
+  of(drive.folders, drive.survey(budget, seed).0, drive.cluster)
 }
 
 // What the coder really saves in each folder, if blocks that can't be read save this percentage.
@@ -111,6 +111,19 @@ test "a group with no samples is guessed from its own kind" {
   expect outlook?.thorough == Estimate { low: 32_768, likely: 33_268, high: 35_768 }
 }
 
+test "a group with no samples is guessed to save nothing if its blocks fit in one cluster" {
+  (receipt, guess) = each((4096, 0), (4097, 2049))
+  var drive = Drive {}
+  drive.add(:steady, [block_size, receipt])
+  var run = Survey.new(drive.folders, block_size, 1)
+  for request in run.next_round() {
+    run.record(request, Savings { size: block_size, quick: 32_768, thorough: 32_768 })
+  }
+
+  outlook = of(drive.folders, run, Cluster { size: 4096 }).total.outlook
+  expect outlook?.quick == Estimate { low: 32_768, likely: 32_768 + guess, high: 32_768 + receipt }
+}
+
 // Surveys the drive many times. Each coder's ranges have to hold 19 times in 20, both in the rows
 // and in the total, whichever of these percentages the unreadable blocks would save.
 fn expect_honest_ranges(drive: Drive, percent: Int, unreadable_percents: [Int], runs: Size = 200) {
@@ -140,6 +153,14 @@ test "the ranges hold the truth at least 19 times in 20" {
   set_time_limit(120s)
   (folders, files, percent) = each((1, 2000, 2), (1, 200, 30), (20, 100, 5), (300, 20, 20))
   expect_honest_ranges(drive_like(each(readable_mixes), folders, files), percent, [0])
+}
+
+test "the ranges hold the truth in whole clusters too" {
+  set_time_limit(120s)
+  (folders, files, percent) = each((1, 2000, 2), (20, 100, 5), (300, 20, 20))
+  drive = drive_like(each(readable_mixes), folders, files)
+  cluster = Cluster { size: each(4096, 32_768) }
+  expect_honest_ranges(Drive { ..drive, cluster }, percent, [0], runs: 100)
 }
 
 test "the ranges hold when some files can't be read, whatever those would save" {

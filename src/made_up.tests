@@ -1,6 +1,7 @@
 // Drives that exist only as numbers, so that a test can survey gigabytes in a moment.
 
 import random
+import ./clusters { Cluster }
 import ./coders { Savings }
 import ./groups { Block }
 import ./inventory { File, Folder }
@@ -17,7 +18,11 @@ pub type Mix =
   | at_least(Size)  // blocks of at least this size vanish, and the others don't shrink
   | under(Size)     // the other way around
 
-pub data Drive { folders: List<Folder> = [], mixes: List<Mix> = [] }
+pub data Drive {
+  folders: List<Folder> = [],
+  mixes: List<Mix> = [],
+  cluster: Cluster = clusters.one_byte,
+}
 
 pub fn Drive.add(edit self, mix: Mix, sizes: [Size]) {
   files = sizes.map(size => File { path: "file", size })
@@ -43,7 +48,16 @@ pub fn Drive.savings(self, block: Block) -> Savings? {
   }
 
   saving = block.size * percent / 100
-  Savings { size: block.size, quick: saving * 9 / 10, thorough: saving }
+  Savings {
+    size: block.size,
+    quick: @in_clusters(block.size, saving * 9 / 10),
+    thorough: @in_clusters(block.size, saving),
+  }
+}
+
+// Even a block that vanishes keeps a cluster, unless those are single bytes.
+fn Drive.in_clusters(self, size: Size, saving: Size) -> Size {
+  if @cluster.size == 1 { saving } else { @cluster.freed(size, max(size - saving, 1)) }
 }
 
 // Runs a survey to its end, and also returns all that it asked for.
