@@ -202,3 +202,39 @@ pub fn Forecast.estimate(self) -> Estimate {
     high: @measured + (@guess + @above.margin()).ceil().to_int_clamped(likely, @unread),
   }
 }
+
+// How much luck could have raised the estimate, in deviations. Results that vary attract samples,
+// so the unlucky groups may have been read whole, and then only their slack shows it.
+pub fn Forecast.room_for_luck(self) -> F64 { max(@below.variance.sqrt(), @below.slack) }
+
+// Forecasts that were picked because they looked best. Luck helped to pick them, so their errors
+// lean the same way, and don't cancel as those in a total do.
+pub type Selection {
+  pub readonly likely: Size = 0,
+  pub readonly at_least: Size = 0,  // what they're sure to save together
+  below: Spread = Spread {},
+  picked: F64 = 0.0,  // the sum of their deviations
+  offered: F64,       // the room for luck in all that could have been picked
+}
+  claim @at_least <= @likely
+
+pub fn Selection.among(offered: F64) -> Selection { Selection { offered } }
+
+pub fn Selection.add(edit self, forecast: Forecast) {
+  // No saving is negative, so what was sure still is, and so is what was measured.
+  sure = @at_least + forecast.measured
+  @likely += forecast.estimate().likely
+  @below = @below.plus(forecast.below)
+  @picked += forecast.below.variance.sqrt()
+  @at_least = (F64(@likely) - @margin()).floor().to_int_clamped(sure, @likely)
+}
+
+// The luckiest one in n of some normal errors average less than sqrt(2 ln n) deviations. A few
+// samples are wrong by more, since the chance that they all miss a group's odd blocks falls only
+// exponentially, and so that luck grows as ln n. The margin allows for both, and counts n by
+// deviations, so that folders with little to gain from luck hardly count as rivals.
+fn Selection.margin(self) -> F64 {
+  rarity = if @picked > 0.0 { (@offered / @picked).ln() } else { 0.0 }
+  luck = @picked.powi(2) * rarity * (2.0 + rarity)
+  (deviations.powi(2) * @below.variance + luck).sqrt() + @below.slack
+}

@@ -15,12 +15,33 @@ const least_gain_for_thorough = 3
 // `coder` is the one to use, or none if neither is worth its time.
 pub data Outlook { quick: Estimate, thorough: Estimate, coder: Coder? }
 
+pub fn Outlook.by(self, coder: Coder) -> Estimate {
+  match coder {
+    :quick => @quick
+    :thorough => @thorough
+  }
+}
+
 // `sampled` is the size of the samples. With none, the row is unknown, and has no outlook.
-pub type Row { pub readonly size: Size, pub readonly sampled: Size, pub readonly outlook: Outlook? }
+pub type Row {
+  pub readonly size: Size,
+  pub readonly sampled: Size,
+  pub readonly outlook: Outlook?,
+  quick: Forecast,
+  thorough: Forecast,
+}
   claim (@outlook is none) == (@sampled == 0)
   claim if @outlook is some(outlook) {
     outlook.coder == recommend(@size, outlook.quick.likely, outlook.thorough.likely)
   }
+
+// What the coder's estimate was made from. Unlike the range, it can be added to other rows'.
+pub fn Row.forecast(self, coder: Coder) -> Forecast {
+  match coder {
+    :quick => @quick
+    :thorough => @thorough
+  }
+}
 
 // There's a row for each folder, in their order. The total leaves out the unknown ones. `cluster`
 // is the one that the samples' savings were counted in.
@@ -157,12 +178,14 @@ fn Sum.row(self) -> Row {
     is_exactly(outlook.quick, @quick.measured) and is_exactly(outlook.thorough, @thorough.measured)
   }
 
-  if @sampled == 0 { return Row { size: @size, sampled: 0, outlook: none } }
+  outlook = if @sampled == 0 { none } else { @outlook() }
+  Row { size: @size, sampled: @sampled, outlook, quick: @quick, thorough: @thorough }
+}
 
+fn Sum.outlook(self) -> Outlook {
   quick = @quick.estimate()
   thorough = @thorough.estimate()
-  coder = recommend(@size, quick.likely, thorough.likely)
-  Row { size: @size, sampled: @sampled, outlook: Outlook { quick, thorough, coder } }
+  Outlook { quick, thorough, coder: recommend(@size, quick.likely, thorough.likely) }
 }
 
 spec fn is_possible(estimate: Estimate, measured: Int, unread: Int) -> Bool {

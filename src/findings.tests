@@ -1,8 +1,7 @@
 import random
 import ./coders { block_size }
-import ./groups { Block }
 import ./inventory { File }
-import ./made_up { Drive, Mix }
+import ./made_up { Drive, Mix, drive_like, drive_of, findings_for, truths_of }
 
 test recommend {
   1000, 0, 0     => none
@@ -12,38 +11,6 @@ test recommend {
   1000, 600, 629 => :quick
   1000, 600, 630 => :thorough
   1000, 600, 10  => :quick
-}
-
-fn findings_for(drive: Drive, budget: Size, seed: Int = 1) -> Findings {
-  of(drive.folders, drive.survey(budget, seed).0, drive.cluster)
-}
-
-// What the coder really saves in each folder, if blocks that can't be read save this percentage.
-fn truths_of(drive: Drive, coder: Coder = :thorough, unreadable_percent: Int = 0) -> List<Int> {
-  var truths = List.filled(drive.folders.size, 0)
-  for i, folder in drive.folders {
-    for position, file in folder.files {
-      for at in 0..file.size by 65536 {
-        block = Block { folder: i, file: position, at, size: min(file.size - at, 65536) }
-        truths[i] += drive.savings(block).map(savings => savings.by(coder))
-          else (block.size * unreadable_percent / 100)
-      }
-    }
-  }
-
-  truths
-}
-
-// The files' sizes are spread evenly over the powers of two from 256 bytes to 2 MiB.
-fn drive_like(mix: Mix, folders: Int, files: Size) -> Drive {
-  var rng = random.new(folders), drive = Drive {}
-  for _ in 0..folders {
-    drive.add(mix, List.filled_by(files, _ => {
-      F64(2).pow(8.0 + 13.0 * rng.float()).to_int_clamped(1, 1 << 21)
-    }))
-  }
-
-  drive
 }
 
 fn Row.covers(self, truth: Int, coder: Coder = :thorough) -> Bool {
@@ -73,7 +40,8 @@ test "a folder with no samples is unknown, and isn't in the total" {
 
   found = findings_for(drive, 2 * block_size)
   expect found.rows.map(row => row.outlook is none) == [false, true, true, true]
-  expect found.total == found.rows[0]
+  (total, known) = (found.total, found.rows[0])
+  expect (total.size, total.sampled, total.outlook) == (known.size, known.sampled, known.outlook)
   expect findings_for(drive, 0).total.outlook is none
 }
 
@@ -175,14 +143,6 @@ test "the total's range holds over thousands of folders with rare odd blocks" {
   drive = drive_like(:rare, 4000, 50)
   found = findings_for(drive, drive.size() * each(15, 40) / 100, seed: each(0..3))
   expect found.total.covers(truths_of(drive).sum())
-}
-
-// Each folder has files of these sizes, in these numbers.
-fn drive_of(mix: Mix, folders: Int, files: [(Size, Size)]) -> Drive {
-  sizes = files.flat_map(((size, count)) => List.filled(count, size))
-  var drive = Drive {}
-  for _ in 0..folders { drive.add(mix, sizes) }
-  drive
 }
 
 test "the total holds when each folder has many thumbnails and a dump that shrinks" {

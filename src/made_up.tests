@@ -2,7 +2,8 @@
 
 import random
 import ./clusters { Cluster }
-import ./coders { Savings }
+import ./coders { Coder, Savings }
+import ./findings { Findings }
 import ./groups { Block }
 import ./inventory { File, Folder }
 import ./survey { Request, Survey }
@@ -11,6 +12,9 @@ pub type Mix =
   | steady      // each block saves about 60%, or less if it's short
   | half        // half of the blocks vanish, and the others don't shrink
   | rare        // the same, but only one in ten vanishes
+  | chance(u8)  // the same, with this percentage of the blocks
+  | either      // the same as half, but each coder has its own luck
+  | hidden(u8)  // all blocks vanish, except that the quick coder can't shrink this percentage
   | by_file     // each file has a share of its own
   | patchy      // like steady, but one file in three can't be read
   | locked(u8)  // the same, with this percentage of the files
@@ -39,7 +43,9 @@ pub fn Drive.savings(self, block: Block) -> Savings? {
     :patchy if of_file.below(3) == 0 => return none
     :locked(files) if of_file.below(100) < files => return none
     :steady | :patchy | :locked(_) => 3 * u64(block.size).bit_width() + of_block.below(15)
-    :half => 100 * of_block.below(2)
+    :chance(blocks) => 100 * Int(of_block.below(100) < blocks)
+    :hidden(_) => 100
+    :half | :either => 100 * of_block.below(2)
     :rare => 100 * Int(of_block.below(10) == 0)
     :by_file => of_file.below(101)
     :unreadable => return none
@@ -48,9 +54,15 @@ pub fn Drive.savings(self, block: Block) -> Savings? {
   }
 
   saving = block.size * percent / 100
+  quick = match @mixes[block.folder] {
+    :either => block.size * of_block.below(2)
+    :hidden(blocks) => block.size * Int(of_block.below(100) >= blocks)
+    else => saving * 9 / 10
+  }
+
   Savings {
     size: block.size,
-    quick: @in_clusters(block.size, saving * 9 / 10),
+    quick: @in_clusters(block.size, quick),
     thorough: @in_clusters(block.size, saving),
   }
 }
@@ -69,4 +81,44 @@ pub fn Drive.survey(self, budget: Size, seed: Int = 1) -> (Survey, List<Request>
     for request in round { run.record(request, @savings(request.block)) }
     requests.extend(round)
   }
+}
+
+pub fn findings_for(drive: Drive, budget: Size, seed: Int = 1) -> Findings {
+  findings.of(drive.folders, drive.survey(budget, seed).0, drive.cluster)
+}
+
+// What the coder really saves in each folder, if blocks that can't be read save this percentage.
+pub fn truths_of(drive: Drive, coder: Coder = :thorough, unreadable_percent: Int = 0) -> List<Int> {
+  var truths = List.filled(drive.folders.size, 0)
+  for i, folder in drive.folders {
+    for position, file in folder.files {
+      for at in 0..file.size by 65536 {
+        block = Block { folder: i, file: position, at, size: min(file.size - at, 65536) }
+        truths[i] += drive.savings(block).map(savings => savings.by(coder))
+          else (block.size * unreadable_percent / 100)
+      }
+    }
+  }
+
+  truths
+}
+
+// The files' sizes are spread evenly over the powers of two from 256 bytes to 2 MiB.
+pub fn drive_like(mix: Mix, folders: Int, files: Size) -> Drive {
+  var rng = random.new(folders), drive = Drive {}
+  for _ in 0..folders {
+    drive.add(mix, List.filled_by(files, _ => {
+      F64(2).pow(8.0 + 13.0 * rng.float()).to_int_clamped(1, 1 << 21)
+    }))
+  }
+
+  drive
+}
+
+// Each folder has files of these sizes, in these numbers.
+pub fn drive_of(mix: Mix, folders: Int, files: [(Size, Size)]) -> Drive {
+  sizes = files.flat_map(((size, count)) => List.filled(count, size))
+  var drive = Drive {}
+  for _ in 0..folders { drive.add(mix, sizes) }
+  drive
 }
