@@ -9,6 +9,9 @@ import ./coders { Coder, Savings }
 // in 20, because real errors aren't quite normal.
 const deviations = 2.25
 
+// A limit on one side has to hold 39 times in 40 by itself, even where the errors are lopsided.
+const one_sided_deviations = 2.6
+
 // Samples that all agree may just have missed the odd blocks out. So each end of a range is worked
 // out as if this many more samples, as long as any in the group, had come in at that extreme.
 const doubt = 2.0
@@ -201,6 +204,27 @@ pub fn Forecast.estimate(self) -> Estimate {
     likely: @measured + likely,
     high: @measured + (@guess + @above.margin()).ceil().to_int_clamped(likely, @unread),
   }
+}
+
+// Of two coders' forecasts for the same groups, returns one whose `at_most` allows for either.
+pub fn Forecast.or_higher(self, other: Forecast) -> Forecast {
+  require @unread == other.unread
+
+  measured = max(@measured, other.measured)
+  Forecast {
+    measured,
+    unread: @unread,
+    guess: max(@reach_above(measured), other.reach_above(measured)),
+    above: Spread { variance: max(@above.variance, other.above.variance) },
+  }
+}
+
+// How far the saving may be above `level`, leaving aside chance errors.
+fn Forecast.reach_above(self, level: Size) -> F64 { F64(@measured - level) + @guess + @above.slack }
+
+pub fn Forecast.at_most(self) -> Size {
+  reach = @reach_above(@measured) + one_sided_deviations * @above.variance.sqrt()
+  @measured + reach.ceil().to_int_clamped(0, @unread)
 }
 
 // How much luck could have raised the estimate, in deviations. Results that vary attract samples,
