@@ -8,6 +8,9 @@ type ClusterSize = Int where 1 <= it <= 65_536
 // With clusters of one byte, a saving is just the difference in length.
 pub const one_byte = Cluster { size: 1 }
 
+// What most disks have.
+pub const usual = Cluster { size: 4096 }
+
 pub Cluster is Shown {
   fn text(self) -> Text { "{@size}" }
 }

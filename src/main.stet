@@ -5,8 +5,9 @@ import ./budget { Budget }
 import ./clusters { Cluster }
 import ./findings
 import ./inventory
-import ./report
+import ./report { Units }
 import ./sampling
+import ./verdicts { Need }
 
 // No file is ever changed.
 claim never uses files except [files.read]
@@ -17,9 +18,11 @@ claim never uses sampling.read_block except [sampling.run]
 
 // Estimates what compression would save in each folder, by reading samples. It changes no file.
 data Options {
-  drive: cli.File,    // the folder at the top of the drive
-  budget: Budget?,    // read at most this much, as in 500MB or 5% (default: 1%, but at least 20MB)
-  cluster: Cluster?,  // count savings in whole clusters of this size, as a disk does
+  drive: cli.File,  // the folder at the top of the drive
+  budget: Budget?,  // read at most this much, as in 500MB or 5% (default: 1%, but at least 20MB)
+  need: Need?,      // say whether compression would free this much, and where to start
+  // count savings in whole clusters of this size (default: 1, or 4096 with --need)
+  cluster: Cluster?,
   depth: Size?,       // count folders that are more than N levels down with the one above
   bytes: Bool,        // print sizes in bytes, without rounding
   with_sparse: Bool,  // count sparse files by their lengths, instead of leaving them out
@@ -29,9 +32,14 @@ data Options {
 Options is cli.Cli {
   drive as "FOLDER",
   budget as "-b --budget SIZE",
+  need as "--need SIZE",
   cluster as "--cluster SIZE",
   depth as "-d --depth N",
   seed as "--seed N"
+}
+
+fn Options.cluster_or_default(self) -> Cluster {
+  @cluster else if @need is none { clusters.one_byte } else { clusters.usual }
 }
 
 // Exits with 1 if the report is missing something that couldn't be read, and 2 if there's no
@@ -50,9 +58,18 @@ fn estimate(options: Options) -> u8 {
       and limit == given
   }
 
-  // What's printed is the report on that survey, of all the folders that were listed.
+  // What's printed is the report on that survey, of all the folders that were listed, and then
+  // the verdict if there's a need.
   claim if succeeds { Stdout.write.calls.size == 1 }
-  claim before Stdout.write(printed) { last report.text returned text and printed == text.bytes }
+  claim before Stdout.write(printed) {
+    last report.text returned text
+      and if options.need is none {
+        printed == text.bytes
+      } else {
+        last report.verdict_text returned verdict and printed == text.bytes + verdict.bytes
+      }
+  }
+
   claim before report.text(drive, found, limit, _) {
     last inventory.list returned listed
       and identical(drive, listed)
@@ -83,11 +100,17 @@ fn estimate(options: Options) -> u8 {
   drive = io.Folder.open_to_read(options.drive.path())
   listed = inventory.list(drive, options.depth, options.with_sparse)
   limit = budget.in_bytes(options.budget, listed.size)
-  cluster = options.cluster else clusters.one_byte
+  cluster = options.cluster_or_default()
   sampled = sampling.run(drive, listed.folders, limit, options.seed, cluster)
 
   found = findings.of(listed.folders, sampled.survey, cluster)
-  Stdout.write(report.text(listed, found, limit, if options.bytes { :bytes } else { :rounded }))
+  units: Units = if options.bytes { :bytes } else { :rounded }
+  var output = report.text(listed, found, limit, units)
+  if options.need is some(need) {
+    output.add(report.verdict_text(listed, verdicts.of(found.rows, need.size), need.size, units))
+  }
+
+  Stdout.write(output)
 
   problems = listed.problems + sampled.problems
   for problem in problems { Log.line("savings: couldn't read {problem}") }

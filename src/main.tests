@@ -264,7 +264,16 @@ test "the line on clusters comes straight after the one on what was read" with s
 
 test "a wrong size gives no report, and its option is named" with scenarios {
   with_books(() => {
-    (option, size) = each(("--cluster", "3000"), ("--cluster", "0"), ("--cluster", "128KiB"))
+    (option, size) = each(
+      ("--cluster", "3000"),
+      ("--cluster", "0"),
+      ("--cluster", "128KiB"),
+      ("--need", "10%"),
+      ("--need", "0"),
+      ("--need", "-5"),
+      ("--need", "lots"),
+    )
+
     result = run_command("drive {option} {size}")
     expect result.exit_code == 2 and result.stdout == "" and result.stderr.contains(option)
   })
@@ -392,5 +401,161 @@ test "any sparse file is left out as a link is, and is counted once in the last 
     }
 
     expect run_command("real --bytes --budget 40%") == CommandResult { stdout: expected }
+  })
+}
+
+test "--need gives the fewest folders that free it, or says that none would" with scenarios {
+  scenarios.run(main, autostart: false, () => {
+    write_file("drive/archive/2025.csv", ledger(months: 7))
+    write_file("drive/books/ledger.csv", ledger(months: 13))
+    write_file("drive/copies/2025.csv", ledger(months: 7))
+    for name in ["1", "2"] { write_file("drive/receipts/{name}.txt", ledger()) }
+    enough = """
+         Size     Read  Quick saves    %  Range  Thorough saves    %  Range  Use      Folder
+       4.7 kB   4.7 kB       4.1 kB  87%  exact          4.1 kB  87%  exact  quick    archive/
+       8.7 kB   8.7 kB       8.2 kB  93%  exact          8.2 kB  93%  exact  quick    books/
+       4.7 kB   4.7 kB       4.1 kB  87%  exact          4.1 kB  87%  exact  quick    copies/
+       1.3 kB   1.3 kB          0 B   0%  exact             0 B   0%  exact  neither  receipts/
+      19.5 kB  19.5 kB      16.4 kB  84%  exact         16.4 kB  84%  exact  quick    total
+
+      Read 19.5 kB of 19.5 kB, within a budget of 19.5 kB.
+      Savings are in whole clusters of 4,096 bytes.
+
+       Saves   So far  At least  Use    Folder
+      8.2 kB   8.2 kB    8.2 kB  quick  books/
+      4.1 kB  12.3 kB   12.3 kB  quick  archive/
+
+      Enough for 12.3 kB: compressing 2 folders frees at least 12.3 kB.
+
+      """
+
+    expect run_command("drive -b 100% --need 12KiB") == CommandResult { stdout: enough }
+
+    not_enough = """
+       Size   Read  Quick saves    %  Range  Thorough saves    %  Range  Use      Folder
+       4704   4704         4096  87%  exact            4096  87%  exact  quick    archive/
+       8736   8736         8192  93%  exact            8192  93%  exact  quick    books/
+       4704   4704         4096  87%  exact            4096  87%  exact  quick    copies/
+       1344   1344            0   0%  exact               0   0%  exact  neither  receipts/
+      19488  19488        16384  84%  exact           16384  84%  exact  quick    total
+
+      Read 19,488 bytes of 19,488 bytes, within a budget of 19,488 bytes.
+      Savings are in whole clusters of 4,096 bytes.
+
+      Not enough for 16,385 bytes: compression frees at most 16,384 bytes.
+
+      """
+
+    expect run_command("drive -b 100% --bytes --need 16385") == CommandResult { stdout: not_enough }
+  })
+}
+
+test "a plan goes beyond the recommended coders only if it has to" with scenarios {
+  scenarios.run(main, autostart: false, () => {
+    write_file("drive/books/ledger.csv", ledger())
+    write_file("drive/notes/line.txt", "------------------------\n")
+    for i in 0..16 {
+      write_file("drive/notes/{i.zero_pad(2)}.txt", "Quick wax, fjords; nymph 12\n")
+    }
+
+    write_file("drive/tiny/hi.txt", "Hello\n")
+    first_try = """
+      Size  Read  Quick saves    %  Range  Thorough saves    %  Range  Use      Folder
+       672   672          583  86%  exact             585  87%  exact  quick    books/
+       473   473           20   4%  exact              20   4%  exact  neither  notes/
+         6     6            0   0%  exact               0   0%  exact  neither  tiny/
+      1151  1151          603  52%  exact             605  52%  exact  quick    total
+
+      Read 1,151 bytes of 1,151 bytes, within a budget of 1,151 bytes.
+
+      Saves  So far  At least  Use    Folder
+        583     583       583  quick  books/
+
+      Enough for 583 bytes: compressing 1 folder frees at least 583 bytes.
+
+      """
+
+    expect run_command("drive -b 100% --bytes --cluster 1 --need 583")
+      == CommandResult { stdout: first_try }
+
+    second_try = """
+      Size  Read  Quick saves    %  Range  Thorough saves    %  Range  Use      Folder
+       672   672          583  86%  exact             585  87%  exact  quick    books/
+       473   473           20   4%  exact              20   4%  exact  neither  notes/
+         6     6            0   0%  exact               0   0%  exact  neither  tiny/
+      1151  1151          603  52%  exact             605  52%  exact  quick    total
+
+      Read 1,151 bytes of 1,151 bytes, within a budget of 1,151 bytes.
+
+      Saves  So far  At least  Use       Folder
+        585     585       585  thorough  books/
+         20     605       605  quick     notes/
+
+      Enough for 586 bytes: compressing 2 folders frees at least 605 bytes.
+
+      """
+
+    expect run_command("drive -b 100% --bytes --cluster 1 --need 586")
+      == CommandResult { stdout: second_try }
+  })
+}
+
+test "there's no telling if an unknown folder could make up the need" with scenarios {
+  scenarios.run(main, autostart: false, () => {
+    write_file("drive/books/ledger.csv", ledger(months: 13))
+    write_file("drive/notes/ledger.csv", ledger(months: 7))
+    expected = """
+      Size  Read  Quick saves    %  Range  Thorough saves    %  Range  Use    Folder
+      8736  8736         8192  93%  exact            8192  93%  exact  quick  books/
+      4704     0      unknown                     unknown              -      notes/
+      8736  8736         8192  93%  exact            8192  93%  exact  quick  total of known
+
+      Read 8,736 bytes of 13,440 bytes, within a budget of 8,736 bytes.
+      Savings are in whole clusters of 4,096 bytes.
+      The total leaves out 4,704 bytes in 1 folder with no samples.
+
+      Can't tell for 12,896 bytes: compression frees 8,192 bytes to 12,896 bytes. Try a larger budget.
+
+      """
+
+    expect run_command("drive -b 8736 --bytes --need 12896") == CommandResult { stdout: expected }
+  })
+}
+
+test "a verdict says if it's partial, and leaves the exit code alone" with scenarios {
+  with_office(() => {
+    (options, verdict) = each(
+      (
+        "--need 100kB",
+        "Enough for 100.0 kB (partial): compressing 1 folder frees at least 122.9 kB.",
+      ),
+      ("--need 1MB", "Not enough for 1.0 MB (partial): compression frees at most 122.9 kB."),
+      (
+        "--need 1 -b 0",
+        "Can't tell for 1 B (partial): compression frees 0 B to 220.3 kB. Try a larger budget.",
+      ),
+    )
+
+    file_details.chmod("drive/scans", 0)
+    result = run_command("drive {options}")
+    expect result.exit_code == 1 and result.stdout.lines().last_items(2) == ["", verdict]
+  })
+}
+
+type Budgeted = Int where 0 <= it <= 300_000
+
+test "--need prints the same report above its verdict" (
+  budget: Budgeted,
+  need: Budgeted,
+  seed: u8,
+  cluster_bits: ClusterBits?,
+) with scenarios {
+  set_time_limit(120s)
+  with_office(() => {
+    common = "drive --bytes --budget {budget} --seed {seed}"
+    option = if cluster_bits is some(bits) { "--cluster {1 << bits}" } else { "" }
+    plain = run_command("{common} --cluster {1 << (cluster_bits else 12)}")
+    judged = run_command("{common} {option} --need {need + 1}")
+    expect judged.exit_code == 0 and judged.stdout.starts_with("{plain.stdout}\n")
   })
 }

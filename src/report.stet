@@ -1,10 +1,12 @@
-// Writes the findings as a table.
+// Writes the findings as a table, and the verdict that may follow it.
 
 import printf
 import unicode { Align }
 import ./estimates { Estimate }
 import ./findings { Findings, Row }
 import ./inventory { Inventory, Sparse }
+import ./plans { Step }
+import ./verdicts { Verdict }
 
 pub type Units = rounded | bytes
 
@@ -13,6 +15,9 @@ const headings: List<Text> = [
 ]
 
 const alignments: List<Align> = [:right, :right, :right, :right, :left, :right, :right]
+
+const plan_headings: List<Text> = ["Saves", "So far", "At least", "Use", "Folder"]
+const plan_alignments: List<Align> = [:right, :right, :right]
 
 pub fn text(drive: Inventory, found: Findings, budget: Size, units: Units) -> Text {
   claim result.starts_with(unicode.format_table(lines_for(drive, found, units), alignments))
@@ -43,6 +48,39 @@ pub fn text(drive: Inventory, found: Findings, budget: Size, units: Units) -> Te
   if drive.sparse.count > 0 { output.add(sparse_line(drive.sparse, units)) }
 
   output
+}
+
+// Begins with the blank line that parts it from the report.
+pub fn verdict_text(drive: Inventory, verdict: Verdict, need: Size, units: Units) -> Text {
+  asked = "for {units.amount(need)}{if drive.is_partial() { " (partial)" } else { "" }}"
+  match verdict {
+    :enough(plan) => {
+      steps = unicode.format_table(plan_lines(drive, plan, units), plan_alignments)
+      folders = plan.size.with_noun("folder", "folders")
+      sure = units.amount(plan[plan.size - 1].at_least)
+      "\n{steps}\nEnough {asked}: compressing {folders} frees at least {sure}.\n"
+    }
+    :not_enough(high) => "\nNot enough {asked}: compression frees at most {units.amount(high)}.\n"
+    :cannot_tell(low, high) => {
+      range = "{units.amount(low)} to {units.amount(high)}"
+      "\nCan't tell {asked}: compression frees {range}. Try a larger budget.\n"
+    }
+  }
+}
+
+fn plan_lines(drive: Inventory, plan: [Step], units: Units) -> List<List<Text>> {
+  var lines: List<List<Text>> = [plan_headings]
+  for step in plan {
+    lines.push([
+      units.cell(step.pick.saves),
+      units.cell(step.so_far),
+      units.cell(step.at_least),
+      step.pick.coder.name,
+      "{drive.folders[step.pick.folder].path}/",
+    ])
+  }
+
+  lines
 }
 
 fn sparse_line(sparse: Sparse, units: Units) -> Text {

@@ -97,3 +97,24 @@ test "the sparse files come last, in any amount" {
     "Left out as sparse: 1,200 files of {amounts} on the disk.",
   ]
 }
+
+test "a plan is laid out like the table" {
+  folders = ["clients", "it"].map(path => inventory.Folder { path })
+  drive = Inventory { folders, size: 0, problems: [] }
+  plan = [
+    (1, 137_000_000, 137_000_000, 112_400_000),
+    (0, 114_100_000, 251_100_000, 218_300_000),
+  ].map(((folder, saves, so_far, at_least)) => {
+    Step { pick: plans.Pick { folder, coder: :quick, saves }, so_far, at_least }
+  })
+
+  expect verdict_text(drive, :enough(plan), 200_000_000, :rounded) == """
+
+       Saves    So far  At least  Use    Folder
+    137.0 MB  137.0 MB  112.4 MB  quick  it/
+    114.1 MB  251.1 MB  218.3 MB  quick  clients/
+
+    Enough for 200.0 MB: compressing 2 folders frees at least 218.3 MB.
+
+    """
+}

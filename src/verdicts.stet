@@ -1,8 +1,25 @@
 // Says whether compression would free the space that's needed, and if so where to start.
 
+import ./budget
 import ./estimates { Forecast }
 import ./findings { Row }
 import ./plans { Step }
+
+// The space that the user must free.
+pub data Need { size: NeededSize }
+type NeededSize = Size where it >= 1
+
+pub Need is Shown {
+  fn text(self) -> Text { "{@size}" }
+}
+
+pub Need is FromText {
+  misfit = "must be a size of at least 1 byte, such as 200MB"
+
+  fn read(text: Str) -> Need? {
+    Need { size: try NeededSize.of(try budget.parse_size(text)) }
+  }
+}
 
 pub type Verdict =
   | enough(plan: List<Step>)
