@@ -209,6 +209,7 @@ pub fn Forecast.estimate(self) -> Estimate {
 // Of two coders' forecasts for the same groups, returns one whose `at_most` allows for either.
 pub fn Forecast.or_higher(self, other: Forecast) -> Forecast {
   require @unread == other.unread
+  claim result.measured == max(@measured, other.measured) and result.unread == @unread
 
   measured = max(@measured, other.measured)
   Forecast {
@@ -223,6 +224,8 @@ pub fn Forecast.or_higher(self, other: Forecast) -> Forecast {
 fn Forecast.reach_above(self, level: Size) -> F64 { F64(@measured - level) + @guess + @above.slack }
 
 pub fn Forecast.at_most(self) -> Size {
+  claim @measured <= result <= @measured + @unread
+
   reach = @reach_above(@measured) + one_sided_deviations * @above.variance.sqrt()
   @measured + reach.ceil().to_int_clamped(0, @unread)
 }
@@ -245,6 +248,9 @@ pub type Selection {
 pub fn Selection.among(offered: F64) -> Selection { Selection { offered } }
 
 pub fn Selection.add(edit self, forecast: Forecast) {
+  claim @likely == old @likely + forecast.estimate().likely
+  claim @at_least >= old @at_least + forecast.measured
+
   // No saving is negative, so what was sure still is, and so is what was measured.
   sure = @at_least + forecast.measured
   @likely += forecast.estimate().likely

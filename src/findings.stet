@@ -33,7 +33,11 @@ pub type Row {
   claim (@outlook is none) == (@sampled == 0)
   claim if @outlook is some(outlook) {
     outlook.coder == recommend(@size, outlook.quick.likely, outlook.thorough.likely)
+      and outlook.quick == @quick.estimate()
+      and outlook.thorough == @thorough.estimate()
   }
+
+  claim @quick.unread == @size - @sampled and @thorough.unread == @size - @sampled
 
 // What the coder's estimate was made from. Unlike the range, it can be added to other rows'.
 pub fn Row.forecast(self, coder: Coder) -> Forecast {
