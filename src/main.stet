@@ -52,10 +52,15 @@ fn main() -> u8 {
 fn estimate(options: Options) -> u8 {
   claim before inventory.list(_, _, with_sparse) { with_sparse == options.with_sparse }
   claim sampling.run.calls.size <= 1
-  claim before sampling.run(_, _, limit, _, _) {
-    last inventory.list returned listed
+
+  // A need has no say in what's read, or in the report, except by the default cluster size.
+  claim before sampling.run(_, folders, limit, seed, cluster) {
+    last inventory.list(_, options.depth, _) returned listed
+      and identical(folders, listed.folders)
       and last budget.in_bytes(options.budget, listed.size) returned given
       and limit == given
+      and seed == options.seed
+      and cluster.size == (options.cluster?.size else if options.need is none { 1 } else { 4096 })
   }
 
   // What's printed is the report on that survey, of all the folders that were listed, and then
@@ -73,10 +78,20 @@ fn estimate(options: Options) -> u8 {
   claim before report.text(drive, found, limit, _) {
     last inventory.list returned listed
       and identical(drive, listed)
-      and last sampling.run returned sampled
+      and last sampling.run(cluster: found.cluster) returned sampled
       and sampled.survey.budget == limit
       and identical(sampled.survey.folders, listed.folders)
       and found.are_of(sampled.survey)
+  }
+
+  // The verdict is for the need that was given, and on the rows of that report.
+  claim before report.verdict_text(drive, verdict, need, units) {
+    options.need?.size == need
+      and last report.text(listed, found, _, units) returned _
+      and identical(drive, listed)
+      and last verdicts.of(rows, need) returned decided
+      and identical(rows, found.rows)
+      and verdict == decided
   }
 
   // If the budget covers everything and it can all be read, each row and the total are read whole.

@@ -69,6 +69,18 @@ pub fn verdict_text(drive: Inventory, verdict: Verdict, need: Size, units: Units
 }
 
 fn plan_lines(drive: Inventory, plan: [Step], units: Units) -> List<List<Text>> {
+  // Each line has its own step's figures, coder and folder.
+  claim result.size == plan.size + 1
+  claim every i, step in plan {
+    result[i + 1] is [saves, so_far, at_least, coder, name]
+      and is_size(saves, step.pick.saves, units)
+      and is_size(so_far, step.so_far, units)
+      and is_size(at_least, step.at_least, units)
+      and coder == (if step.pick.coder == :quick { "quick" } else { "thorough" })
+      and drive.folders.get(step.pick.folder) is some(folder)
+      and name == "{folder.path}/"
+  }
+
   var lines: List<List<Text>> = [plan_headings]
   for step in plan {
     lines.push([
