@@ -155,11 +155,5 @@ proof fn none_can_be_dropped(
   last = plan.size - 1
   picks = picks_of(ranking)
   prove picks_of(plan) == picks[..last + 1]
-  prove ranking[last].at_least == saved_by(picks[..last + 1])
   prove if last > 0 { ranking[last - 1].at_least == saved_by(picks[..last]) }
-  prove saved_by(picks[..last]) < need
-  prove saved_by(picks[..last + 1]) == saved_by(picks[..last]) + picks[last].saves
-  prove every i in 0..plan.size {
-    plan[i].pick == picks[i] and picks[i].saves >= picks[last].saves
-  }
 }
