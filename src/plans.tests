@@ -79,6 +79,21 @@ test "they do so in whole clusters, with files of all sizes" {
   expect_kept_promises(Drive { ..drive, cluster: Cluster { size: 4096 } }, thousandths, runs)
 }
 
+test "they do so when a few large folders stand beside many small ones" {
+  set_time_limit(120s)
+  var drive = drive_of(each(Mix.half, Mix.chance(90), Mix.either), 400, [(block_size, 30)])
+  large = each(Mix.steady, Mix.chance(3), Mix.chance(97))
+  for _ in 0..3 { drive.add(large, [4000 * block_size]) }
+  expect_kept_promises(drive, each(50, 200), runs: 10)
+}
+
+test "they do so when a group's savings go with the lengths of its blocks" {
+  set_time_limit(120s)
+  mix = each(Mix.at_least(1000), Mix.under(1000))
+  files: List<(Size, Size)> = each([(3, 200), (1000, 4)], [(100, 30), (1000, 30)])
+  expect_kept_promises(drive_of(mix, 300, files), each(50, 300), runs: 10)
+}
+
 test "they do so when all but the luckiest folders have been read whole" {
   set_time_limit(120s)
   expect_kept_promises(drive_of(:half, 3000, [(block_size, 20)]), 998, runs: 5)

@@ -23,3 +23,11 @@ test "$(grep -c sparse report)" = 0
 "$PROGRAM" drive --budget 200MB > report
 grep -q '^Read 10\.8 MB of 10\.8 MB' report
 test "$(tail -n 1 report)" = 'Left out as sparse: 1 file of 4.0 TB, taking 0 B on the disk.'
+
+# Nearly every folder is in this plan, and the sparse image counts for nothing.
+"$PROGRAM" drive --cluster 1 --need 9MB > report
+grep -Eq '^Enough for 9\.0 MB: compressing 1,9[0-9]{2} folders frees at least 9\.0 MB\.$' report
+
+# No file is longer than a cluster.
+"$PROGRAM" drive --need 1 > report
+test "$(tail -n 1 report)" = 'Not enough for 1 B: compression frees at most 0 B.'
