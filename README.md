@@ -20,15 +20,17 @@ Build it with `stet release -o out/savings`, and give it the folder at the top o
 | Option | |
 |-|-|
 | `-b`, `--budget SIZE` | The most to read, as in `500MB`, `2GiB` or `5%`. The default is 1%, but at least 20 MB. `100%` gives exact figures. |
+| `--need SIZE` | The space that you must free, as in `200MB`. Adds a verdict, and a plan if there is one. |
+| `--cluster SIZE` | Counts savings in whole clusters, as a disk does. It's a power of two from 1 to 65,536. The default is 1, or 4,096 with `--need`. |
 | `-d`, `--depth N` | Counts folders that are more than N levels down with the one above. Try `--depth 1` if many are unknown, or their ranges are wide. |
 | `--bytes` | Prints sizes and ranges in bytes, without rounding. |
 | `--with-sparse` | Counts sparse files by their lengths, instead of leaving them out. |
 | `--seed N` | Draws other samples. The same seed gives the same report on the same files. |
 
-A row covers a folder's own files. Its packed size is its size less the saving. `Use` is `neither`
-if no coder saves 5% of the folder. It's `thorough` if that saves at least 3% of the folder more than
-`quick`, or is the only one to reach 5%, and otherwise it's `quick`. It goes by the estimates, so
-look at the range too.
+A row covers a folder's own files. A block saves its size less its packed size, each first rounded
+up to whole clusters. `Use` is `neither` if no coder saves 5% of the folder. It's `thorough` if that
+saves at least 3% of the folder more than `quick`, or is the only one to reach 5%, and otherwise
+it's `quick`. It goes by the estimates, so look at the range too.
 
 If something in a folder can't be listed, such as a locked lost+found, its row and the total are
 partial. They give the range for what was listed and then say so, as in `21-29% partial`. If all of
@@ -41,9 +43,9 @@ compressed so far. If there are any, the report ends with a line like this:
 
     Left out as sparse: 1 file of 107.4 GB, taking 0 B on the disk.
 
-The real data in a sparse file isn't estimated. All other sizes are the files' lengths, and not the
-space that they take on the disk. So smaller holes still count as savings, and the savings are too
-high for files of a few kilobytes.
+The real data in a sparse file isn't estimated. `Size`, `Read` and the budget are in the files'
+lengths, and not the space that they take on the disk. So smaller holes still count as savings.
+Without `--cluster` or `--need`, the savings are also too high for files of a few kilobytes.
 
 A file that grows during the run, such as a log, is measured up to the length that it had when it
 was listed. One that's shorter by the time it's read, or gone, is a problem. One that's rewritten in
@@ -56,6 +58,34 @@ option or folder. It's 101 if the report couldn't be written.
 Both coders write DEFLATE. On one core, on C headers and programs, `quick` packs about 160 MB/s, to
 about the size of zlib's level 1, and `thorough` about 50 MB/s, to the size of level 9. On four
 cores, reading all of 5 GB took a minute, and 1% of it took 4 seconds.
+
+## Would it be enough?
+With `--need`, the report is followed by a verdict. This is the end of `--depth 1 --need 200MB`:
+
+       Saves    So far  At least  Use       Folder
+    137.2 MB  137.2 MB   92.5 MB  quick     it/
+     93.5 MB  230.7 MB  169.3 MB  quick     clients/
+     48.2 MB  278.9 MB  212.7 MB  thorough  accounts/
+
+    Enough for 200.0 MB: compressing 3 folders frees at least 212.7 MB.
+
+The folders whose `Use` is a coder are ranked by their estimated savings, and the plan is the fewest
+from the top that are together sure to free the need. If those aren't enough, it tries again with
+every folder that's estimated to save anything, each with the coder that saves more there. `So far`
+adds up the estimates, and `At least` is what that folder and those above it are sure to free. With
+no plan, it's one of these:
+
+    Not enough for 500.0 MB: compression frees at most 408.6 MB.
+    Can't tell for 330.0 MB: compression frees 253.3 MB to 408.6 MB. Try a larger budget.
+
+The high figure allows for the better coder in every folder, and for an unknown folder to free its
+whole size. If the total is partial, the verdict says `(partial)`, and is for what was listed. It
+doesn't change the exit code.
+
+`Enough` or `Not enough` is wrong at most 1 time in 20. The folders that look best were partly
+lucky, so `At least` is lower than their ranges suggest, and more so the more folders there are. A
+folder with one or two samples is sure of little more than was measured. So on a drive with many
+folders, use `--depth 1` or a larger budget.
 
 ## What's proved
 Most of the proofs start from the list of files, and end at the cells of the printed table. They're
@@ -78,9 +108,9 @@ gives a plain loop's results.
 
 **Exact figures**
 - With a budget that covers the listed files, as `100%` does, every block of each of them is read.
-- What's recorded for a block is its size less the size that the coder packs it to, for just that
-  part of its file, provided that the file doesn't change while it's read. It's counted once, in its
-  own folder's row and in the total.
+- What's recorded for a block is its size less the size that the coder packs it to, each in whole
+  clusters of the size that was asked for. That's for just that part of its file, provided that the
+  file doesn't change while it's read. It's counted once, in its own folder's row and in the total.
 - So if all of those blocks can be read, each folder that holds any bytes shows the sums over its
   blocks, to the byte, and so does the total.
 - A block is read from its listed place, and is lost only if the system fails, or its file is
@@ -95,6 +125,22 @@ gives a plain loop's results.
   plus the unread bytes. Where it lies between those is only tested.
 - A coder is recommended exactly when one is estimated to save at least 5%, and the recommended
   one always reaches that.
+
+**The verdict**
+- Each try ranks just the folders that it should, with their coders, largest saving first and ties
+  in the table's order. No folder is in a plan twice, and an unknown one never is.
+- `So far` adds up the estimates. `At least` never falls, is never above `So far`, and equals it if
+  the folders were read whole. How far below it is otherwise is only tested.
+- There's a plan exactly when some `At least` of either try reaches the need. It's from the first
+  try that does, and ends at the first line that does. Each of its lines has its own folder's name,
+  coder and figures.
+- Otherwise it's `Not enough` just if the high figure is below the need, and the low figure is the
+  second try's largest `At least`, or 0. The high figure is at least what the better coder was
+  measured to save in each folder, plus the unknown folders' sizes. The rest of it is only tested.
+- If everything was read, it's never `Can't tell`. A plan frees the need, and wouldn't without any
+  one of its folders, and `Not enough` gives just what the better coder in every folder would free.
+- `--need` has no say in the files, the budget or the seed that the samples are drawn with, and only
+  sets the default cluster size. The verdict is on the report's rows, and is printed after all of it.
 
 **The report**
 - Each line of the table has its own folder's name, figures and recommendation, and the last has the
@@ -114,11 +160,18 @@ gives a plain loop's results.
 - The ranges hold the truth at least 19 times in 20, for both coders, on made-up drives whose
   savings are known. That includes drives on which some files can't be read, and those on which long
   blocks save more or less than short ones.
+- The ranges hold in whole clusters too.
+- `Enough` and `Not enough` are each wrong at most 1 time in 40, on made-up drives whose savings are
+  known. That includes drives of folders that are all alike, which only luck ranks. The margins are
+  approximate, so nothing proves that for every drive.
+- The verdict isn't shy. On a made-up drive of 1.4 GB whose five folders would free about 320 MB, at
+  least 97% of runs say `Enough` for 200 MB, and as many say `Not enough` for 500 MB.
+- That with the same cluster size, the report is the same with `--need` as without.
 - Draws don't favor short blocks, large and varied groups get more samples than small or steady
   ones, and a budget that's less than the drive is spent to within a block.
 - That `thorough` has to gain 3% to be recommended over `quick`.
-- Reading the options, the default budget, the table's headings and layout, the sentences below it,
-  the wording of problems, and exit code 2.
+- Reading the options, the default budget, the tables' headings and layout, the sentences below
+  them, including the verdict's, the wording of problems, and exit code 2.
 - That the whole report stays the same when files grow after they're listed, and that a file which
   has vanished or shrunk is noticed.
 
