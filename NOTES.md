@@ -1,7 +1,10 @@
 # Notes
 
 ## Open questions about the spec
-There are none.
+- **How should `--top` show the unknown folders that it cuts?** The ticket sums up all the cut
+  folders in one line, with one `Use`. That would hide the unknown ones and recommend a coder for
+  them, against rule 4. So if some are known and some aren't, the unknown ones get a line of their
+  own, like `3 unknown folders`, just above the `other folders`.
 
 ## Rules that must always hold
 1. No file is ever changed.
@@ -10,7 +13,8 @@ There are none.
    whole clusters if there's a cluster size.
 4. A folder with no samples is reported as unknown, and gets no recommendation.
 5. A packed size is real: those bytes unpack to the original.
-6. The uncertainty is honest: the truth is within the range at least 19 times in 20.
+6. The uncertainty is honest: the truth is within the range at least 19 times in 20. That
+   includes the lines of `--top`, even though it picks the folders whose samples looked best.
 7. Further samples go to the large groups whose results vary most.
 8. Unless they're asked for, sparse files add nothing to a saving and use none of the budget, and the
    report says that they were left out.
@@ -23,6 +27,9 @@ There are none.
 13. With the same cluster size, `--need` reads the same blocks and prints the same report above its
     verdict.
 14. An unknown folder is never in a plan.
+15. `--top` doesn't change which blocks are read, the total, the plan, the verdict or the exit code.
+16. With `--top`, no folder is counted twice. If everything was read, the sizes and savings above
+    the total add up to it, to the byte.
 
 ## Other rules that a user would notice
 - A file's packed size is the sum over its 64 KiB blocks, each packed by itself as DEFLATE. A block
@@ -45,7 +52,8 @@ There are none.
   one.
 - The total leaves out unknown folders, and says how much they hold. Its `Use` is for one coder on
   all the rest. Its range is wider if folders are unknown because their blocks couldn't be read.
-- A folder that holds only other folders has no row. Rows are in the order of their paths.
+- A folder that holds only other folders has no row. Without `--top`, rows are in the order of their
+  paths.
 - Links, pipes and devices are left out. A file with several names counts once, under the first.
   Hidden files, and disks that are mounted inside the folder, are included.
 - A sparse file is in no row, no total and no share for a budget, including the default. It's no
@@ -65,3 +73,8 @@ There are none.
   It never falls from one line of a plan to the next.
 - Blocks that can't be read are never counted on to free anything, and the high figure allows for
   them to free everything. So they can cause `Can't tell` at any budget.
+- `--top` ranks unknown folders, including empty ones, after all the others and in the order of
+  their paths. If it cuts only unknown ones, the `other folders` line is unknown.
+- A line for cut folders is partial if any of its own folders is.
+- With `--top`, a folder that may owe its place to luck has a lower low end than in the full table,
+  and the `other folders` have a higher high end. If no known folder is cut, no range changes.
