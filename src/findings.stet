@@ -38,6 +38,7 @@ pub type Row {
   }
 
   claim @quick.unread == @size - @sampled and @thorough.unread == @size - @sampled
+  claim @quick.measured <= @sampled and @thorough.measured <= @sampled
 
 // What the coder's estimate was made from. Unlike the range, it can be added to other rows'.
 pub fn Row.forecast(self, coder: Coder) -> Forecast {
@@ -90,6 +91,17 @@ pub fn of(folders: [Folder], run: Survey, cluster: Cluster = clusters.one_byte) 
   total.quick.widen(slack)
   total.thorough.widen(slack)
   Findings { rows: sums.map(sum => sum.row()), total: total.row(), cluster }
+}
+
+// One row for these folders together.
+pub fn sum_of(rows: [Row], folders: [Size]) -> Row {
+  var sum = Sum {}
+  for folder in folders { sum.add(rows[folder].as_sum()) }
+  sum.row()
+}
+
+fn Row.as_sum(self) -> Sum {
+  Sum { size: @size, sampled: @sampled, quick: @quick, thorough: @thorough }
 }
 
 // Each row has its own folder's files and samples, so it's unknown just if that has no sample. The
