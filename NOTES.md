@@ -76,5 +76,5 @@
 - `--top` ranks unknown folders, including empty ones, after all the others and in the order of
   their paths. If it cuts only unknown ones, the `other folders` line is unknown.
 - A line for cut folders is partial if any of its own folders is.
-- With `--top`, a folder that may owe its place to luck has a lower low end than in the full table,
-  and the `other folders` have a higher high end. If no known folder is cut, no range changes.
+- With `--top`, a folder that may owe its place to luck has wider ranges than in the full table, and
+  the `other folders` allow for having been as unlucky. If no known folder is cut, no range changes.

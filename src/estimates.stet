@@ -193,6 +193,20 @@ pub fn Forecast.widen(edit self, slack: F64) {
   @above.slack += slack
 }
 
+// Allows for it to have been picked, because it looked best, from `odds` times as many as were. The
+// high end moves too, since a group also looks better if its samples miss what can't be read.
+pub fn Forecast.widen_as_picked(edit self, odds: F64) {
+  scale = 1.0 + luck_squared(odds) / deviations.powi(2)
+  @below.variance *= scale
+  @above.variance *= scale
+}
+
+// Allows for these groups to have been passed over for `picked`. If that was lucky, they were as
+// unlucky. Its slack may also stand for odd blocks that their samples missed.
+pub fn Forecast.widen_as_passed_over(edit self, picked: Forecast, odds: F64) {
+  @above.slack += (picked.below.variance * luck_squared(odds)).sqrt() + picked.above.slack
+}
+
 pub fn Forecast.estimate(self) -> Estimate {
   // It never says less than was measured, or more than if the unread bytes vanished. So once
   // everything has been read, all three figures are the measured one.
@@ -259,12 +273,17 @@ pub fn Selection.add(edit self, forecast: Forecast) {
   @at_least = (F64(@likely) - @margin()).floor().to_int_clamped(sure, @likely)
 }
 
+// It counts the odds by deviations, so that folders with little to gain from luck hardly count as
+// rivals.
+fn Selection.margin(self) -> F64 {
+  luck = if @picked > 0.0 { @picked.powi(2) * luck_squared(@offered / @picked) } else { 0.0 }
+  (deviations.powi(2) * @below.variance + luck).sqrt() + @below.slack
+}
+
 // The luckiest one in n of some normal errors average less than sqrt(2 ln n) deviations. A few
 // samples are wrong by more, since the chance that they all miss a group's odd blocks falls only
-// exponentially, and so that luck grows as ln n. The margin allows for both, and counts n by
-// deviations, so that folders with little to gain from luck hardly count as rivals.
-fn Selection.margin(self) -> F64 {
-  rarity = if @picked > 0.0 { (@offered / @picked).ln() } else { 0.0 }
-  luck = @picked.powi(2) * rarity * (2.0 + rarity)
-  (deviations.powi(2) * @below.variance + luck).sqrt() + @below.slack
+// exponentially, and so that luck grows as ln n. This allows for both, where n is `odds`.
+fn luck_squared(odds: F64) -> F64 {
+  rarity = odds.ln()
+  rarity * (2.0 + rarity)
 }

@@ -49,8 +49,9 @@ pub fn Row.forecast(self, coder: Coder) -> Forecast {
 }
 
 // There's a row for each folder, in their order. The total leaves out the unknown ones. `cluster`
-// is the one that the samples' savings were counted in.
-pub data Findings { rows: List<Row>, total: Row, cluster: Cluster }
+// is the one that the samples' savings were counted in, and `slack` is how much wider the total's
+// range is for the folders that are unknown.
+pub data Findings { rows: List<Row>, total: Row, cluster: Cluster, slack: F64 }
 
 pub fn of(folders: [Folder], run: Survey, cluster: Cluster = clusters.one_byte) -> Findings {
   proved require identical(run.folders, folders)
@@ -90,13 +91,31 @@ pub fn of(folders: [Folder], run: Survey, cluster: Cluster = clusters.one_byte) 
   slack = slack_for_unknown(run, sums)
   total.quick.widen(slack)
   total.thorough.widen(slack)
-  Findings { rows: sums.map(sum => sum.row()), total: total.row(), cluster }
+  Findings { rows: sums.map(sum => sum.row()), total: total.row(), cluster, slack }
 }
 
-// One row for these folders together.
-pub fn sum_of(rows: [Row], folders: [Size]) -> Row {
+// One row for these folders together. Like the total's, its ranges allow for the unknown ones.
+pub fn Findings.sum_of(self, folders: [Size]) -> Row {
   var sum = Sum {}
-  for folder in folders { sum.add(rows[folder].as_sum()) }
+  for folder in folders { sum.add(@rows[folder].as_sum()) }
+  sum.quick.widen(@slack)
+  sum.thorough.widen(@slack)
+  sum.row()
+}
+
+// The same row, with ranges that hold though it was picked from `odds` times as many as were.
+pub fn Row.as_picked(self, odds: F64) -> Row {
+  var sum = @as_sum()
+  sum.quick.widen_as_picked(odds)
+  sum.thorough.widen_as_picked(odds)
+  sum.row()
+}
+
+// The same row, with ranges that hold though `picked` was picked over its folders at those odds.
+pub fn Row.as_passed_over(self, picked: Row, odds: F64) -> Row {
+  var sum = @as_sum()
+  sum.quick.widen_as_passed_over(picked.quick, odds)
+  sum.thorough.widen_as_passed_over(picked.thorough, odds)
   sum.row()
 }
 

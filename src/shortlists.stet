@@ -17,11 +17,42 @@ pub fn of(found: Findings, count: Size) -> Shortlist {
   cut = shown.split_off(min(count, shown.size))
   known = cut.filter(folder => rows[folder].outlook is not none)
   unknown = cut.filter(folder => rows[folder].outlook is none)
-  Shortlist {
+  var list = Shortlist {
     shown: shown.map(folder => Entry { folder, row: rows[folder] }),
-    known: Remainder { folders: known, row: findings.sum_of(rows, known) },
-    unknown: Remainder { folders: unknown, row: findings.sum_of(rows, unknown) },
+    known: Remainder { folders: known, row: found.sum_of(known) },
+    unknown: Remainder { folders: unknown, row: found.sum_of(unknown) },
   }
+
+  list.allow_for_luck(known.map(folder => highest(rows[folder])))
+  list
+}
+
+// The folders that look best were partly lucky, and those that were cut unlucky, so their own
+// ranges would miss too often. `cut_highs` has the high end of each known folder that was cut.
+fn Shortlist.allow_for_luck(edit self, cut_highs: [Size]) {
+  // A folder keeps its ranges if it would beat all that were cut, even had it been the luckiest.
+  longest_odds = F64(@shown.size + cut_highs.size)
+  lows = @shown.map(entry => lowest(entry.row.as_picked(longest_odds)))
+  (some(least_shown), some(most_cut)) = (lows.min(), cut_highs.max()) else return
+  contenders = lows.count(low => low <= most_cut)
+  rivals = cut_highs.count(high => high >= least_shown)
+
+  for i, low in lows {
+    if low > most_cut { continue }
+
+    odds = F64(contenders + rivals) / F64(contenders)
+    @known.row = @known.row.as_passed_over(@shown[i].row, odds)
+    @shown[i].row = @shown[i].row.as_picked(odds)
+  }
+}
+
+// The ends of the range for the larger of the two savings.
+fn lowest(row: Row) -> Size {
+  max(row.outlook?.quick.low else 0, row.outlook?.thorough.low else 0)
+}
+
+fn highest(row: Row) -> Size {
+  max(row.outlook?.quick.high else 0, row.outlook?.thorough.high else 0)
 }
 
 fn ranking(rows: [Row]) -> List<Size> {

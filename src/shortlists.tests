@@ -1,6 +1,6 @@
 import ./clusters { Cluster }
-import ./coders { Coder }
-import ./made_up { Drive, Mix, findings_for, truths_of }
+import ./coders { Coder, block_size }
+import ./made_up { Drive, Mix, drive_like, drive_of, findings_for, truths_of }
 
 fn Shortlist.folders(self) -> List<Int> { @shown.map(entry => Int(entry.folder)) }
 
@@ -61,4 +61,70 @@ test "if everything was read, the list is the plain rule's, and adds up to the t
   expect lines.sum(row => row.sampled) == found.total.sampled
   expect lines.sum(row => row.outlook?.quick.likely else 0) == quick.sum()
   expect lines.sum(row => row.outlook?.thorough.likely else 0) == thorough.sum()
+}
+
+fn Row.misses(self, coder: Coder, truth: Int) -> Bool {
+  @outlook is some(outlook) and not (outlook.by(coder).low <= truth <= outlook.by(coder).high)
+}
+
+// Surveys the drive many times. At each count, each coder's ranges have to hold 19 times in 20,
+// both for the folders that are shown and for the others, whatever unreadable blocks would save.
+fn expect_honest_ranges(drive: Drive, percent: Int, counts: [Int], runs: Size) {
+  reports = List.filled_by(runs, seed => findings_for(drive, drive.size() * percent / 100, seed))
+  lists_by_count = counts.map(count => reports.map(found => of(found, count)))
+  for coder in Coder.all {
+    for truths in [0, 100].map(unreadable => truths_of(drive, coder, unreadable)) {
+      for lists in lists_by_count {
+        shown = lists.flat_map(list => list.shown.filter(entry => entry.row.outlook is not none))
+        others = lists.map(list => list.known).filter(known => known.folders.size > 0)
+        missed_shown = shown.count(entry => entry.row.misses(coder, truths[entry.folder]))
+        missed_others =
+          others.count(known => known.row.misses(coder, known.folders.sum(i => truths[i])))
+
+        expect 20 * missed_shown <= shown.size and 20 * missed_others <= others.size
+      }
+    }
+  }
+}
+
+const mixes: List<Mix> = [:half, :rare, :chance(2), :chance(90), :by_file, :either, :locked(60)]
+
+test "the ranges hold 19 times in 20 when only luck ranks the folders" {
+  set_time_limit(120s)
+  (folders, blocks, percent, runs) =
+    each((5, 2000, 2, 100), (30, 200, 30, 40), (300, 100, 8, 20), (1200, 30, 4, 20))
+  drive = drive_of(each(mixes), folders, [(block_size, blocks)])
+  expect_honest_ranges(drive, percent, [1, min(10, folders / 2), folders / 2, folders - 1], runs)
+}
+
+test "they hold in whole clusters, with files of all sizes" {
+  set_time_limit(120s)
+  drive = Drive { ..drive_like(each(mixes), 300, 20), cluster: Cluster { size: 4096 } }
+  expect_honest_ranges(drive, 20, [1, 10, 150, 299], runs: 20)
+}
+
+test "they hold for a close race below some clear winners and above many small folders" {
+  set_time_limit(120s)
+  mix = each(mixes)
+  var drive = drive_of(mix, 40, [(block_size, 150)])
+  for _ in 0..10 { drive.add(:chance(100), [1500 * block_size]) }
+  for _ in 0..500 { drive.add(mix, [2000]) }
+  expect_honest_ranges(drive, 15, [11, 30, 49], runs: 40)
+}
+
+test "a clear winner keeps its ranges, and so does every folder if none is cut" {
+  var drive = drive_of(:half, 100, [(block_size, 100)])
+  drive.add(:half, [5000 * block_size])
+  found = findings_for(drive, drive.size() / 10, seed: each(0..5))
+  [winner, lucky] = of(found, 2).shown else panic("there are two")
+  expect winner.folder == 100 and winner.row.outlook == found.rows[100].outlook
+  expect lowest(lucky.row) < lowest(found.rows[lucky.folder])
+
+  for entry in of(found, 101).shown { expect entry.row.outlook == found.rows[entry.folder].outlook }
+}
+
+test "the other folders' range is still of use" {
+  drive = drive_of(:half, 1200, [(block_size, 30)])
+  others = of(findings_for(drive, drive.size() / 25, seed: each(0..5)), 10).known.row
+  expect 4 * (highest(others) - lowest(others)) < others.size
 }
