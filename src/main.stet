@@ -7,6 +7,7 @@ import ./findings
 import ./inventory
 import ./report { Units }
 import ./sampling
+import ./shortlists { Top }
 import ./verdicts { Need }
 
 // No file is ever changed.
@@ -24,6 +25,7 @@ data Options {
   // count savings in whole clusters of this size (default: 1, or 4096 with --need)
   cluster: Cluster?,
   depth: Size?,       // count folders that are more than N levels down with the one above
+  top: Top?,          // show just the N folders that save most, and sum up the others
   bytes: Bool,        // print sizes in bytes, without rounding
   with_sparse: Bool,  // count sparse files by their lengths, instead of leaving them out
   seed: Int = 1,      // another seed draws other samples
@@ -35,6 +37,7 @@ Options is cli.Cli {
   need as "--need SIZE",
   cluster as "--cluster SIZE",
   depth as "-d --depth N",
+  top as "--top N",
   seed as "--seed N"
 }
 
@@ -53,7 +56,8 @@ fn estimate(options: Options) -> u8 {
   claim before inventory.list(_, _, with_sparse) { with_sparse == options.with_sparse }
   claim sampling.run.calls.size <= 1
 
-  // A need has no say in what's read, or in the report, except by the default cluster size.
+  // `--top` has no say in what's read. A need has none in that or in the report, except by the
+  // default cluster size.
   claim before sampling.run(_, folders, limit, seed, cluster) {
     last inventory.list(_, options.depth, _) returned listed
       and identical(folders, listed.folders)
@@ -75,8 +79,9 @@ fn estimate(options: Options) -> u8 {
       }
   }
 
-  claim before report.text(drive, found, limit, _) {
-    last inventory.list returned listed
+  claim before report.text(drive, found, limit, _, top) {
+    top == options.top
+      and last inventory.list returned listed
       and identical(drive, listed)
       and last sampling.run(cluster: found.cluster) returned sampled
       and sampled.survey.budget == limit
@@ -84,10 +89,10 @@ fn estimate(options: Options) -> u8 {
       and found.are_of(sampled.survey)
   }
 
-  // The verdict is for the need that was given, and on the rows of that report.
+  // The verdict is for the need that was given, and on all the rows of that report, even if cut.
   claim before report.verdict_text(drive, verdict, need, units) {
     options.need?.size == need
-      and last report.text(listed, found, _, units) returned _
+      and last report.text(listed, found, _, units, _) returned _
       and identical(drive, listed)
       and last verdicts.of(rows, need) returned decided
       and identical(rows, found.rows)
@@ -95,7 +100,7 @@ fn estimate(options: Options) -> u8 {
   }
 
   // If the budget covers everything and it can all be read, each row and the total are read whole.
-  claim before report.text(drive, found, limit, _) {
+  claim before report.text(drive, found, limit, _, _) {
     last sampling.run returned sampled
       and if limit >= drive.size and sampled.problems.is_empty() {
         found.total.size == drive.size
@@ -120,7 +125,7 @@ fn estimate(options: Options) -> u8 {
 
   found = findings.of(listed.folders, sampled.survey, cluster)
   units: Units = if options.bytes { :bytes } else { :rounded }
-  var output = report.text(listed, found, limit, units)
+  var output = report.text(listed, found, limit, units, options.top)
   if options.need is some(need) {
     output.add(report.verdict_text(listed, verdicts.of(found.rows, need.size), need.size, units))
   }

@@ -4,8 +4,9 @@ import printf
 import unicode { Align }
 import ./estimates { Estimate }
 import ./findings { Findings, Row }
-import ./inventory { Inventory, Sparse }
+import ./inventory { Folder, Inventory, Sparse }
 import ./plans { Step }
+import ./shortlists { Remainder, Shortlist, Top }
 import ./verdicts { Verdict }
 
 pub type Units = rounded | bytes
@@ -19,13 +20,19 @@ const alignments: List<Align> = [:right, :right, :right, :right, :left, :right, 
 const plan_headings: List<Text> = ["Saves", "So far", "At least", "Use", "Folder"]
 const plan_alignments: List<Align> = [:right, :right, :right]
 
-pub fn text(drive: Inventory, found: Findings, budget: Size, units: Units) -> Text {
-  claim result.starts_with(unicode.format_table(lines_for(drive, found, units), alignments))
+pub fn text(
+  drive: Inventory,
+  found: Findings,
+  budget: Size,
+  units: Units,
+  top: Top? = none,
+) -> Text {
+  claim result.starts_with(unicode.format_table(lines_for(drive, found, units, top), alignments))
   claim if drive.sparse.count > 0 { result.ends_with(sparse_line(drive.sparse, units)) }
 
   unknown_count = found.rows.count(row => row.outlook is none)
   unknown_size = drive.size - found.total.size
-  var output = unicode.format_table(lines_for(drive, found, units), alignments)
+  var output = unicode.format_table(lines_for(drive, found, units, top), alignments)
   output.add("\nRead {units.amount(found.total.sampled)} of {units.amount(drive.size)}, ")
   output.add("within a budget of {units.amount(budget)}.\n")
   if found.cluster.size > 1 {
@@ -100,18 +107,18 @@ fn sparse_line(sparse: Sparse, units: Units) -> Text {
   "Left out as sparse: {files}, taking {units.amount(sparse.space)} on the disk.\n"
 }
 
-fn lines_for(drive: Inventory, found: Findings, units: Units) -> List<List<Text>> {
-  claim result.size == found.rows.size + 2
-
+fn lines_for(drive: Inventory, found: Findings, units: Units, top: Top?) -> List<List<Text>> {
   // Each folder's line has its own row and its own name.
-  claim every i, row in found.rows {
-    drive.folders.get(i) is some(folder)
-      and is_line_for(result[i + 1], row, "{folder.path}/", folder.is_partial, units)
+  claim if top is none {
+    result.size == found.rows.size + 2 and every i, row in found.rows {
+      drive.folders.get(i) is some(folder)
+        and is_line_for(result[i + 1], row, "{folder.path}/", folder.is_partial, units)
+    }
   }
 
   // The total is partial if any folder is, and is only called the total if it leaves out nothing.
   claim is_line_for(
-    result[found.rows.size + 1],
+    result[result.size - 1],
     found.total,
     if found.total.size >= drive.size { "total" } else { "total of known" },
     drive.folders.any(folder => folder.is_partial),
@@ -119,14 +126,39 @@ fn lines_for(drive: Inventory, found: Findings, units: Units) -> List<List<Text>
   )
 
   var lines: List<List<Text>> = [headings]
-  for i, row in found.rows {
-    folder = drive.folders[i]
-    lines.push(cells(row, "{folder.path}/", folder.is_partial, units))
+  if top is some(wanted) {
+    lines.append(shortlist_lines(drive, shortlists.of(found, wanted.count), units))
+  } else {
+    for i, row in found.rows { lines.push(folder_cells(drive.folders[i], row, units)) }
   }
 
   total_name = if found.total.size < drive.size { "total of known" } else { "total" }
   lines.push(cells(found.total, total_name, drive.is_partial(), units))
   lines
+}
+
+fn shortlist_lines(drive: Inventory, list: Shortlist, units: Units) -> List<List<Text>> {
+  var lines = list.shown.map(entry => folder_cells(drive.folders[entry.folder], entry.row, units))
+  has_known = list.known.folders.size > 0
+  if list.unknown.folders.size > 0 {
+    noun = if has_known { "unknown folder" } else { "other folder" }
+    lines.push(remainder_cells(drive, list.unknown, noun, units))
+  }
+
+  if has_known {
+    lines.push(remainder_cells(drive, list.known, "other folder", units))
+  }
+
+  lines
+}
+
+fn remainder_cells(drive: Inventory, cut: Remainder, noun: Str, units: Units) -> List<Text> {
+  is_partial = cut.folders.any(folder => drive.folders[folder].is_partial)
+  cells(cut.row, cut.folders.size.with_noun(noun), is_partial, units)
+}
+
+fn folder_cells(folder: Folder, row: Row, units: Units) -> List<Text> {
+  cells(row, "{folder.path}/", folder.is_partial, units)
 }
 
 fn cells(row: Row, name: Str, is_partial: Bool, units: Units) -> List<Text> {

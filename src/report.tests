@@ -118,3 +118,49 @@ test "a plan is laid out like the table" {
 
     """
 }
+
+// The table's lines below its headings, each with single spaces.
+fn top_lines(drive: Drive, count: Int) -> List<Text> {
+  listed = Inventory { folders: drive.folders, size: drive.size(), problems: [] }
+  found = findings.of(drive.folders, drive.survey(drive.size()).0)
+  lines_for(listed, found, :bytes, Top { count })[1..]
+    .map(line => line.filter(cell => cell != "").join(" "))
+}
+
+fn two_known_and_two_unknown() -> Drive {
+  var drive = Drive {}
+  drive.add(:unreadable, [7000])
+  drive.add(:chance(100), [100])
+  drive.add(:chance(100), [0])
+  drive.add(:chance(100), [200])
+  drive
+}
+
+test "unknown folders that are cut are still unknown, and get no recommendation" {
+  drive = two_known_and_two_unknown()
+  expect top_lines(drive, 1) == [
+    "200 200 180 90% exact 200 100% exact thorough 3/",
+    "7000 0 unknown unknown - 2 unknown folders",
+    "100 100 90 90% exact 100 100% exact thorough 1 other folder",
+    "300 300 270 90% exact 300 100% exact thorough total of known",
+  ]
+
+  expect top_lines(drive, 2)[2..3] == ["7000 0 unknown unknown - 2 other folders"]
+  expect top_lines(drive, 3)[2..4]
+    == ["7000 0 unknown unknown - 0/", "0 0 unknown unknown - 1 other folder"]
+}
+
+test "a line is partial just if one of its own folders is, and so is the total" {
+  var drive = two_known_and_two_unknown()
+  (folder, line) = each((0, 1), (1, 2), (2, 1), (3, 0))
+  drive.folders[folder].is_partial = true
+  for i, words in top_lines(drive, 1) {
+    expect words.contains("partial") == (i == line or i == 3)
+    expect not (words.contains("partial") and words.contains("exact"))
+  }
+}
+
+test "a long count of other folders has commas" {
+  lines = top_lines(made_up.drive_of(:chance(100), 1212, [(10, 1)]), 10)
+  expect lines.size == 12 and lines[10].ends_with(" thorough 1,202 other folders")
+}

@@ -2,6 +2,25 @@
 
 import ./findings { Findings, Row }
 
+// How many folders to show.
+pub data Top { count: Count }
+pub type Count = Int where it >= 1
+
+pub Top is Shown {
+  fn text(self) -> Text { "{@count}" }
+}
+
+pub Top is FromText {
+  misfit = "must be a whole number, at least 1"
+
+  fn read(text: Str) -> Top? {
+    if text.is_empty() or not text.bytes.all(byte => byte.is_digit()) { return none }
+
+    // A number that's too long for an Int cuts nothing, just as the largest Int does.
+    Top { count: try Count.of(text.to_int() else Int.max_value()) }
+  }
+}
+
 // `folder` is a position in the drive's list.
 pub data Entry { folder: Size, row: Row }
 
@@ -11,7 +30,7 @@ pub data Remainder { folders: List<Size>, row: Row }
 // The unknown folders are summed up apart, so that no estimate or recommendation covers them.
 pub data Shortlist { shown: List<Entry>, known: Remainder, unknown: Remainder }
 
-pub fn of(found: Findings, count: Size) -> Shortlist {
+pub fn of(found: Findings, count: Count) -> Shortlist {
   rows = found.rows
   var shown = ranking(rows)
   cut = shown.split_off(min(count, shown.size))

@@ -30,11 +30,11 @@ test "the cut folders get one coder for them all" {
 // There are few lengths, so that folders often tie.
 type Length = Int where it is 0 | 100 | 5000 | 20_000 | 200_000
 type Contents = List<(Mix, List<Length>)> where it.size <= 8
-type Count = Int where 1 <= it <= 9
+type FewFolders = Int where 1 <= it <= 9
 
 test "if everything was read, the list is the plain rule's, and adds up to the total" (
   contents: Contents,
-  count: Count,
+  count: FewFolders,
   has_clusters: Bool,
 ) {
   var drive = Drive { cluster: Cluster { size: if has_clusters { 4096 } else { 1 } } }
