@@ -96,8 +96,19 @@ pub fn of(folders: [Folder], run: Survey, cluster: Cluster = clusters.one_byte) 
 
 // One row for these folders together. Like the total's, its ranges allow for the unknown ones.
 pub fn Findings.sum_of(self, folders: [Size]) -> Row {
+  claim result.is_sum_of(@rows, folders)
+  claim if @rows.all(row => row.sampled == row.size) { result.sampled == result.size }
+
   var sum = Sum {}
-  for folder in folders { sum.add(@rows[folder].as_sum()) }
+  for i, folder in folders {
+    invariant sum.size == total_in(@rows, folders[..i], :size)
+    invariant sum.sampled == total_in(@rows, folders[..i], :sampled)
+    invariant sum.quick.measured == total_in(@rows, folders[..i], :quick)
+    invariant sum.thorough.measured == total_in(@rows, folders[..i], :thorough)
+
+    sum.add(@rows[folder].as_sum())
+  }
+
   sum.quick.widen(@slack)
   sum.thorough.widen(@slack)
   sum.row()
@@ -105,6 +116,8 @@ pub fn Findings.sum_of(self, folders: [Size]) -> Row {
 
 // The same row, with ranges that hold though it was picked from `odds` times as many as were.
 pub fn Row.as_picked(self, odds: F64) -> Row {
+  claim result.has_figures_of(self)
+
   var sum = @as_sum()
   sum.quick.widen_as_picked(odds)
   sum.thorough.widen_as_picked(odds)
@@ -113,6 +126,8 @@ pub fn Row.as_picked(self, odds: F64) -> Row {
 
 // The same row, with ranges that hold though `picked` was picked over its folders at those odds.
 pub fn Row.as_passed_over(self, picked: Row, odds: F64) -> Row {
+  claim result.has_figures_of(self)
+
   var sum = @as_sum()
   sum.quick.widen_as_passed_over(picked.quick, odds)
   sum.thorough.widen_as_passed_over(picked.thorough, odds)
@@ -148,6 +163,58 @@ pub spec fn Row.shows(self, sampled: Int, quick: Int, thorough: Int) -> Bool {
     and is_possible(outlook.thorough, thorough, @size - sampled)
     and (sampled != @size
       or (is_exactly(outlook.quick, quick) and is_exactly(outlook.thorough, thorough)))
+}
+
+// The figures that add up exactly. Those for the coders are what they saved on the samples.
+pub spec type Column = size | sampled | quick | thorough
+
+pub spec fn Row.figure(self, column: Column) -> Int {
+  match column {
+    :size => @size
+    :sampled => @sampled
+    :quick => @quick.measured
+    :thorough => @thorough.measured
+  }
+}
+
+pub spec fn total_in(rows: [Row], folders: [Size], column: Column) -> Int {
+  folders.sum(folder => if rows.get(folder) is some(row) { row.figure(column) } else { 0 })
+}
+
+pub spec fn Row.is_sum_of(self, rows: [Row], folders: [Size]) -> Bool {
+  every column: Column { @figure(column) == total_in(rows, folders, column) }
+}
+
+// What's printed in that column. An unknown row has no saving to add.
+pub spec fn Row.printed(self, column: Column) -> Int {
+  match column {
+    :size => @size
+    :sampled => @sampled
+    :quick => @outlook?.quick.likely else 0
+    :thorough => @outlook?.thorough.likely else 0
+  }
+}
+
+// If every folder was read whole, the total is the sum of the rows.
+pub proof fn total_is_sum(found: Findings, run: Survey, column: Column) {
+  require found.are_of(run), every row in found.rows { row.sampled == row.size }
+  claim found.total.printed(column) == found.rows.sum(row => row.printed(column))
+
+  prove every i, row in found.rows {
+    row.figure(:quick) == measured_in(run.recorded, i, :quick)
+      and row.figure(:thorough) == measured_in(run.recorded, i, :thorough)
+  }
+
+  prove found.total.sampled == found.rows.sum(row => row.sampled)
+  prove found.total.size == found.total.sampled
+}
+
+// Whether the rows differ in nothing but their ranges.
+pub spec fn Row.has_figures_of(self, other: Row) -> Bool {
+  (every column: Column { @figure(column) == other.figure(column) })
+    and @outlook?.quick.likely == other.outlook?.quick.likely
+    and @outlook?.thorough.likely == other.outlook?.thorough.likely
+    and @outlook?.coder == other.outlook?.coder
 }
 
 // A folder whose tries were all lost is left out of the total. So those that are in it may have had

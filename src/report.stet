@@ -116,6 +116,11 @@ fn lines_for(drive: Inventory, found: Findings, units: Units, top: Top?) -> List
     }
   }
 
+  // With `top`, those of the shortlist take their place.
+  claim if top is some(wanted) {
+    result[1..result.size - 1] == shortlist_lines(drive, shortlists.of(found, wanted.count), units)
+  }
+
   // The total is partial if any folder is, and is only called the total if it leaves out nothing.
   claim is_line_for(
     result[result.size - 1],
@@ -138,6 +143,24 @@ fn lines_for(drive: Inventory, found: Findings, units: Units, top: Top?) -> List
 }
 
 fn shortlist_lines(drive: Inventory, list: Shortlist, units: Units) -> List<List<Text>> {
+  spec known_lines = Int(list.known.folders.size > 0)
+  spec unknown_lines = Int(list.unknown.folders.size > 0)
+  claim result.size == list.shown.size + unknown_lines + known_lines
+  claim every i, entry in list.shown {
+    drive.folders.get(entry.folder) is some(folder)
+      and is_line_for(result[i], entry.row, "{folder.path}/", folder.is_partial, units)
+  }
+
+  // The last line for cut folders is that of the `other folders`.
+  claim if known_lines == 1 {
+    is_line_for_cut(result[result.size - 1], drive, list.known, "other folder", units)
+  }
+
+  claim if unknown_lines == 1 {
+    noun = if known_lines == 1 { "unknown folder" } else { "other folder" }
+    is_line_for_cut(result[list.shown.size], drive, list.unknown, noun, units)
+  }
+
   var lines = list.shown.map(entry => folder_cells(drive.folders[entry.folder], entry.row, units))
   has_known = list.known.folders.size > 0
   if list.unknown.folders.size > 0 {
@@ -252,6 +275,18 @@ spec fn is_line_for(line: [Text], row: Row, name: [u8], is_partial: Bool, units:
       some(:thorough) => "thorough"
       none => "neither"
     }
+}
+
+// The line is named for its number of folders, and is partial just if one of them is.
+spec fn is_line_for_cut(
+  line: [Text],
+  drive: Inventory,
+  cut: Remainder,
+  noun: Str,
+  units: Units,
+) -> Bool {
+  is_partial = cut.folders.any(i => drive.folders.get(i)?.is_partial else false)
+  is_line_for(line, cut.row, cut.folders.size.with_noun(noun), is_partial, units)
 }
 
 spec fn is_saving(

@@ -1,6 +1,7 @@
 // Picks the folders that save most, and sums up those that are cut.
 
-import ./findings { Findings, Row }
+import ./findings { Column, Findings, Row, total_in }
+import ./survey { Survey }
 
 // How many folders to show.
 pub data Top { count: Count }
@@ -31,11 +32,53 @@ pub data Remainder { folders: List<Size>, row: Row }
 pub data Shortlist { shown: List<Entry>, known: Remainder, unknown: Remainder }
 
 pub fn of(found: Findings, count: Count) -> Shortlist {
+  spec shown_folders = result.shown.map(entry => entry.folder)
+  spec cut_folders = result.known.folders + result.unknown.folders
+
+  // Each folder is in just one line, and as many are shown as were asked for.
+  claim is_permutation(shown_folders + cut_folders, positions(found.rows))
+  claim result.shown.size == min(count, found.rows.size)
+
+  // They're in order, and none that was cut comes before one that's shown.
+  claim are_ranked(shown_folders, found.rows)
+  claim every above in shown_folders {
+    every below in cut_folders { comes_before(above, below, found.rows) }
+  }
+
+  claim every entry in result.shown { entry.is_from(found.rows) }
+  claim result.known.row.is_sum_of(found.rows, result.known.folders)
+  claim result.unknown.row.is_sum_of(found.rows, result.unknown.folders)
+
+  // No estimate or recommendation covers a folder that has no samples.
+  claim every folder in result.known.folders { is_known(folder, found.rows) }
+  claim every folder in result.unknown.folders { not is_known(folder, found.rows) }
+  claim result.unknown.row.outlook is none
+
+  // Nothing is lost or counted twice.
+  claim every column: Column {
+    result.sum(column) == found.rows.sum(row => row.figure(column))
+  }
+
   rows = found.rows
   var shown = ranking(rows)
   cut = shown.split_off(min(count, shown.size))
   known = cut.filter(folder => rows[folder].outlook is not none)
   unknown = cut.filter(folder => rows[folder].outlook is none)
+  prove is_permutation(known + unknown, cut)
+  prove is_permutation(shown + (known + unknown), shown + cut)
+  prove is_permutation(shown + (known + unknown), positions(rows))
+  prove total_in(rows, unknown, :sampled) == 0
+  prove every column: Column {
+    total_in(rows, shown, column) + total_in(rows, known, column) + total_in(rows, unknown, column)
+      == rows.sum(row => row.figure(column))
+  } by {
+    permutation_sum(
+      shown + (known + unknown),
+      positions(rows),
+      folder => if rows.get(folder) is some(row) { row.figure(column) } else { 0 },
+    )
+  }
+
   var list = Shortlist {
     shown: shown.map(folder => Entry { folder, row: rows[folder] }),
     known: Remainder { folders: known, row: found.sum_of(known) },
@@ -43,12 +86,26 @@ pub fn of(found: Findings, count: Count) -> Shortlist {
   }
 
   list.allow_for_luck(known.map(folder => highest(rows[folder])))
+  prove list.shown.map(entry => entry.folder) == shown
+  prove every column: Column {
+    list.shown.sum(entry => entry.row.figure(column)) == total_in(rows, shown, column)
+  }
+
   list
 }
 
 // The folders that look best were partly lucky, and those that were cut unlucky, so their own
 // ranges would miss too often. `cut_highs` has the high end of each known folder that was cut.
 fn Shortlist.allow_for_luck(edit self, cut_highs: [Size]) {
+  // Only ranges change.
+  claim @shown.size == old @shown.size
+  claim every i, entry in @shown {
+    entry.folder == (old @shown)[i].folder and entry.row.has_figures_of((old @shown)[i].row)
+  }
+
+  claim @known.folders == old @known.folders and @known.row.has_figures_of(old @known.row)
+  claim identical(@unknown, old @unknown)
+
   // A folder keeps its ranges if it would beat all that were cut, even had it been the luckiest.
   longest_odds = F64(@shown.size + cut_highs.size)
   lows = @shown.map(entry => lowest(entry.row.as_picked(longest_odds)))
@@ -75,6 +132,8 @@ fn highest(row: Row) -> Size {
 }
 
 fn ranking(rows: [Row]) -> List<Size> {
+  claim is_permutation(result, positions(rows)) and are_ranked(result, rows)
+
   // The sort is stable, so ties stay in the table's order.
   var folders: List<Size> = List.filled_by(rows.size, folder => folder)
   folders.sort_by_int(folder => -score(rows[folder]))
@@ -85,4 +144,80 @@ fn ranking(rows: [Row]) -> List<Size> {
 fn score(row: Row) -> Int {
   outlook = row.outlook else return -1
   max(outlook.quick.likely, outlook.thorough.likely)
+}
+
+spec fn positions(rows: [Row]) -> [Int] { range_list(0, rows.size) }
+
+spec fn is_known(folder: Int, rows: [Row]) -> Bool {
+  rows.get(folder) is some(row) and row.sampled > 0
+}
+
+spec fn are_ranked(folders: [Size], rows: [Row]) -> Bool {
+  every j, later in folders {
+    every i in 0..j { comes_before(folders[i], later, rows) }
+  }
+}
+
+// The larger saving comes first, a known folder comes before an unknown one, and ties are in the
+// table's order.
+spec fn comes_before(a: Int, b: Int, rows: [Row]) -> Bool {
+  (some(first), some(second)) = (rows.get(a), rows.get(b)) else return false
+  match (first.outlook, second.outlook) {
+    (some(x), some(y)) => {
+      gain = max(x.quick.likely, x.thorough.likely) - max(y.quick.likely, y.thorough.likely)
+      gain > 0 or (gain == 0 and a < b)
+    }
+    (some(_), none) => true
+    (none, some(_)) => false
+    (none, none) => a < b
+  }
+}
+
+spec fn Entry.is_from(self, rows: [Row]) -> Bool {
+  rows.get(@folder) is some(row) and @row.has_figures_of(row)
+}
+
+// Adds up a column over all of the lines.
+spec fn Shortlist.sum(self, column: Column) -> Int {
+  @shown.sum(entry => entry.row.figure(column))
+    + @known.row.figure(column)
+    + @unknown.row.figure(column)
+}
+
+// If everything was read, the sizes and savings above the total add up to it, to the byte.
+pub proof fn adds_up_to_total(found: Findings, run: Survey, count: Count, column: Column) {
+  require found.are_of(run), every row in found.rows { row.sampled == row.size }
+
+  claim if of(found, count) returns list {
+    list.shown.sum(entry => entry.row.printed(column))
+        + list.known.row.printed(column)
+        + list.unknown.row.printed(column)
+      == found.total.printed(column)
+  }
+
+  findings.total_is_sum(found, run, column)
+  prove every row in found.rows { row.printed(column) == row.figure(column) }
+  prove if of(found, count) returns list {
+    list.known.row.size == list.known.row.sampled
+      and list.unknown.row.size == list.unknown.row.sampled
+  }
+
+  prove if of(found, count) returns list {
+    every entry in list.shown { entry.row.printed(column) == entry.row.figure(column) }
+  }
+
+  prove found.rows.sum(row => row.printed(column)) == found.rows.sum(row => row.figure(column))
+  prove if of(found, count) returns list {
+    list.known.row.printed(column) == list.known.row.figure(column)
+      and list.unknown.row.printed(column) == list.unknown.row.figure(column)
+  }
+
+  prove if of(found, count) returns list {
+    list.shown.sum(entry => entry.row.printed(column))
+      == list.shown.sum(entry => entry.row.figure(column))
+  }
+
+  prove if of(found, count) returns list {
+    list.sum(column) == found.rows.sum(row => row.figure(column))
+  }
 }
