@@ -1,5 +1,7 @@
 // Picks the folders that save most, and sums up those that are cut.
 
+part proofs/shortlists
+
 import ./findings { Column, Findings, Row, total_in }
 import ./survey { Survey }
 
@@ -182,42 +184,4 @@ spec fn Shortlist.sum(self, column: Column) -> Int {
   @shown.sum(entry => entry.row.figure(column))
     + @known.row.figure(column)
     + @unknown.row.figure(column)
-}
-
-// If everything was read, the sizes and savings above the total add up to it, to the byte.
-pub proof fn adds_up_to_total(found: Findings, run: Survey, count: Count, column: Column) {
-  require found.are_of(run), every row in found.rows { row.sampled == row.size }
-
-  claim if of(found, count) returns list {
-    list.shown.sum(entry => entry.row.printed(column))
-        + list.known.row.printed(column)
-        + list.unknown.row.printed(column)
-      == found.total.printed(column)
-  }
-
-  findings.total_is_sum(found, run, column)
-  prove every row in found.rows { row.printed(column) == row.figure(column) }
-  prove if of(found, count) returns list {
-    list.known.row.size == list.known.row.sampled
-      and list.unknown.row.size == list.unknown.row.sampled
-  }
-
-  prove if of(found, count) returns list {
-    every entry in list.shown { entry.row.printed(column) == entry.row.figure(column) }
-  }
-
-  prove found.rows.sum(row => row.printed(column)) == found.rows.sum(row => row.figure(column))
-  prove if of(found, count) returns list {
-    list.known.row.printed(column) == list.known.row.figure(column)
-      and list.unknown.row.printed(column) == list.unknown.row.figure(column)
-  }
-
-  prove if of(found, count) returns list {
-    list.shown.sum(entry => entry.row.printed(column))
-      == list.shown.sum(entry => entry.row.figure(column))
-  }
-
-  prove if of(found, count) returns list {
-    list.sum(column) == found.rows.sum(row => row.figure(column))
-  }
 }
