@@ -1,3 +1,5 @@
+// That a shortlist adds up to the total.
+
 part of shortlists
 
 // If everything was read, the sizes and savings above the total add up to it, to the byte.
