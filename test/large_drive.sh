@@ -24,6 +24,14 @@ test "$(grep -c sparse report)" = 0
 grep -q '^Read 10\.8 MB of 10\.8 MB' report
 test "$(tail -n 1 report)" = 'Left out as sparse: 1 file of 4.0 TB, taking 0 B on the disk.'
 
+# The folders are all alike, so the first ten paths are shown.
+"$PROGRAM" drive --top 10 --bytes > short
+"$PROGRAM" drive --bytes > report
+test "$(sed -n 2,11p short | awk '{ print $NF }')" = "$(grep -o 'team.*' report | head -n 10)"
+sed -n 12p short | grep -q ' 1,990 other folders$'
+sums=$(sed -n 2,13p short | awk '{ s += $1; q += $3; t += $6 } END { print s / 2, q / 2, t / 2 }' OFMT=%d)
+test "$sums" = "$(awk '$NF == "total" { print $1, $3, $6 }' report)"
+
 # Nearly every folder is in this plan, and the sparse image counts for nothing.
 "$PROGRAM" drive --cluster 1 --need 9MB > report
 grep -Eq '^Enough for 9\.0 MB: compressing 1,9[0-9]{2} folders frees at least 9\.0 MB\.$' report

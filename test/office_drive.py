@@ -77,6 +77,28 @@ def expect_honest_verdicts(depth, budget, enough, too_much):
         assert verdict.startswith("Not enough") and int(verdict.split()[-2].replace(",", "")) >= best
 
 
+def expect_honest_top(count):
+    """The ranges of the folders that are shown, and of the others, against reading everything."""
+    rows = [line.split() for line in run("--budget", "100%")[0][1:-1]]
+    truths = {row[-1]: int(row[5]) for row in rows}
+    held = []
+    for seed in range(10):
+        options = ["--budget", "15%", "--seed", seed]
+        whole, *below = run(*options)
+        short, *below_short = run(*options, "--top", count)
+        assert short[-1].split() == whole[-1].split() and below_short == below
+
+        lines = [line.split() for line in short[1:count + 1]]
+        known = {line.split()[-1] for line in whole[1:-1] if "unknown" not in line}
+        others = sum(truths[folder] for folder in known - {line[-1] for line in lines})
+        for line, truth in [(line, truths[line[-1]]) for line in lines] + [(short[-2].split(), others)]:
+            low, high = [line[5]] * 2 if line[7] == "exact" else line[7].split("-")
+            held.append(int(low) <= truth <= int(high))
+    assert 20 * held.count(False) <= len(held), held
+
+
+expect_honest_top(10)
+
 # At full size, these are 200 MB and 500 MB.
 expect_honest_verdicts(["--depth", 1], [], 1000 * scale // 7, 2500 * scale // 7)
 
