@@ -23,6 +23,7 @@ Build it with `stet release -o out/savings`, and give it the folder at the top o
 | `--need SIZE` | The space that you must free, as in `200MB`. Adds a verdict, and a plan if there is one. |
 | `--cluster SIZE` | Counts savings in whole clusters, as a disk does. It's a power of two from 1 to 65,536. The default is 1, or 4,096 with `--need`. |
 | `-d`, `--depth N` | Counts folders that are more than N levels down with the one above. Try `--depth 1` if many are unknown, or their ranges are wide. |
+| `--top N` | Shows just the N folders that save most, and sums up the others. |
 | `--bytes` | Prints sizes and ranges in bytes, without rounding. |
 | `--with-sparse` | Counts sparse files by their lengths, instead of leaving them out. |
 | `--seed N` | Draws other samples. The same seed gives the same report on the same files. |
@@ -58,6 +59,26 @@ option or folder. It's 101 if the report couldn't be written.
 Both coders write DEFLATE. On one core, on C headers and programs, `quick` packs about 160 MB/s, to
 about the size of zlib's level 1, and `thorough` about 50 MB/s, to the size of level 9. On four
 cores, reading all of 5 GB took a minute, and 1% of it took 4 seconds.
+
+## Just the folders that save most
+`--top N` ranks the rows by the larger of their two estimated savings, and shows the first N. Ties
+stay in the order of their paths. This is `--top 2 --bytes`:
+
+    Size  Read  Quick saves    %  Range  Thorough saves    %  Range  Use    Folder
+     672   672          583  86%  exact             585  87%  exact  quick  b/
+     672   672          583  86%  exact             585  87%  exact  quick  c/
+     678   678          583  85%  exact             585  86%  exact  quick  2 other folders
+    2022  2022         1749  86%  exact            1755  86%  exact  quick  total
+
+The `Use` of the other folders is for one coder on all of them. Unknown folders are ranked last, and
+are never added to known ones. If both are cut, the unknown ones get their own line, like
+`3 unknown folders`. The samples, the total, the plan, the verdict and the exit code are the same
+as without `--top`, so a plan may name a folder that was cut.
+
+The folders that look best were partly lucky, and those that were cut unlucky. So unless a folder is
+clearly ahead of all that were cut, its ranges are wider than in the full table, and that of the
+other folders reaches higher. With few samples in each folder, they can allow for almost anything.
+Use `--depth 1` or a larger budget to narrow them.
 
 ## Would it be enough?
 With `--need`, the report is followed by a verdict. This is the end of `--depth 1 --need 200MB`:
@@ -121,8 +142,8 @@ gives a plain loop's results.
 **Estimates**
 - A folder is unknown, with no recommendation, exactly when none of its blocks was measured. The
   total's size is that of all the other folders.
-- A range, in a row or in the total, never goes below the saving that was measured, or above that
-  plus the unread bytes. Where it lies between those is only tested.
+- A range, in a row of the full table or in the total, never goes below the saving that was
+  measured, or above that plus the unread bytes. Where it lies between those is only tested.
 - A coder is recommended exactly when one is estimated to save at least 5%, and the recommended
   one always reaches that.
 
@@ -142,9 +163,20 @@ gives a plain loop's results.
 - `--need` has no say in the files, the budget or the seed that the samples are drawn with, and only
   sets the default cluster size. The verdict is on the report's rows, and is printed after all of it.
 
+**`--top`**
+- It shows N folders, or all if there are fewer. They're ranked by their larger saving, with unknown
+  ones last and ties in the full table's order, and none that's cut ranks above one that's shown.
+- Each keeps its name, sizes, estimated savings and `Use`. Its ranges are only tested.
+- Every folder is in just one line. A line for cut folders has their number, the sums of their sizes
+  and of what was read, and is partial just if one of them is. A line that holds an unknown folder
+  is unknown, and has no recommendation.
+- If everything was read, the sizes and savings above the total add up to it, to the byte.
+- It has no say in the files, the budget, the seed or the cluster size that the samples are drawn
+  with, in the total's line, in the rows that the verdict is on, or in the exit code.
+
 **The report**
-- Each line of the table has its own folder's name, figures and recommendation, and the last has the
-  total's. A range in percent is rounded outward.
+- Without `--top`, each line of the table has its own folder's name, figures and recommendation.
+  The last always has the total's. A range in percent is rounded outward.
 - A line says `exact` only if all of its bytes were read and it isn't partial. If listing met any
   problem, a folder's line says `partial`, and so does the total's, even if they're unknown. Any
   line with samples and unread bytes gives its range, whether or not it's partial.
@@ -161,6 +193,9 @@ gives a plain loop's results.
   savings are known. That includes drives on which some files can't be read, and those on which long
   blocks save more or less than short ones.
 - The ranges hold in whole clusters too.
+- With `--top`, the ranges hold 19 times in 20 among the folders that are shown, and for the other
+  folders, even on drives that only luck ranks. A clear winner keeps its ranges. The margins are
+  approximate, so nothing proves that for every drive.
 - `Enough` and `Not enough` are each wrong at most 1 time in 40, on made-up drives whose savings are
   known. That includes drives of folders that are all alike, which only luck ranks. The margins are
   approximate, so nothing proves that for every drive.
