@@ -113,6 +113,9 @@ Most of the proofs start from the list of files, and end at the cells of the pri
 about runs that finish, and take Stet's libraries as given, including that work on several cores
 gives a plain loop's results.
 
+Unless everything was read, nothing proves that an estimate is close, that a range holds the truth,
+or that a verdict is right. Those are only tested.
+
 **Files and the budget**
 - The program has no way to change a file: it can only read.
 - The blocks that it plans to read never add up to more than the budget, and no block is planned
@@ -121,11 +124,12 @@ gives a plain loop's results.
   kernel's own count. That's what the program asks for, and the system may fetch more from the disk.
 
 **Sparse files**
-- Unless it's told to, the step that lists a file never counts one that's sparse, so it isn't among
-  the files that are read or that a share is taken of. Under its first name it's added to the sparse
-  files' number, length and space, and is no problem.
-- If the report is given any sparse files, it ends with the line on them. With `--with-sparse`, it's
-  given none. Carrying the option to that step, and its sums back, is otherwise only tested.
+- The step that lists a file leaves out a sparse one, unless it's told to count those. So the file
+  isn't read, adds nothing to a budget that's a share, and is no problem. It's added to the
+  sparse files' number, length and space.
+- If that number reaches the report and isn't 0, the report ends with the line on sparse files. With
+  `--with-sparse`, it's always 0. That the option reaches the listing step, and that its sums reach
+  the report, is otherwise only tested.
 
 **Exact figures**
 - With a budget that covers the listed files, as `100%` does, every block of each of them is read.
@@ -142,44 +146,50 @@ gives a plain loop's results.
 **Estimates**
 - A folder is unknown, with no recommendation, exactly when none of its blocks was measured. The
   total's size is that of all the other folders.
-- A range, in a row of the full table or in the total, never goes below the saving that was
-  measured, or above that plus the unread bytes. Where it lies between those is only tested.
+- In the full table, an estimate and its range never go below the saving that was measured, or
+  above that plus the unread bytes.
 - A coder is recommended exactly when one is estimated to save at least 5%, and the recommended
   one always reaches that.
 
 **The verdict**
-- Each try ranks just the folders that it should, with their coders, largest saving first and ties
+
+These are about how it's decided. That the plan and the sentence are printed as they were decided,
+including which of the three verdicts it names, is only tested.
+- The first try at a plan ranks the folders whose `Use` is a coder. The second ranks all that are
+  estimated to save anything, each with its better coder. The largest saving is first, and ties are
   in the table's order. No folder is in a plan twice, and an unknown one never is.
 - `So far` adds up the estimates. `At least` never falls, is never above `So far`, and equals it if
-  the folders were read whole. How far below it is otherwise is only tested.
-- There's a plan exactly when some `At least` of either try reaches the need. It's from the first
-  try that does, and ends at the first line that does. Each of its lines has its own folder's name,
-  coder and figures.
-- Otherwise it's `Not enough` just if the high figure is below the need, and the low figure is the
-  second try's largest `At least`, or 0. The high figure is at least what the better coder was
-  measured to save in each folder, plus the unknown folders' sizes. The rest of it is only tested.
+  the folders were read whole.
+- It's `Enough` exactly when an `At least` of either try reaches the need. The plan is from the
+  first try that does, and ends at the first line that does.
+- Otherwise it's `Not enough` if the high figure is below the need, and `Can't tell` if it isn't.
+  The high figure is at least what the better coder was measured to save in each folder, plus the
+  unknown folders' sizes. The low figure is the second try's largest `At least`, or 0.
 - If everything was read, it's never `Can't tell`. A plan frees the need, and wouldn't without any
   one of its folders, and `Not enough` gives just what the better coder in every folder would free.
-- `--need` has no say in the files, the budget or the seed that the samples are drawn with, and only
-  sets the default cluster size. The verdict is on the report's rows, and is printed after all of it.
+- `--need` doesn't change the files, the budget or the seed that the samples are drawn with, though
+  it sets the default cluster size. The verdict goes by the report's rows, and is printed after it.
 
 **`--top`**
 - It shows N folders, or all if there are fewer. They're ranked by their larger saving, with unknown
   ones last and ties in the full table's order, and none that's cut ranks above one that's shown.
-- Each keeps its name, sizes, estimated savings and `Use`. Its ranges are only tested.
+- Each folder that's shown keeps its name, sizes, estimated savings and `Use`.
 - Every folder is in just one line. A line for cut folders has their number, the sums of their sizes
   and of what was read, and is partial just if one of them is. A line that holds an unknown folder
   is unknown, and has no recommendation.
 - If everything was read, the sizes and savings above the total add up to it, to the byte.
-- It has no say in the files, the budget, the seed or the cluster size that the samples are drawn
-  with, in the total's line, in the rows that the verdict is on, or in the exit code.
+  Otherwise, nothing proves that the cut folders' line has the sum of their estimated savings.
+- It doesn't change the files, the budget, the seed or the cluster size that the samples are drawn
+  with, or the rule for the exit code. The total and the verdict still draw on the folders that were
+  cut. That their figures are the same as without `--top` is only tested.
 
 **The report**
 - Without `--top`, each line of the table has its own folder's name, figures and recommendation.
   The last always has the total's. A range in percent is rounded outward.
 - A line says `exact` only if all of its bytes were read and it isn't partial. If listing met any
-  problem, a folder's line says `partial`, and so does the total's, even if they're unknown. Any
-  line with samples and unread bytes gives its range, whether or not it's partial.
+  problem, the total and at least one other line say `partial`, even if they're unknown. That it's
+  the right folder's line is only tested.
+- Any line with samples and unread bytes gives its range, whether or not it's partial.
 - A file with a block that couldn't be read is among the problems. Standard error gets as many lines
   as there are problems, and after a report the exit code is 0 if there are none, and otherwise 1.
 
@@ -193,9 +203,9 @@ gives a plain loop's results.
   savings are known. That includes drives on which some files can't be read, and those on which long
   blocks save more or less than short ones.
 - The ranges hold in whole clusters too.
-- With `--top`, the ranges hold 19 times in 20 among the folders that are shown, and for the other
-  folders, even on drives that only luck ranks. A clear winner keeps its ranges. The margins are
-  approximate, so nothing proves that for every drive.
+- With `--top`, the ranges hold 19 times in 20 over all the shown folders taken together, and for
+  the other folders, even on drives that only luck ranks. A clear winner keeps its ranges. The first
+  line by itself can miss much more often, if many folders are alike (see REVIEWS.md).
 - `Enough` and `Not enough` are each wrong at most 1 time in 40, on made-up drives whose savings are
   known. That includes drives of folders that are all alike, which only luck ranks. The margins are
   approximate, so nothing proves that for every drive.
