@@ -60,3 +60,67 @@ These follow the rules as they're written, but could mislead someone who's decid
 - Files that were cut short, grown, removed, or replaced by a pipe or a link during a run.
 - 3,000 files of lopsided and periodic bytes, many at the edge of a block, which gave no panic.
 - 300,000 files in 150,000 folders, which took 2 to 5 seconds and 230 MB.
+
+## 2027-01-07, second review, at 1efd2d2
+
+This one looked where the first didn't, mainly at drives with thousands of like folders and only a
+few samples in each. The bugs above weren't tried again.
+
+### Bugs
+
+**3. `Not enough` is wrong on most runs, and the total is a quarter too low, at the default budget.**
+- Input: 1,500 folders, each with 20 files of 9,000 bytes, `00.dat` to `19.dat`. The first ten are
+  the line `2026-03-01,rent,1200.00` repeated, and the other ten are random bytes. Run
+  `--need 120MB`.
+- Right answer: `Enough` or `Can't tell`. The drive frees 122.9 MB, and `--budget 100%` says
+  `Enough`. Rule 11 allows a wrong `Not enough` 1 time in 20, "on any drive", and rule 6 allows the
+  total's range to miss as often.
+- What it did: it said `Not enough` with 80 of 100 seeds, and the total's range was wholly below the
+  true 45% with 99 of 100. So the owner would buy a disk that isn't needed. With the default seed:
+
+      270.0 MB  20.0 MB      89.1 MB  33%  28-42%         89.1 MB  33%  28-42%  quick    total
+      Not enough for 120.0 MB: compression frees at most 115.4 MB.
+
+- Another: 3,000 folders of ten such files of 18,000 bytes, five of each sort, free 245.8 MB. With
+  `--budget 15% --need 230MB` it said `Not enough` with all 100 seeds.
+- It depends on the files' length, and on their all having it. With lengths from 8,900 to 9,100, or
+  with 1,350 folders of files of 10,000 bytes, the range held in all 30 runs.
+
+**4. The total's range can be wholly above the truth on every run.** It's out by much less than
+bug 3, but the other way, and without clusters.
+- Input: 8,700 folders, each with 20 `.dat` files of 1,000 bytes. Three are random, and the other 17
+  are 850 random bytes and then 150 zeros. Run `--bytes`, with the default budget.
+- Right answer: by rule 6, the total's range holds the true saving at least 19 times in 20. For
+  `thorough` that's 14,582,755 bytes here, as `--budget 100%` shows. Other random bytes will move
+  it a little.
+- What it did: the range was above that with each of 40 seeds. The default seed gave
+  `14832046-18383246`, and `quick` missed too. Rounding to percentages hides it on this drive.
+- With 10,000 such folders, it missed in all 10 runs at each budget of 11%, 11.5% and 12%, and in
+  none at 10% or 16%. It never missed with lengths from 900 to 1,000.
+
+### Gaps for the owner to decide
+- **A folder that's moved during the listing can be missed, with no warning.** A folder of 19.7 MB
+  was moved from the end of the drive to its start. The total was `exact`, with exit code 0, and
+  saved 17.3 MB in place of 36.8 MB. NOTES.md allows that for a file that vanishes, but this folder
+  was on the drive throughout. A move the other way is reported as a problem.
+- **On many folders, the verdict can be far shyer than the total above it.** 300 folders with 1.3 MB
+  of log text in each save `368.6 MB  93%  77-95%`. Yet `--need 50MB` says `Can't tell for 50.0 MB:
+  compression frees 18.7 MB to 373.7 MB`. `--depth 0` gives `Enough`, but the verdict suggests only
+  a larger budget.
+- **Large holes are promised as free space too, if they're under a tenth of their file.** An image
+  of 1 GB, with 920 MB of random bytes and an 80 MB hole, would free nothing. With `--budget 100%
+  --need 50MB` it "frees at least 75.0 MB".
+- **With `--cluster 64KiB`, nothing can ever be saved**, since a block is no longer than a cluster.
+  21.6 MB of log text "frees at most 0 B", and the report doesn't say why.
+- **Sampling updates a file's access time.** One that was last read in 2020 showed as read today.
+  That could mislead a tool that archives unused files, and README.md doesn't mention it.
+
+### What else was tried, with no bug found
+- Both coders' output on 2,673 real, periodic and lopsided blocks, unpacked by zlib.
+- The 21 given cases, through the built program.
+- Names like `-`, `~`, `...` and `CON`, for files, and some of those for folders and the drive
+  itself. Folders whose names differ only in bytes that aren't UTF-8 keep their own rows.
+- A file under a write lease, as a file server takes, and 300 levels of folders with a limit of 32
+  open files.
+- Sizes written with commas, exponents and odd units, and the largest budget.
+- 60 MB of random text in two and four letters, which is hard on `thorough`, and took 1.5 seconds.
