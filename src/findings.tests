@@ -1,7 +1,7 @@
 import random
 import ./coders { block_size }
 import ./inventory { File }
-import ./made_up { Drive, Mix, drive_like, drive_of, findings_for, truths_of }
+import ./made_up { Drive, Mix, Sorts, drive_like, drive_of, findings_for, truths_of }
 
 test recommend {
   1000, 0, 0     => none
@@ -143,6 +143,23 @@ test "the total's range holds over thousands of folders with rare odd blocks" {
   drive = drive_like(:rare, 4000, 50)
   found = findings_for(drive, drive.size() * each(15, 40) / 100, seed: each(0..3))
   expect found.total.covers(truths_of(drive).sum())
+}
+
+test "the total holds over thousands of like folders, whose files all have one length" {
+  set_time_limit(120s)
+  (folders, files, sorts, cluster, percent) = each(
+    (1500, (9000, 20), Sorts { count: 10, first: 99, rest: 0 }, 4096, 7),
+    (3000, (18_000, 10), Sorts { count: 5, first: 99, rest: 0 }, 4096, 15),
+    (8700, (1000, 20), Sorts { count: 3, first: 0, rest: 10, wobble: 3 }, 1, 11),
+  )
+
+  drive = drive_of(:sorts(sorts), folders, [files])
+  expect_honest_ranges(
+    Drive { ..drive, cluster: Cluster { size: cluster } },
+    percent,
+    [0],
+    runs: 20,
+  )
 }
 
 test "the total holds when each folder has many thumbnails and a dump that shrinks" {

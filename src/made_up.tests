@@ -21,6 +21,12 @@ pub type Mix =
   | unreadable
   | at_least(Size)  // blocks of at least this size vanish, and the others don't shrink
   | under(Size)     // the other way around
+  | sorts(Sorts)
+
+// A folder's first `count` files save one percentage, and the rest another. Each block that shrinks
+// saves up to `wobble` bytes less than that.
+pub data Sorts { count: Size, first: Percent, rest: Percent, wobble: u8 = 0 }
+type Percent = Int where 0 <= it <= 100
 
 pub data Drive {
   folders: List<Folder> = [],
@@ -51,9 +57,16 @@ pub fn Drive.savings(self, block: Block) -> Savings? {
     :unreadable => return none
     :at_least(size) => 100 * Int(block.size >= size)
     :under(size) => 100 * Int(block.size < size)
+    :sorts(sorts) => if block.file < sorts.count { sorts.first } else { sorts.rest }
   }
 
-  saving = block.size * percent / 100
+  wobble = if @mixes[block.folder] is :sorts(sorts) {
+    of_block.below(Int(sorts.wobble) + 1)
+  } else {
+    0
+  }
+
+  saving = max(block.size * percent / 100 - wobble, 0)
   quick = match @mixes[block.folder] {
     :either => block.size * of_block.below(2)
     :hidden(blocks) => block.size * Int(of_block.below(100) >= blocks)

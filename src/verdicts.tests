@@ -1,6 +1,6 @@
 import ./clusters { Cluster }
 import ./coders { Coder, block_size }
-import ./made_up { Drive, Mix, drive_like, drive_of, findings_for, truths_of }
+import ./made_up { Drive, Mix, Sorts, drive_like, drive_of, findings_for, truths_of }
 
 // What each folder would really free with its better coder.
 fn best_truths(drive: Drive, unreadable_percent: Int = 0) -> List<Int> {
@@ -111,6 +111,18 @@ test "that holds in whole clusters, with files of all sizes" {
   (folders, files, thousandths, runs) = each((5, 500, 20, 80), (300, 20, 100, 10))
   drive = drive_like(each(mixes), folders, files)
   expect_few_wrong_refusals(Drive { ..drive, cluster: Cluster { size: 4096 } }, thousandths, runs)
+}
+
+test "that holds over thousands of like folders, half of whose files shrink" {
+  set_time_limit(120s)
+  (folders, length, files, thousandths) = each((1500, 9000, 20, 74), (3000, 18_000, 10, 150))
+  drive =
+    drive_of(:sorts(Sorts { count: files / 2, first: 99, rest: 0 }), folders, [(length, files)])
+  expect_few_wrong_refusals(
+    Drive { ..drive, cluster: Cluster { size: 4096 } },
+    thousandths,
+    runs: 40,
+  )
 }
 
 // Its largest saving is as hard to estimate as any, since each block there saves all or nothing.
