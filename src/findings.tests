@@ -1,7 +1,7 @@
 import random
 import ./coders { block_size }
 import ./inventory { File }
-import ./made_up { Drive, Mix, Sorts, drive_like, drive_of, findings_for, truths_of }
+import ./made_up { Drive, Mix, Sorts, drawn_drive, drive_like, drive_of, findings_for, truths_of }
 
 test recommend {
   1000, 0, 0     => none
@@ -160,6 +160,14 @@ test "the total holds over thousands of like folders, whose files all have one l
     [0],
     runs: 20,
   )
+}
+
+// The budget runs out when only some of the folders have had their second, third or fourth sample.
+test "the total holds on any drive of like folders, wherever the budget runs out" {
+  set_time_limit(120s)
+  drive = drawn_drive(seed: each(0..16), folders: 8000)
+  percent = each(140, 220, 250, 330) / drive.folders[0].files.size
+  expect_honest_ranges(drive, percent, [0], runs: 2)
 }
 
 test "the total holds when each folder has many thumbnails and a dump that shrinks" {

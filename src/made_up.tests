@@ -135,3 +135,18 @@ pub fn drive_of(mix: Mix, folders: Int, files: [(Size, Size)]) -> Drive {
   for _ in 0..folders { drive.add(mix, sizes) }
   drive
 }
+
+// Draws a drive of like folders, each with two sorts of file of one length.
+pub fn drawn_drive(seed: Int, folders: Int) -> Drive {
+  var rng = random.new(seed)
+  percents = rng.sample<Percent>([0, 2, 10, 30, 80, 90, 99], 2)
+  files = rng.between(5, 20)
+  sorts = Sorts {
+    count: rng.between(1, files / 2),
+    first: percents[0],
+    rest: percents[1],
+    wobble: u8(5 * rng.below(2)),
+  }
+
+  drive_of(:sorts(sorts), folders, [(rng.between(500, 65_536), files)])
+}

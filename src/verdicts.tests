@@ -1,6 +1,6 @@
 import ./clusters { Cluster }
 import ./coders { Coder, block_size }
-import ./made_up { Drive, Mix, Sorts, drive_like, drive_of, findings_for, truths_of }
+import ./made_up { Drive, Mix, Sorts, drawn_drive, drive_like, drive_of, findings_for, truths_of }
 
 // What each folder would really free with its better coder.
 fn best_truths(drive: Drive, unreadable_percent: Int = 0) -> List<Int> {
@@ -122,6 +122,16 @@ test "that holds over thousands of like folders, half of whose files shrink" {
     Drive { ..drive, cluster: Cluster { size: 4096 } },
     thousandths,
     runs: 40,
+  )
+}
+
+test "that holds on any drive of like folders, wherever the budget runs out" {
+  set_time_limit(120s)
+  drive = drawn_drive(seed: each(0..16), folders: 8000)
+  expect_few_wrong_refusals(
+    drive,
+    each(1400, 2200, 2500, 3300) / drive.folders[0].files.size,
+    runs: 2,
   )
 }
 
