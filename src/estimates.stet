@@ -160,7 +160,8 @@ pub fn Tally.forecast(
 
   // Groups whose first samples happen to agree get few more, and so aren't corrected. That leans
   // the same way in all groups that are alike. It only shows in the ones that did vary, so each of
-  // those allows for up to that one block's weight, even if it was read whole.
+  // those allows for up to that one block's weight, even if it was read whole. It's enough only
+  // because a slight scatter has just a slight chance to win a sample (see `Survey.candidate`).
   lean = F64(size) * (scatter / (scatter + missed)).sqrt() * weight / samples
   Forecast {
     ..known,

@@ -25,6 +25,7 @@ pub type Survey {
   pub readonly groups: List<Group>,
   pub readonly tallies: List<Tally>,  // one for each group
   is_closed: List<Bool>,              // whether each group has run out of blocks, or of budget
+  offsets: List<F64>,                 // for each group, a random fraction of a sample
   reads_everything: Bool,
   request_count: Size = 0,
   rng: Rng,
@@ -75,10 +76,12 @@ pub fn Survey.new(folders: [Folder], budget: Size, seed: Int) -> Survey {
   claim identical(result.folders, folders) and result.requested == [] and result.recorded == []
 
   all = groups.of(folders)
+  var lots = random.stream(seed, 1)
   Survey {
     budget,
     tallies: List.filled(all.size, Tally.new()),
     is_closed: List.filled(all.size, false),
+    offsets: List.filled_by(all.size, _ => lots.float()),
     groups: all,
     reads_everything: budget >= folders.sum(folder => folder.files.sum(file => file.size)),
     rng: random.new(seed),
@@ -204,7 +207,14 @@ fn Survey.candidate(self, position: Size) -> Candidate {
   size = F64(group.size)
   mean_size = size / F64(group.block_count)
   variance = @tallies[position].variance(F64(group.longest) / mean_size)
-  gain = variance * (size / (F64(group.drawn_count()) + 0.5)).powi(2)
+
+  // Like groups would nearly tie, and the least difference in their results, even in rounding,
+  // would decide which get one more sample. Correcting just one sort of result leans the total by
+  // more than its range allows. With the offset, a small difference has only a small chance to
+  // decide.
+  drawn = group.drawn_count()
+  offset = if drawn == 0 { 0.5 } else { @offsets[position] }
+  gain = variance * (size / (F64(drawn) + offset)).powi(2)
   Candidate { group: position, urgency: gain / mean_size }
 }
 
