@@ -212,6 +212,18 @@ test "the ranges hold however many files can't be read, and however few tries a 
   expect_honest_ranges(drive_of(mix, 2000, files), each(5, 12, 25, 50), [0, 100], runs: 5)
 }
 
+test "the total holds when some folders are unknown, and the others hide what can't be read" {
+  set_time_limit(120s)
+  (folders, locked, open, percent) = each(
+    (200, (9000, 9), (9000, 1), 72),
+    (20_000, (block_size, 2), (block_size, 7), 23),
+    (10_000, (30, 18), (100, 1), 14),
+  )
+
+  mix = Mix.sorts(Sorts { count: locked.1, first: none, rest: 0 })
+  expect_honest_ranges(drive_of(mix, folders, [locked, open]), percent, [0, 100], runs: 10)
+}
+
 test "folders that can't be read widen the total by no more than one of its samples' worth" {
   var drive = drive_of(:unreadable, 300, [(block_size, 100)])
   drive.add(:steady, [10_000 * block_size])

@@ -24,9 +24,13 @@ pub type Mix =
   | sorts(Sorts)
 
 // A folder's first `count` files save one percentage, and the rest another. Each block that shrinks
-// saves up to `wobble` bytes less than that.
-pub data Sorts { count: Size, first: Percent, rest: Percent, wobble: u8 = 0 }
+// saves up to `wobble` bytes less than that. If `first` is none, those files can't be read.
+pub data Sorts { count: Size, first: Percent?, rest: Percent, wobble: u8 = 0 }
 type Percent = Int where 0 <= it <= 100
+
+pub fn Mix.is_readable(self) -> Bool {
+  self is not (:patchy | :locked(_) | :unreadable | :sorts(Sorts { first: none, .. }))
+}
 
 pub data Drive {
   folders: List<Folder> = [],
@@ -57,7 +61,7 @@ pub fn Drive.savings(self, block: Block) -> Savings? {
     :unreadable => return none
     :at_least(size) => 100 * Int(block.size >= size)
     :under(size) => 100 * Int(block.size < size)
-    :sorts(sorts) => if block.file < sorts.count { sorts.first } else { sorts.rest }
+    :sorts(sorts) => if block.file < sorts.count { try sorts.first } else { sorts.rest }
   }
 
   wobble = if @mixes[block.folder] is :sorts(sorts) {

@@ -39,7 +39,7 @@ test "if everything was read, the list is the plain rule's, and adds up to the t
 ) {
   var drive = Drive { cluster: Cluster { size: if has_clusters { 4096 } else { 1 } } }
   for (mix, sizes) in contents {
-    readable: Mix = if mix is :patchy | :locked(_) | :unreadable { :either } else { mix }
+    readable: Mix = if mix.is_readable() { mix } else { :either }
     drive.add(readable, sizes.map(size => Size(size)))
   }
 
