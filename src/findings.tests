@@ -224,6 +224,14 @@ test "the total holds when some folders are unknown, and the others hide what ca
   expect_honest_ranges(drive_of(mix, folders, [locked, open]), percent, [0, 100], runs: 10)
 }
 
+test "the total holds on any drive of like folders with locked files, at any budget" {
+  set_time_limit(120s)
+  var rng = random.new(each(0..24))
+  [locked, open] = List.filled_by(2, _ => (rng.between(30, 1000), rng.between(1, 9))) else never
+  mix = Mix.sorts(Sorts { count: locked.1, first: none, rest: 50 * rng.below(3) })
+  expect_honest_ranges(drive_of(mix, 5000, [locked, open]), each(15, 35, 70), [0, 100], runs: 2)
+}
+
 test "folders that can't be read widen the total by no more than one of its samples' worth" {
   var drive = drive_of(:unreadable, 300, [(block_size, 100)])
   drive.add(:steady, [10_000 * block_size])
