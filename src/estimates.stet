@@ -81,10 +81,13 @@ fn Tally.readable_variance(self, size: Size, block_count: Size) -> F64 {
   ((F64(size) - tried) / tried).powi(2) * scatter * F64(block_count) / F64(block_count - tries)
 }
 
-// How many of the group's untried bytes each try stands for, which is 0 if there were none.
-pub fn Tally.untried_per_try(self, size: Size) -> F64 {
-  tries = @samples + @lost_count
-  if tries == 0 { 0.0 } else { F64(size - @total.size - @lost) / F64(tries) }
+// How many of the group's untried bytes are guessed to be readable. It's the same share as of those
+// that were tried.
+pub fn Tally.readable(self, size: Size) -> F64 {
+  require @samples > 0
+
+  tried = @total.size + @lost
+  F64(size - tried) * F64(@total.size) / F64(tried)
 }
 
 // How much the results vary from block to block, with an allowance for what few samples can miss.
@@ -137,9 +140,8 @@ pub fn Tally.forecast(
     return Forecast { ..known, guess, below, above: Spread { slack: F64(unread) - guess } }
   }
 
-  // What can't be read is guessed to save nothing, though it might save everything. As much of the
-  // untried part is taken to be unreadable as of the part that was tried, give or take by chance.
-  readable = F64(unread - @lost) * F64(@total.size) / F64(@total.size + @lost)
+  // What can't be read is guessed to save nothing, though it might save everything.
+  readable = @readable(size)
   unreadable = F64(unread) - readable
   readable_variance = @readable_variance(size, block_count)
 

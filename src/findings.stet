@@ -219,13 +219,16 @@ pub spec fn Row.has_figures_of(self, other: Row) -> Bool {
 
 // A folder whose tries were all lost is left out of the total. So those that are in it may have had
 // better luck, and hold more that can't be read than their tries show. On average, the known
-// folders gain as much by that as the unknown ones lose, and no group is out by more than one try's
-// worth.
+// folders gain as much by that as the unknown ones lose. A known group gains no more than one of
+// its samples stands for, but an unknown one may lose all that wasn't tried.
 fn slack_for_unknown(run: Survey, sums: [Sum]) -> F64 {
   var in_known = 0.0, in_unknown = 0.0
   for i, group in run.groups {
-    one_try = run.tallies[i].untried_per_try(group.size)
-    if sums[group.folder].sampled > 0 { in_known += one_try } else { in_unknown += one_try }
+    tally = run.tallies[i]
+    if tally.samples > 0 { in_known += tally.readable(group.size) / F64(tally.samples) }
+    if tally.lost > 0 and sums[group.folder].sampled == 0 {
+      in_unknown += F64(group.size - tally.lost)
+    }
   }
 
   min(in_known, in_unknown)
