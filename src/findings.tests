@@ -179,6 +179,18 @@ test "a range allows for a few long logs among many short ones" {
   expect_honest_ranges(drive_of(:at_least(1000), 1, [(3, 20_000), (1000, 20)]), 3, [0])
 }
 
+test "the ranges hold when nearly everything was read" {
+  set_time_limit(120s)
+  half_locked = Mix.sorts(Sorts { count: 200, first: none, rest: 5, wobble: 255 })
+  (drive, percent) = each(
+    (drive_of(:sorts(Sorts { count: 1, first: 100, rest: 0 }), 1, [(1000, 100)]), 92),
+    (drive_of(:at_least(1000), 20, [(30, 2), (1000, 1)]), 96),
+    (drive_of(half_locked, 1, [(1000, 400)]), 90),
+  )
+
+  expect_honest_ranges(drive, percent, [0], runs: 1000)
+}
+
 test "the last of the budget isn't spent on just the short blocks" {
   expect_honest_ranges(drive_of(:at_least(1000), 2000, [(3, 50), (1000, 1)]), 2, [0], runs: 20)
 }
