@@ -113,3 +113,57 @@ test "a doubtful pick takes nothing from what was already sure" {
   selection.add(doubtful)
   expect selection.likely == 900_000 and selection.at_least == sure + 400
 }
+
+// The number of ways to choose `k` things from `n`.
+fn ways(n: Int, k: Int) -> F64 {
+  var product = 1.0
+  for i in 0..k { product *= F64(n - i) / F64(i + 1) }
+  product
+}
+
+// A group of blocks that vanish, blocks that don't shrink, and locked ones of 1,000 bytes.
+data Makeup { vanishing: Size, vanishing_size: Size, solid: Size, solid_size: Size, locked: Size }
+
+// Goes through every way that this many tries can come out, and adds up the chances of those whose
+// range misses. As in `Group.draw`, the chance of a set of blocks goes by its size.
+fn Makeup.chance_of_miss(self, tries: Size, locked_saving: Size) -> F64 {
+  count = @vanishing + @solid + @locked
+  size = @vanishing * @vanishing_size + @solid * @solid_size + @locked * 1000
+  truth = @vanishing * @vanishing_size + @locked * locked_saving
+  longest = max(max(@vanishing_size, @solid_size), 1000 * @locked.sign())
+  var chance = 0.0
+  for vanishing in 0..=min(tries, @vanishing) {
+    for locked in max(tries - vanishing - @solid, 0)..=min(tries - vanishing, @locked) {
+      solid = tries - vanishing - locked
+      var tally = Tally {}
+      for _ in 0..locked { tally.add_lost(1000) }
+      for _ in 0..solid {
+        tally.add(Savings { size: @solid_size, quick: 0, thorough: 0 })
+      }
+
+      for _ in 0..vanishing {
+        tally.add(Savings { size: @vanishing_size, quick: 0, thorough: @vanishing_size })
+      }
+
+      estimate = tally.forecast(:thorough, size, count, longest, usual_share: 0.3).estimate()
+      if not (estimate.low <= truth <= estimate.high) {
+        sets = ways(@vanishing, vanishing) * ways(@solid, solid) * ways(@locked, locked)
+        chance += sets * F64(tally.total.size + tally.lost) / F64(size) / ways(count - 1, tries - 1)
+      }
+    }
+  }
+
+  chance
+}
+
+test "a group's range holds 19 times in 20, whatever it's made of and however much was read" {
+  set_time_limit(120s)
+  (readable, locked) = each((10, 0), (100, 0), (10, 30), (30, 30), (50, 3))
+  (vanishing_size, solid_size) = each((1000, 1000), (1000, 30), (30, 1000), (300, 1000))
+  for vanishing in 0..=readable {
+    makeup = Makeup { vanishing, vanishing_size, solid: readable - vanishing, solid_size, locked }
+    for tries in 1..=readable + locked {
+      for locked_saving in [0, 1000] { expect makeup.chance_of_miss(tries, locked_saving) <= 0.05 }
+    }
+  }
+}
