@@ -148,8 +148,11 @@ pub fn Tally.forecast(
   samples = F64(@samples)
   share = @total.share(coder)
   scatter = @scatter(coder)
-  blocks_left = F64(block_count - @samples)
-  scale = if unread == 0 {
+
+  // Errors cancel between the blocks that are left. But locked ones don't help with that, and short
+  // ones only by their length, since the scatter is in average samples.
+  blocks_left = min(F64(block_count - @samples), samples * readable / F64(@total.size))
+  scale = if unread == @lost {
     0.0
   } else {
     readable.powi(2) * (1.0 / samples + 1.0 / blocks_left) / samples
@@ -160,6 +163,9 @@ pub fn Tally.forecast(
   weight = samples * min(F64(longest) / F64(@total.size), 1.0)
   missed = doubt * weight.powi(2)
 
+  // However few blocks are left, one of them may be odd, and then all of it is.
+  odd_variance = max(scale * missed, F64(min(longest, unread - @lost)).powi(2))
+
   // Groups whose first samples happen to agree get few more, and so aren't corrected. That leans
   // the same way in all groups that are alike. It only shows in the ones that did vary, so each of
   // those allows for up to that one block's weight, even if it was read whole. It's enough only
@@ -169,12 +175,11 @@ pub fn Tally.forecast(
     ..known,
     guess: share * readable,
     below: Spread {
-      variance: scale * (scatter + missed * share.powi(2)) + readable_variance * share.powi(2),
+      variance: scale * scatter + (odd_variance + readable_variance) * share.powi(2),
       slack: lean * share,
     },
     above: Spread {
-      variance: scale * (scatter + missed * (1.0 - share).powi(2))
-        + readable_variance * (1.0 - share).powi(2),
+      variance: scale * scatter + (odd_variance + readable_variance) * (1.0 - share).powi(2),
       slack: lean * (1.0 - share) + unreadable,
     },
   }

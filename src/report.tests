@@ -70,7 +70,7 @@ test "an empty folder is unknown, but the total leaves out none of its bytes" {
 test "in bytes, nothing is rounded" {
   lines = report_on(three_folders(), 20_000_000, :bytes).lines()
   expect lines[1].words().list()[..5]
-    == ["2000000000", "19922944", "1038940831", "51%", "1022639800-1054548111"]
+    == ["2000000000", "19922944", "1038940831", "51%", "1022639799-1054548112"]
   expect lines[6]
     == "Read 19,923,444 bytes of 2,000,070,500 bytes, within a budget of 20,000,000 bytes."
 }
