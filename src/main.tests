@@ -548,6 +548,33 @@ test "a verdict says if it's partial, and leaves the exit code alone" with scena
   })
 }
 
+test "a verdict says if it leaves out sparse files" with scenarios {
+  holes = Oddity.takes(Map.of_pairs([(2_000_000, 16)]))
+  scenarios.run(() => with FileInfo = holes { main() }, autostart: false, () => {
+    write_file("drive/vm/disk.img", zeros(2_000_000))
+    expect run_command("drive --need 50MB").stdout.ends_with(
+      "\nNot enough for 50.0 MB (without sparse files): compression frees at most 0 B.\n"
+    )
+    expect not run_command("drive --need 50MB --with-sparse").stdout.contains("sparse")
+
+    write_file("drive/books/ledger.csv", ledger(months: 13))
+    io.make_folders("drive/lost+found")
+    is_partial = each(false, true)
+    if is_partial { file_details.chmod("drive/lost+found", 0) }
+    mark = if is_partial { "(partial, without sparse files)" } else { "(without sparse files)" }
+    (options, verdict) = each(
+      ("--need 8kB", "Enough for 8.0 kB {mark}: compressing 1 folder frees at least 8.2 kB."),
+      ("--need 9kB", "Not enough for 9.0 kB {mark}: compression frees at most 8.2 kB."),
+      (
+        "--need 1 -b 0",
+        "Can't tell for 1 B {mark}: compression frees 0 B to 8.7 kB. Try a larger budget.",
+      ),
+    )
+
+    expect run_command("drive {options}").stdout.ends_with("\n{verdict}\n")
+  })
+}
+
 type Budgeted = Int where 0 <= it <= 300_000
 
 test "--need prints the same report above its verdict" (
