@@ -372,8 +372,9 @@ type DataBlocks = Int where it is 0 | 10 | 17_000 | 18_000
 type Hole = Int where it is 0 | 999_999 | 1_000_000 | 1_023_999 | 1_024_000 | 3_000_000
 type HoledFiles = List<(Place, DataBlocks, Hole, Bool)> where it.size <= 4
 
-test "any sparse file is left out as a link is, and is counted once in the last line" (
+test "any sparse file is left out as a link is, is counted once, and marks the verdict" (
   files: HoledFiles,
+  need: u16,
 ) with scenarios {
   set_time_limit(120s)
   holes = Oddity.takes(Map.of(files, ((_, blocks, hole, _)) => (512 * blocks + hole, Int(blocks))))
@@ -407,6 +408,14 @@ test "any sparse file is left out as a link is, and is counted once in the last 
     }
 
     expect run_command("real --bytes --budget 40%") == CommandResult { stdout: expected }
+
+    // Whichever verdict it is, it's marked just if a file was left out.
+    [real, linked] = ["real", "linked"].map(drive => {
+      report = run_command("{drive} --bytes --budget 900 --cluster 1 --need {Int(need) + 1}").stdout
+      "{report.lines().last() else panic("there's a verdict")}"
+    }) else panic("there are two runs")
+
+    expect real == if count > 0 { linked.replace(":", " (without sparse files):") } else { linked }
   })
 }
 
