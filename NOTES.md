@@ -17,7 +17,7 @@
    includes the lines of `--top`, even though it picks the folders whose samples looked best.
 7. Further samples go to the large groups whose results vary most.
 8. Unless they're asked for, sparse files add nothing to a saving and use none of the budget, and the
-   report says that they were left out.
+   report says that they were left out. So does the verdict, whichever of the three it is.
 9. Adding to the end of a file after it's listed changes nothing in the report.
 10. A partial line always says `partial`, and never `exact`.
 11. On any drive, `Enough` or `Not enough` is wrong at most 1 time in 20, even though the plan picks

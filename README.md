@@ -100,8 +100,9 @@ no plan, it's one of these:
     Can't tell for 330.0 MB: compression frees 253.3 MB to 408.6 MB. Try a larger budget.
 
 The high figure allows for the better coder in every folder, and for an unknown folder to free its
-whole size. If the total is partial, the verdict says `(partial)`, and is for what was listed. It
-doesn't change the exit code.
+whole size. If the total is partial, the verdict says `(partial)`, and is for what was listed. If
+sparse files were left out, it says `(without sparse files)`, or `(partial, without sparse files)`.
+It doesn't change the exit code.
 
 `Enough` or `Not enough` is wrong at most 1 time in 20. The folders that look best were partly
 lucky, so `At least` is lower than their ranges suggest, and more so the more folders there are. A
@@ -195,7 +196,8 @@ including which of the three verdicts it names, is only tested.
 
 ## What's only tested
 - That no other file is taken for sparse, at both edges of the rule, and that the whole report is
-  the same as with links in the sparse files' places, apart from its last line.
+  the same as with links in the sparse files' places, apart from its last line and the verdict's
+  mark.
 - Listing the drive: that every file is found and put in the right folder, that a file with several
   names counts once, and that files on different disks aren't taken for the same one.
 - Packed blocks unpack to the original, by a separate decoder that's written from RFC 1951.

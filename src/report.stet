@@ -59,7 +59,7 @@ pub fn text(
 
 // Begins with the blank line that parts it from the report.
 pub fn verdict_text(drive: Inventory, verdict: Verdict, need: Size, units: Units) -> Text {
-  asked = "for {units.amount(need)}{if drive.is_partial() { " (partial)" } else { "" }}"
+  asked = "for {units.amount(need)}{verdict_mark(drive.is_partial(), drive.sparse.count > 0)}"
   match verdict {
     :enough(plan) => {
       steps = unicode.format_table(plan_lines(drive, plan, units), plan_alignments)
@@ -73,6 +73,13 @@ pub fn verdict_text(drive: Inventory, verdict: Verdict, need: Size, units: Units
       "\nCan't tell {asked}: compression frees {range}. Try a larger budget.\n"
     }
   }
+}
+
+table verdict_mark(is_partial: Bool, has_sparse: Bool) -> Str {
+  false | false => ""
+  true  | false => " (partial)"
+  false | true  => " (without sparse files)"
+  true  | true  => " (partial, without sparse files)"
 }
 
 fn plan_lines(drive: Inventory, plan: [Step], units: Units) -> List<List<Text>> {

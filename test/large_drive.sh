@@ -34,8 +34,8 @@ test "$sums" = "$(awk '$NF == "total" { print $1, $3, $6 }' report)"
 
 # Nearly every folder is in this plan, and the sparse image counts for nothing.
 "$PROGRAM" drive --cluster 1 --need 9MB > report
-grep -Eq '^Enough for 9\.0 MB: compressing 1,9[0-9]{2} folders frees at least 9\.0 MB\.$' report
+grep -Eq '^Enough for 9\.0 MB \(without sparse files\): compressing 1,9[0-9]{2} folders frees at least 9\.0 MB\.$' report
 
 # No file is longer than a cluster.
 "$PROGRAM" drive --need 1 > report
-test "$(tail -n 1 report)" = 'Not enough for 1 B: compression frees at most 0 B.'
+test "$(tail -n 1 report)" = 'Not enough for 1 B (without sparse files): compression frees at most 0 B.'
