@@ -1,6 +1,6 @@
 import ./clusters { Cluster }
 import ./coders { Coder, block_size }
-import ./made_up { Drive, Mix, drive_like, drive_of, findings_for, truths_of }
+import ./made_up { Drive, Mix, Sorts, drive_like, drive_of, findings_for, truths_of }
 
 fn Shortlist.folders(self) -> List<Int> { @shown.map(entry => Int(entry.folder)) }
 
@@ -110,6 +110,15 @@ test "they hold for a close race below some clear winners and above many small f
   for _ in 0..10 { drive.add(:chance(100), [1500 * block_size]) }
   for _ in 0..500 { drive.add(mix, [2000]) }
   expect_honest_ranges(drive, 15, [11, 30, 49], runs: 40)
+}
+
+test "the first line holds 19 times in 20 among like disk images, whether or not any is cut" {
+  drive = drive_of(:sorts(Sorts { count: 80, first: 0, rest: 99 }), 20, [(block_size, 400)])
+  truth = truths_of(drive)[0]
+  count = each(10, 20)
+  firsts =
+    List.filled_by(200, seed => of(findings_for(drive, drive.size() / 10, seed), count).shown[0])
+  expect firsts.count(first => first.row.misses(:thorough, truth)) <= 10
 }
 
 test "a clear winner keeps its ranges, and so does every folder if none is cut" {
