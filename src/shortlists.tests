@@ -1,6 +1,6 @@
 import ./clusters { Cluster }
 import ./coders { Coder, block_size }
-import ./made_up { Drive, Mix, Sorts, drive_like, drive_of, findings_for, truths_of }
+import ./made_up { Drive, Mix, Sorts, drawn_drive, drive_like, drive_of, findings_for, truths_of }
 
 fn Shortlist.folders(self) -> List<Int> { @shown.map(entry => Int(entry.folder)) }
 
@@ -67,21 +67,28 @@ fn Row.misses(self, coder: Coder, truth: Int) -> Bool {
   @outlook is some(outlook) and not (outlook.by(coder).low <= truth <= outlook.by(coder).high)
 }
 
-// Surveys the drive many times. At each count, each coder's ranges have to hold 19 times in 20,
-// both for the folders that are shown and for the others, whatever unreadable blocks would save.
+// Surveys the drive many times. At each count, each coder's ranges have to hold 19 times in 20, at
+// each place by itself and for the other folders, whatever unreadable blocks would save.
 fn expect_honest_ranges(drive: Drive, percent: Int, counts: [Int], runs: Size) {
   reports = List.filled_by(runs, seed => findings_for(drive, drive.size() * percent / 100, seed))
   lists_by_count = counts.map(count => reports.map(found => of(found, count)))
   for coder in Coder.all {
     for truths in [0, 100].map(unreadable => truths_of(drive, coder, unreadable)) {
       for lists in lists_by_count {
-        shown = lists.flat_map(list => list.shown.filter(entry => entry.row.outlook is not none))
+        for place in 0..lists[0].shown.size {
+          known = lists.count(list => list.shown[place].row.outlook is not none)
+          missed = lists.count(list => {
+            list.shown[place].row.misses(coder, truths[list.shown[place].folder])
+          })
+
+          expect 20 * missed <= known
+        }
+
         others = lists.map(list => list.known).filter(known => known.folders.size > 0)
-        missed_shown = shown.count(entry => entry.row.misses(coder, truths[entry.folder]))
         missed_others =
           others.count(known => known.row.misses(coder, known.folders.sum(i => truths[i])))
 
-        expect 20 * missed_shown <= shown.size and 20 * missed_others <= others.size
+        expect 20 * missed_others <= others.size
       }
     }
   }
@@ -94,13 +101,20 @@ test "the ranges hold 19 times in 20 when only luck ranks the folders" {
   (folders, blocks, percent, runs) =
     each((5, 2000, 2, 100), (30, 200, 30, 40), (300, 100, 8, 20), (1200, 30, 4, 20))
   drive = drive_of(each(mixes), folders, [(block_size, blocks)])
-  expect_honest_ranges(drive, percent, [1, min(10, folders / 2), folders / 2, folders - 1], runs)
+  counts = [1, min(10, folders / 2), folders / 2, folders - 1, folders]
+  expect_honest_ranges(drive, percent, counts, runs)
+}
+
+test "they hold on any drive of like folders, however much of it is read" {
+  set_time_limit(120s)
+  drive = drawn_drive(seed: each(0..16), folders: 60)
+  expect_honest_ranges(drive, each(30, 70, 98), [1, 30, 59, 60], runs: 100)
 }
 
 test "they hold in whole clusters, with files of all sizes" {
   set_time_limit(120s)
   drive = Drive { ..drive_like(each(mixes), 300, 20), cluster: Cluster { size: 4096 } }
-  expect_honest_ranges(drive, 20, [1, 10, 150, 299], runs: 20)
+  expect_honest_ranges(drive, 20, [1, 10, 150, 299, 300], runs: 20)
 }
 
 test "they hold for a close race below some clear winners and above many small folders" {
@@ -109,7 +123,7 @@ test "they hold for a close race below some clear winners and above many small f
   var drive = drive_of(mix, 40, [(block_size, 150)])
   for _ in 0..10 { drive.add(:chance(100), [1500 * block_size]) }
   for _ in 0..500 { drive.add(mix, [2000]) }
-  expect_honest_ranges(drive, 15, [11, 30, 49], runs: 40)
+  expect_honest_ranges(drive, 15, [11, 30, 49, 550], runs: 40)
 }
 
 test "the first line holds 19 times in 20 among like disk images, whether or not any is cut" {
