@@ -1,10 +1,7 @@
 # Notes
 
 ## Open questions about the spec
-- **How should `--top` show the unknown folders that it cuts?** The ticket sums up all the cut
-  folders in one line, with one `Use`. That would hide the unknown ones and recommend a coder for
-  them, against rule 4. So if some are known and some aren't, the unknown ones get a line of their
-  own, like `3 unknown folders`, just above the `other folders`.
+None.
 
 ## Rules that must always hold
 1. No file is ever changed.
@@ -14,7 +11,8 @@
 4. A folder with no samples is reported as unknown, and gets no recommendation.
 5. A packed size is real: those bytes unpack to the original.
 6. The uncertainty is honest: the truth is within the range at least 19 times in 20. That
-   includes the lines of `--top`, even though it picks the folders whose samples looked best.
+   includes the total, and each place in the `--top` table by itself, even though the folders are
+   ranked by how their samples looked.
 7. Further samples go to the large groups whose results vary most.
 8. Unless they're asked for, sparse files add nothing to a saving and use none of the budget, and the
    report says that they were left out. So does the verdict, whichever of the three it is.
@@ -76,5 +74,5 @@
 - `--top` ranks unknown folders, including empty ones, after all the others and in the order of
   their paths. If it cuts only unknown ones, the `other folders` line is unknown.
 - A line for cut folders is partial if any of its own folders is.
-- With `--top`, a folder that may owe its place to luck has wider ranges than in the full table, and
-  the `other folders` allow for having been as unlucky. If no known folder is cut, no range changes.
+- With `--top`, a folder that may owe its place to luck has wider ranges than in the full table,
+  even if no folder is cut. The `other folders` allow for having been unlucky.

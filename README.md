@@ -75,10 +75,10 @@ are never added to known ones. If both are cut, the unknown ones get their own l
 `3 unknown folders`. The samples, the total, the plan, the verdict and the exit code are the same
 as without `--top`, so a plan may name a folder that was cut.
 
-The folders that look best were partly lucky, and those that were cut unlucky. So unless a folder is
-clearly ahead of all that were cut, its ranges are wider than in the full table, and that of the
-other folders reaches higher. With few samples in each folder, they can allow for almost anything.
-Use `--depth 1` or a larger budget to narrow them.
+The folders that look best were partly lucky, and those that look worst unlucky. So unless no other
+folder could have had its place, a folder's ranges are wider than in the full table, even if nothing
+is cut. Those of the other folders can be wider too. With few samples in each folder, they can allow
+for almost anything. Use `--depth 1` or a larger budget to narrow them.
 
 ## Would it be enough?
 With `--need`, the report is followed by a verdict. This is the end of `--depth 1 --need 200MB`:
@@ -205,9 +205,8 @@ including which of the three verdicts it names, is only tested.
   savings are known. That includes drives on which some files can't be read, and those on which long
   blocks save more or less than short ones.
 - The ranges hold in whole clusters too.
-- With `--top`, the ranges hold 19 times in 20 over all the shown folders taken together, and for
-  the other folders, even on drives that only luck ranks. A clear winner keeps its ranges. The first
-  line by itself can miss much more often, if many folders are alike (see REVIEWS.md).
+- With `--top`, the ranges hold 19 times in 20 at each place by itself, and for the other folders,
+  even on drives that only luck ranks. A clear winner keeps its ranges.
 - `Enough` and `Not enough` are each wrong at most 1 time in 40, on made-up drives whose savings are
   known. That includes drives of folders that are all alike, which only luck ranks. The margins are
   approximate, so nothing proves that for every drive.

@@ -201,8 +201,8 @@ pub fn Forecast.widen(edit self, slack: F64) {
   @above.slack += slack
 }
 
-// Allows for it to have been picked, because it looked best, from `odds` times as many as were. The
-// high end moves too, since a group also looks better if its samples miss what can't be read.
+// Allows for it to have been picked, by how it looked, from `odds` times as many as were. Both ends
+// move, even for the best, since a group also looks better if its samples miss what can't be read.
 pub fn Forecast.widen_as_picked(edit self, odds: F64) {
   scale = 1.0 + luck_squared(odds) / deviations.powi(2)
   @below.variance *= scale

@@ -81,13 +81,14 @@ pub fn of(found: Findings, count: Count) -> Shortlist {
     )
   }
 
-  var list = Shortlist {
-    shown: shown.map(folder => Entry { folder, row: rows[folder] }),
-    known: Remainder { folders: known, row: found.sum_of(known) },
+  contest = Contest.of(rows)
+  others = as_cut(found.sum_of(known), known.map(i => rows[i]), shown.map(i => rows[i]))
+  list = Shortlist {
+    shown: shown.map(folder => Entry { folder, row: contest.as_placed(rows[folder]) }),
+    known: Remainder { folders: known, row: others },
     unknown: Remainder { folders: unknown, row: found.sum_of(unknown) },
   }
 
-  list.allow_for_luck(known.map(folder => highest(rows[folder])))
   prove list.shown.map(entry => entry.folder) == shown
   prove every column: Column {
     list.shown.sum(entry => entry.row.figure(column)) == total_in(rows, shown, column)
@@ -96,32 +97,55 @@ pub fn of(found: Findings, count: Count) -> Shortlist {
   list
 }
 
-// The folders that look best were partly lucky, and those that were cut unlucky, so their own
-// ranges would miss too often. `cut_highs` has the high end of each known folder that was cut.
-fn Shortlist.allow_for_luck(edit self, cut_highs: [Size]) {
-  // Only ranges change.
-  claim @shown.size == old @shown.size
-  claim every i, entry in @shown {
-    entry.folder == (old @shown)[i].folder and entry.row.has_figures_of((old @shown)[i].row)
-  }
+// The ends of the known folders' ranges, each in order. They're wide enough to all hold at once.
+data Contest { lows: List<Size>, highs: List<Size> }
 
-  claim @known.folders == old @known.folders and @known.row.has_figures_of(old @known.row)
-  claim identical(@unknown, old @unknown)
+fn Contest.of(rows: [Row]) -> Contest {
+  known = rows.filter(row => row.outlook is not none)
+  widest = known.map(row => row.as_picked(F64(known.size)))
+  Contest { lows: widest.map(lowest).sorted(), highs: widest.map(highest).sorted() }
+}
 
-  // A folder keeps its ranges if it would beat all that were cut, even had it been the luckiest.
-  longest_odds = F64(@shown.size + cut_highs.size)
-  lows = @shown.map(entry => lowest(entry.row.as_picked(longest_odds)))
-  (some(least_shown), some(most_cut)) = (lows.min(), cut_highs.max()) else return
-  contenders = lows.count(low => low <= most_cut)
-  rivals = cut_highs.count(high => high >= least_shown)
+// Any folder whose range meets this one's could have had its place, and luck chose between them.
+// That's so at every place, and whether or not any folder is cut.
+fn Contest.as_placed(self, row: Row) -> Row {
+  claim result.has_figures_of(row)
 
+  if row.outlook is none { return row }
+
+  widest = row.as_picked(F64(@lows.size))
+  (its_low, its_high) = (lowest(widest), highest(widest))
+  not_above = @lows.partition_point(low => low <= its_high)
+  below = @highs.partition_point(high => high < its_low)
+  row.as_picked(F64(not_above - below))
+}
+
+// The folders that were cut were partly unlucky, so the range of their `sum` would miss too often.
+fn as_cut(sum: Row, cut: [Row], shown: [Row]) -> Row {
+  claim result.has_figures_of(sum)
+
+  // A shown folder doesn't count if it would beat all that were cut, whatever the luck on each
+  // side.
+  longest_odds = F64(shown.size + cut.size)
+  lows = shown.map(row => lowest(row.as_picked(longest_odds)))
+  highs = cut.map(row => highest(row.as_picked(longest_odds)))
+  (some(least_shown), some(most_cut)) = (lows.min(), highs.max()) else return sum
+  if least_shown > most_cut { return sum }
+
+  contenders = F64(lows.count(low => low <= most_cut))
+  rivals = F64(highs.count(high => high >= least_shown))
+
+  // If few were cut, they were picked for looking worst. The shown folders' ranges can't show that
+  // once they've been read whole.
+  var widened = sum.as_picked((contenders + rivals) / rivals)
   for i, low in lows {
-    if low > most_cut { continue }
+    invariant widened.has_figures_of(sum)
 
-    odds = F64(contenders + rivals) / F64(contenders)
-    @known.row = @known.row.as_passed_over(@shown[i].row, odds)
-    @shown[i].row = @shown[i].row.as_picked(odds)
+    if low > most_cut { continue }
+    widened = widened.as_passed_over(shown[i], (contenders + rivals) / contenders)
   }
+
+  widened
 }
 
 // The ends of the range for the larger of the two savings.

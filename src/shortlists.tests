@@ -126,6 +126,13 @@ test "they hold for a close race below some clear winners and above many small f
   expect_honest_ranges(drive, 15, [11, 30, 49, 550], runs: 40)
 }
 
+test "they hold when all but the unluckiest folders have been read whole" {
+  set_time_limit(120s)
+  (folders, count, files) = each((60, 5, 20), (300, 10, 40))
+  drive = drive_of(:sorts(Sorts { count, first: 100, rest: 0 }), folders, [(9000, files)])
+  expect_honest_ranges(drive, 99, [folders - 1, folders], runs: 200)
+}
+
 test "the first line holds 19 times in 20 among like disk images, whether or not any is cut" {
   drive = drive_of(:sorts(Sorts { count: 80, first: 0, rest: 99 }), 20, [(block_size, 400)])
   truth = truths_of(drive)[0]
@@ -135,15 +142,13 @@ test "the first line holds 19 times in 20 among like disk images, whether or not
   expect firsts.count(first => first.row.misses(:thorough, truth)) <= 10
 }
 
-test "a clear winner keeps its ranges, and so does every folder if none is cut" {
+test "a clear winner keeps its ranges, whether or not any folder is cut" {
   var drive = drive_of(:half, 100, [(block_size, 100)])
   drive.add(:half, [5000 * block_size])
   found = findings_for(drive, drive.size() / 10, seed: each(0..5))
-  [winner, lucky] = of(found, 2).shown else panic("there are two")
+  [winner, lucky, ..] = of(found, each(2, 101)).shown else panic("there are two")
   expect winner.folder == 100 and winner.row.outlook == found.rows[100].outlook
   expect lowest(lucky.row) < lowest(found.rows[lucky.folder])
-
-  for entry in of(found, 101).shown { expect entry.row.outlook == found.rows[entry.folder].outlook }
 }
 
 test "the other folders' range is still of use" {
