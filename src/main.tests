@@ -537,6 +537,21 @@ test "there's no telling if an unknown folder could make up the need" with scena
   })
 }
 
+test "a plan doesn't creep past what the drive frees on folders that were only guessed at"
+    with scenarios {
+  set_time_limit(120s)
+  scenarios.run(main, autostart: false, () => {
+    write_file("drive/a/log.txt", "2026-03-01,rent,1200.00\n".repeat(2731).first_bytes(65_536))
+    for i in 0..100 {
+      write_file("drive/p{i.zero_pad(3)}/photo.jpg", noise(65_536, seed: i))
+      write_file("drive/p{i.zero_pad(3)}/sealed.txt", noise(4200, seed: i))
+    }
+
+    report = run_command("drive --budget 4MB --need 61450 --bytes").stdout
+    expect report.contains("\nCan't tell for 61,450 bytes: compression frees 61,440 bytes to ")
+  })
+}
+
 test "a verdict says if it's partial, and leaves the exit code alone" with scenarios {
   with_office(() => {
     (options, verdict) = each(
