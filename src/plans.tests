@@ -98,3 +98,23 @@ test "they do so when all but the luckiest folders have been read whole" {
   set_time_limit(120s)
   expect_kept_promises(drive_of(:half, 3000, [(block_size, 20)]), 998, runs: 5)
 }
+
+type FolderCount = Int where 1 <= it <= 60
+type ShortLength = Int where 1 <= it <= 16_384
+
+// Each group has one block, so it's either read whole or only guessed at from its kind. No margin
+// for chance can then hide a promise that rests on a guess.
+test "if no group is partly read, a plan promises just what was measured" (
+  mix: Mix,
+  folders: FolderCount,
+  short: ShortLength,
+  percent: u8,
+) {
+  drive = drive_of(mix, folders, [(block_size, 1), (short, 1)])
+  rows = findings_for(drive, drive.size() * percent / 255).rows
+  var measured = 0
+  for step in ranking(rows, each(Policy.all)) {
+    measured += rows[step.pick.folder].forecast(step.pick.coder).measured
+    expect step.at_least == measured
+  }
+}
