@@ -68,7 +68,8 @@ None.
 - The verdict isn't shy. With `--depth 1` and the default budget, a drive of 1.4 GB whose five
   folders would free about 320 MB nearly always gets `Enough` for 200 MB and `Not enough` for 500 MB.
 - `At least` allows for the luck of picking, so it can be below the low end of a folder's own range.
-  It never falls from one line of a plan to the next.
+  It never falls from one line of a plan to the next, and counts on nothing from a group with no
+  samples.
 - Blocks that can't be read are never counted on to free anything, and the high figure allows for
   them to free everything. So they can cause `Can't tell` at any budget.
 - `--top` ranks unknown folders, including empty ones, after all the others and in the order of

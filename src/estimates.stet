@@ -261,7 +261,7 @@ pub fn Forecast.room_for_luck(self) -> F64 { max(@below.variance.sqrt(), @below.
 pub type Selection {
   pub readonly likely: Size = 0,
   pub readonly at_least: Size = 0,  // what they're sure to save together
-  below: Spread = Spread {},
+  sum: Forecast = Forecast {},
   picked: F64 = 0.0,  // the sum of their deviations
   offered: F64,       // the room for luck in all that could have been picked
 }
@@ -276,16 +276,19 @@ pub fn Selection.add(edit self, forecast: Forecast) {
   // No saving is negative, so what was sure still is, and so is what was measured.
   sure = @at_least + forecast.measured
   @likely += forecast.estimate().likely
-  @below = @below.plus(forecast.below)
+  @sum.add(forecast)
   @picked += forecast.below.variance.sqrt()
-  @at_least = (F64(@likely) - @margin()).floor().to_int_clamped(sure, @likely)
+
+  // The margin comes off the guesses as they were made. In `likely`, each may have been rounded up.
+  least = F64(@sum.measured) + (@sum.guess - @margin()).floor()
+  @at_least = least.to_int_clamped(sure, @likely)
 }
 
 // It counts the odds by deviations, so that folders with little to gain from luck hardly count as
 // rivals.
 fn Selection.margin(self) -> F64 {
   luck = if @picked > 0.0 { @picked.powi(2) * luck_squared(@offered / @picked) } else { 0.0 }
-  (deviations.powi(2) * @below.variance + luck).sqrt() + @below.slack
+  (deviations.powi(2) * @sum.below.variance + luck).sqrt() + @sum.below.slack
 }
 
 // The luckiest one in n of some normal errors average less than sqrt(2 ln n) deviations. A few
