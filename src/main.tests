@@ -572,6 +572,18 @@ test "a verdict says if it's partial, and leaves the exit code alone" with scena
   })
 }
 
+test "a larger budget isn't advised if this one covers everything" with scenarios {
+  scenarios.run(main, autostart: false, () => {
+    for name in ["1", "2"] { write_file("drive/books/{name}.csv", ledger()) }
+    file_details.chmod("drive/books/2.csv", 0)
+    result =
+      run_command("drive {each("--budget 100%", "--budget 1344", "")} --cluster 1 --need 1000")
+    expect result.exit_code == 1
+    expect result.stdout.lines().last()
+      == "Can't tell for 1.0 kB: compression frees 585 B to 1.3 kB. Some files couldn't be read."
+  })
+}
+
 test "a verdict says if it leaves out sparse files" with scenarios {
   holes = Oddity.takes(Map.of_pairs([(2_000_000, 16)]))
   scenarios.run(() => with FileInfo = holes { main() }, autostart: false, () => {
