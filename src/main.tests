@@ -584,6 +584,30 @@ test "a larger budget isn't advised if this one covers everything" with scenario
   })
 }
 
+test "whatever is locked, `Can't tell` ends with something that's so" with scenarios {
+  set_time_limit(120s)
+  with_books(() => {
+    var listed = 0, is_unread = false
+    for (folder, name, size) in [("books", "ledger.csv", 672), ("notes", "hi.txt", 6)] {
+      (is_listed, is_readable) = each((true, true), (true, false), (false, true))
+      if not is_readable { file_details.chmod("drive/{folder}/{name}", 0) }
+      if is_listed { listed += size } else { file_details.chmod("drive/{folder}", 0) }
+      is_unread = is_unread or not is_readable
+    }
+
+    for budget in [0, 6, 671, 672, 677, 678, 679] {
+      for need in [1, 586, 678] {
+        report = run_command("drive --cluster 1 --budget {budget} --need {need}").stdout
+        cannot_tell = report.contains("Can't tell")
+        expect report.ends_with(". Try a larger budget.\n") == (cannot_tell and budget < listed)
+        if cannot_tell and budget >= listed {
+          expect is_unread and report.ends_with(". Some files couldn't be read.\n")
+        }
+      }
+    }
+  })
+}
+
 test "a verdict says if it leaves out sparse files" with scenarios {
   holes = Oddity.takes(Map.of_pairs([(2_000_000, 16)]))
   scenarios.run(() => with FileInfo = holes { main() }, autostart: false, () => {
