@@ -71,7 +71,8 @@ None.
   It never falls from one line of a plan to the next, and counts on nothing from a group with no
   samples.
 - Blocks that can't be read are never counted on to free anything, and the high figure allows for
-  them to free everything. So they can cause `Can't tell` at any budget.
+  them to free everything. So they can cause `Can't tell` at any budget. It advises a larger one only
+  if this one doesn't cover everything.
 - `--top` ranks unknown folders, including empty ones, after all the others and in the order of
   their paths. If it cuts only unknown ones, the `other folders` line is unknown.
 - A line for cut folders is partial if any of its own folders is.

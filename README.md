@@ -99,6 +99,8 @@ no plan, it's one of these:
     Not enough for 500.0 MB: compression frees at most 408.6 MB.
     Can't tell for 330.0 MB: compression frees 253.3 MB to 408.6 MB. Try a larger budget.
 
+If the budget already covers everything, `Can't tell` ends with `Some files couldn't be read.`
+
 The high figure allows for the better coder in every folder, and for an unknown folder to free its
 whole size. If the total is partial, the verdict says `(partial)`, and is for what was listed. If
 sparse files were left out, it says `(without sparse files)`, or `(partial, without sparse files)`.
@@ -168,6 +170,7 @@ including which of the three verdicts it names, is only tested.
   unknown folders' sizes. The low figure is the second try's largest `At least`, or 0.
 - If everything was read, it's never `Can't tell`. A plan frees the need, and wouldn't without any
   one of its folders, and `Not enough` gives just what the better coder in every folder would free.
+- With a budget that covers everything, it's `Can't tell` only if some file couldn't be read.
 - `--need` doesn't change the files, the budget or the seed that the samples are drawn with, though
   it sets the default cluster size. The verdict goes by the report's rows, and is printed after it.
 

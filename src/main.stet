@@ -90,13 +90,21 @@ fn estimate(options: Options) -> u8 {
   }
 
   // The verdict is for the need that was given, and on all the rows of that report, even if cut.
-  claim before report.verdict_text(drive, verdict, need, units) {
+  claim before report.verdict_text(drive, verdict, need, limit, units) {
     options.need?.size == need
-      and last report.text(listed, found, _, units, _) returned _
+      and last report.text(listed, found, limit, units, _) returned _
       and identical(drive, listed)
       and last verdicts.of(rows, need) returned decided
       and identical(rows, found.rows)
       and verdict == decided
+  }
+
+  // With a budget that covers everything, only a file that couldn't be read leaves it open.
+  claim before report.verdict_text(drive, verdict, _, limit, _) {
+    last sampling.run returned sampled
+      and if limit >= drive.size and sampled.problems.is_empty() {
+        verdict is not :cannot_tell(_, _)
+      }
   }
 
   // If the budget covers everything and it can all be read, each row and the total are read whole.
@@ -127,7 +135,8 @@ fn estimate(options: Options) -> u8 {
   units: Units = if options.bytes { :bytes } else { :rounded }
   var output = report.text(listed, found, limit, units, options.top)
   if options.need is some(need) {
-    output.add(report.verdict_text(listed, verdicts.of(found.rows, need.size), need.size, units))
+    verdict = verdicts.of(found.rows, need.size)
+    output.add(report.verdict_text(listed, verdict, need.size, limit, units))
   }
 
   Stdout.write(output)

@@ -58,7 +58,13 @@ pub fn text(
 }
 
 // Begins with the blank line that parts it from the report.
-pub fn verdict_text(drive: Inventory, verdict: Verdict, need: Size, units: Units) -> Text {
+pub fn verdict_text(
+  drive: Inventory,
+  verdict: Verdict,
+  need: Size,
+  budget: Size,
+  units: Units,
+) -> Text {
   asked = "for {units.amount(need)}{verdict_mark(drive.is_partial(), drive.sparse.count > 0)}"
   match verdict {
     :enough(plan) => {
@@ -70,7 +76,13 @@ pub fn verdict_text(drive: Inventory, verdict: Verdict, need: Size, units: Units
     :not_enough(high) => "\nNot enough {asked}: compression frees at most {units.amount(high)}.\n"
     :cannot_tell(low, high) => {
       range = "{units.amount(low)} to {units.amount(high)}"
-      "\nCan't tell {asked}: compression frees {range}. Try a larger budget.\n"
+      ending = if budget < drive.size {
+        "Try a larger budget"
+      } else {
+        "Some files couldn't be read"
+      }
+
+      "\nCan't tell {asked}: compression frees {range}. {ending}.\n"
     }
   }
 }

@@ -108,7 +108,7 @@ test "a plan is laid out like the table" {
     Step { pick: plans.Pick { folder, coder: :quick, saves }, so_far, at_least }
   })
 
-  expect verdict_text(drive, :enough(plan), 200_000_000, :rounded) == """
+  expect verdict_text(drive, :enough(plan), 200_000_000, 20_000_000, :rounded) == """
 
        Saves    So far  At least  Use    Folder
     137.0 MB  137.0 MB  112.4 MB  quick  it/
