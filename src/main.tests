@@ -572,6 +572,99 @@ test "a verdict says if it's partial, and leaves the exit code alone" with scena
   })
 }
 
+test "a need of just what like folders free takes them all" with scenarios {
+  scenarios.run(main, autostart: false, () => {
+    for folder in ["a", "b", "c"] {
+      write_file("drive/{folder}/0.dat", "2026-03-01,rent,1200.00\n".repeat(375))
+      write_file("drive/{folder}/1.dat", noise(1000))
+    }
+
+    expected = """
+       Size   Read  Quick saves    %  Range  Thorough saves    %  Range  Use    Folder
+      10000  10000         8192  81%  exact            8192  81%  exact  quick  a/
+      10000  10000         8192  81%  exact            8192  81%  exact  quick  b/
+      10000  10000         8192  81%  exact            8192  81%  exact  quick  c/
+      30000  30000        24576  81%  exact           24576  81%  exact  quick  total
+
+      Read 30,000 bytes of 30,000 bytes, within a budget of 30,000 bytes.
+      Savings are in whole clusters of 4,096 bytes.
+
+      Saves  So far  At least  Use    Folder
+       8192    8192      8192  quick  a/
+       8192   16384     16384  quick  b/
+       8192   24576     24576  quick  c/
+
+      Enough for 24,576 bytes: compressing 3 folders frees at least 24,576 bytes.
+
+      """
+
+    expect run_command("drive -b 100% --bytes --need 24576") == CommandResult { stdout: expected }
+  })
+}
+
+test "folders that free nothing can't make up the last byte of a need" with scenarios {
+  scenarios.run(main, autostart: false, () => {
+    write_file("drive/a/log.txt", ledger(months: 13))
+    for i in 0..3 { write_file("drive/p{i}/sealed.txt", noise(1000, seed: i)) }
+    not_enough = """
+       Size   Read  Quick saves    %  Range  Thorough saves    %  Range  Use      Folder
+       8736   8736         8192  93%  exact            8192  93%  exact  quick    a/
+       1000   1000            0   0%  exact               0   0%  exact  neither  p0/
+       1000   1000            0   0%  exact               0   0%  exact  neither  p1/
+       1000   1000            0   0%  exact               0   0%  exact  neither  p2/
+      11736  11736         8192  69%  exact            8192  69%  exact  quick    total
+
+      Read 11,736 bytes of 11,736 bytes, within a budget of 11,736 bytes.
+      Savings are in whole clusters of 4,096 bytes.
+
+      Not enough for 8,193 bytes: compression frees at most 8,192 bytes.
+
+      """
+
+    expect run_command("drive -b 100% --bytes --need 8193") == CommandResult { stdout: not_enough }
+
+    enough = """
+       Size   Read  Quick saves    %  Range  Thorough saves    %  Range  Use      Folder
+       8736   8736         8192  93%  exact            8192  93%  exact  quick    a/
+       1000   1000            0   0%  exact               0   0%  exact  neither  p0/
+       1000   1000            0   0%  exact               0   0%  exact  neither  p1/
+       1000   1000            0   0%  exact               0   0%  exact  neither  p2/
+      11736  11736         8192  69%  exact            8192  69%  exact  quick    total
+
+      Read 11,736 bytes of 11,736 bytes, within a budget of 11,736 bytes.
+      Savings are in whole clusters of 4,096 bytes.
+
+      Saves  So far  At least  Use    Folder
+       8192    8192      8192  quick  a/
+
+      Enough for 8,192 bytes: compressing 1 folder frees at least 8,192 bytes.
+
+      """
+
+    expect run_command("drive -b 100% --bytes --need 8192") == CommandResult { stdout: enough }
+  })
+}
+
+test "a larger budget is advised if even a few bytes weren't covered" with scenarios {
+  with_books(() => {
+    expected = """
+      Size  Read  Quick saves    %  Range  Thorough saves    %  Range  Use    Folder
+       672   672          583  86%  exact             585  87%  exact  quick  books/
+         6     0      unknown                     unknown              -      notes/
+       672   672          583  86%  exact             585  87%  exact  quick  total of known
+
+      Read 672 bytes of 678 bytes, within a budget of 672 bytes.
+      The total leaves out 6 bytes in 1 folder with no samples.
+
+      Can't tell for 590 bytes: compression frees 585 bytes to 591 bytes. Try a larger budget.
+
+      """
+
+    expect run_command("drive -b 672 --bytes --cluster 1 --need 590")
+      == CommandResult { stdout: expected }
+  })
+}
+
 test "a larger budget isn't advised if this one covers everything" with scenarios {
   scenarios.run(main, autostart: false, () => {
     for name in ["1", "2"] { write_file("drive/books/{name}.csv", ledger()) }
@@ -738,6 +831,58 @@ test "--top keeps ties in the order of their paths" with scenarios {
       """
 
     expect run_command("drive -b 100% --top 2 --bytes") == CommandResult { stdout: expected }
+  })
+}
+
+test "--top leaves like folders exact if they were read whole" with scenarios {
+  scenarios.run(main, autostart: false, () => {
+    for i in 0..3 { write_file("drive/pc{i}/ledger.csv", ledger()) }
+    expected = """
+      Size  Read  Quick saves    %  Range  Thorough saves    %  Range  Use    Folder
+       672   672          583  86%  exact             585  87%  exact  quick  pc0/
+       672   672          583  86%  exact             585  87%  exact  quick  pc1/
+       672   672          583  86%  exact             585  87%  exact  quick  pc2/
+      2016  2016         1749  86%  exact            1755  87%  exact  quick  total
+
+      Read 2,016 bytes of 2,016 bytes, within a budget of 2,016 bytes.
+
+      """
+
+    expect run_command("drive -b 100% --bytes --top 3") == CommandResult { stdout: expected }
+  })
+}
+
+test "--top gives unknown folders their own line if known ones are cut too" with scenarios {
+  scenarios.run(main, autostart: false, () => {
+    for folder in ["a", "d", "e"] { write_file("drive/{folder}/new.log", "") }
+    write_file("drive/b/ledger.csv", ledger())
+    write_file("drive/c/rule.txt", "-".repeat(700))
+    both_cut = """
+      Size  Read  Quick saves    %  Range  Thorough saves    %  Range  Use    Folder
+       700   700          692  98%  exact             692  98%  exact  quick  c/
+         0     0      unknown                     unknown              -      3 unknown folders
+       672   672          583  86%  exact             585  87%  exact  quick  1 other folder
+      1372  1372         1275  92%  exact            1277  93%  exact  quick  total
+
+      Read 1,372 bytes of 1,372 bytes, within a budget of 1,372 bytes.
+
+      """
+
+    expect run_command("drive -b 100% --bytes --top 1") == CommandResult { stdout: both_cut }
+
+    unknown_cut = """
+      Size  Read  Quick saves    %  Range  Thorough saves    %  Range  Use    Folder
+       700   700          692  98%  exact             692  98%  exact  quick  c/
+       672   672          583  86%  exact             585  87%  exact  quick  b/
+         0     0      unknown                     unknown              -      a/
+         0     0      unknown                     unknown              -      2 other folders
+      1372  1372         1275  92%  exact            1277  93%  exact  quick  total
+
+      Read 1,372 bytes of 1,372 bytes, within a budget of 1,372 bytes.
+
+      """
+
+    expect run_command("drive -b 100% --bytes --top 3") == CommandResult { stdout: unknown_cut }
   })
 }
 
