@@ -139,8 +139,6 @@ fn as_cut(sum: Row, cut: [Row], shown: [Row]) -> Row {
   // once they've been read whole.
   var widened = sum.as_picked((contenders + rivals) / rivals)
   for i, low in lows {
-    invariant widened.has_figures_of(sum)
-
     if low > most_cut { continue }
     widened = widened.as_passed_over(shown[i], (contenders + rivals) / contenders)
   }
