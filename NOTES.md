@@ -42,6 +42,7 @@ None.
   what the system adds by reading ahead or in whole pages.
 - A file's kind comes from its extension, whatever its case. Unknown extensions are one kind.
 - Each folder gets one sample first, largest groups first, until half the budget is spent.
+- Between groups that are about as large and as varied, the seed decides which gets one more sample.
 - A block is read whole or not at all. Unless the budget covers everything, a group gets no more
   samples once its longest block wouldn't fit. So up to 64 KiB of the budget may go unused.
 - In a folder that has samples, a group with none is guessed to be like the rest of its kind on the

@@ -8,11 +8,11 @@ Build it with `stet release -o out/savings`, and give it the folder at the top o
 
     $ out/savings drive --budget 20%
        Size      Read  Quick saves    %  Range   Thorough saves    %  Range   Use       Folder
-     2.2 MB  407.7 kB       1.0 MB  48%  25-73%          1.1 MB  52%  27-76%  thorough  ledgers/
-     2.5 MB  469.1 kB       1.6 MB  64%  37-80%          1.7 MB  69%  39-83%  thorough  letters/
-     6.6 MB    1.5 MB       3.4 MB  52%  28-76%          3.4 MB  52%  28-76%  quick     mixed/
-     3.0 MB  458.8 kB          0 B   0%  0-42%              0 B   0%  0-42%   neither   photos/
-    14.2 MB    2.8 MB       6.1 MB  42%  30-58%          6.3 MB  44%  31-59%  quick     total
+     2.2 MB  421.7 kB       1.0 MB  48%  25-73%          1.1 MB  52%  28-75%  thorough  ledgers/
+     2.5 MB  532.5 kB       1.6 MB  64%  39-79%          1.7 MB  68%  42-81%  thorough  letters/
+     6.6 MB    1.4 MB       4.2 MB  63%  39-86%          4.2 MB  63%  39-86%  quick     mixed/
+     3.0 MB  444.1 kB          0 B   0%  0-44%              0 B   0%  0-44%   neither   photos/
+    14.2 MB    2.8 MB       6.8 MB  48%  35-63%          7.0 MB  49%  36-65%  quick     total
 
     Read 2.8 MB of 14.2 MB, within a budget of 2.8 MB.
     Each range holds the true saving at least 19 times in 20.
@@ -84,11 +84,11 @@ for almost anything. Use `--depth 1` or a larger budget to narrow them.
 With `--need`, the report is followed by a verdict. This is the end of `--depth 1 --need 200MB`:
 
        Saves    So far  At least  Use       Folder
-    137.2 MB  137.2 MB   92.5 MB  quick     it/
-     93.5 MB  230.7 MB  169.3 MB  quick     clients/
-     48.2 MB  278.9 MB  212.7 MB  thorough  accounts/
+    133.1 MB  133.1 MB   89.2 MB  quick     it/
+    104.4 MB  237.5 MB  177.4 MB  quick     clients/
+     48.1 MB  285.6 MB  221.2 MB  thorough  accounts/
 
-    Enough for 200.0 MB: compressing 3 folders frees at least 212.7 MB.
+    Enough for 200.0 MB: compressing 3 folders frees at least 221.2 MB.
 
 The folders whose `Use` is a coder are ranked by their estimated savings, and the plan is the fewest
 from the top that are together sure to free the need. If those aren't enough, it tries again with
@@ -96,8 +96,8 @@ every folder that's estimated to save anything, each with the coder that saves m
 adds up the estimates, and `At least` is what that folder and those above it are sure to free. With
 no plan, it's one of these:
 
-    Not enough for 500.0 MB: compression frees at most 408.6 MB.
-    Can't tell for 330.0 MB: compression frees 253.3 MB to 408.6 MB. Try a larger budget.
+    Not enough for 500.0 MB: compression frees at most 407.6 MB.
+    Can't tell for 330.0 MB: compression frees 254.6 MB to 407.6 MB. Try a larger budget.
 
 If the budget already covers everything, `Can't tell` ends with `Some files couldn't be read.`
 
@@ -206,13 +206,17 @@ including which of the three verdicts it names, is only tested.
 - Packed blocks unpack to the original, by a separate decoder that's written from RFC 1951.
 - The ranges hold the truth at least 19 times in 20, for both coders, on made-up drives whose
   savings are known. That includes drives on which some files can't be read, and those on which long
-  blocks save more or less than short ones.
+  blocks save more or less than short ones. It also includes thousands of like folders with a few
+  samples each, and drives that were nearly all read.
+- For one group of up to 100 blocks that vanish, don't shrink or can't be read, the chance of a miss
+  is worked out exactly, for each number of samples.
 - The ranges hold in whole clusters too.
 - With `--top`, the ranges hold 19 times in 20 at each place by itself, and for the other folders,
   even on drives that only luck ranks. A clear winner keeps its ranges.
 - `Enough` and `Not enough` are each wrong at most 1 time in 40, on made-up drives whose savings are
   known. That includes drives of folders that are all alike, which only luck ranks. The margins are
   approximate, so nothing proves that for every drive.
+- `At least` counts on nothing from a group with no samples.
 - The verdict isn't shy. On a made-up drive of 1.4 GB whose five folders would free about 320 MB, at
   least 97% of runs say `Enough` for 200 MB, and as many say `Not enough` for 500 MB.
 - That with the same cluster size, the report is the same with `--need` as without.
@@ -220,7 +224,8 @@ including which of the three verdicts it names, is only tested.
   ones, and a budget that's less than the drive is spent to within a block.
 - That `thorough` has to gain 3% to be recommended over `quick`.
 - Reading the options, the default budget, the tables' headings and layout, the sentences below
-  them, including the verdict's, the wording of problems, and exit code 2.
+  them, including the verdict's with its marks and its advice, the wording of problems, and exit
+  code 2.
 - That the whole report stays the same when files grow after they're listed, and that a file which
   has vanished or shrunk is noticed.
 
