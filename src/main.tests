@@ -170,6 +170,8 @@ test "a wrong folder or option gives no report" with scenarios {
       result = run_command(arguments)
       expect result.exit_code == 2 and result.stdout == "" and result.stderr != ""
     }
+
+    expect run_command("drive -b 101%").stderr.contains("--budget")
   })
 }
 
@@ -954,5 +956,152 @@ test "--top changes nothing from the total down, and no exit code" (
     }) else panic("there are two runs")
 
     expect short == whole
+  })
+}
+
+test "the top's own files and a hidden folder have rows, which --depth 0 counts together"
+    with scenarios {
+  scenarios.run(main, autostart: false, () => {
+    write_file("drive/hi.txt", "Hello\n")
+    write_file("drive/.old/rule.txt", "-".repeat(700))
+    write_file("drive/clients/ann/ledger.csv", ledger())
+    apart = """
+        Size    Read  Quick saves    %  Range  Thorough saves    %  Range  Use      Folder
+         6 B     6 B          0 B   0%  exact             0 B   0%  exact  neither  ./
+       700 B   700 B        692 B  98%  exact           692 B  98%  exact  quick    .old/
+       672 B   672 B        583 B  86%  exact           585 B  87%  exact  quick    clients/ann/
+      1.4 kB  1.4 kB       1.3 kB  92%  exact          1.3 kB  92%  exact  quick    total
+
+      Read 1.4 kB of 1.4 kB, within a budget of 20.0 MB.
+
+      """
+
+    expect run_command("drive") == CommandResult { stdout: apart }
+
+    together = """
+      Size  Read  Quick saves    %  Range  Thorough saves    %  Range  Use    Folder
+      1378  1378         1275  92%  exact            1277  92%  exact  quick  ./
+      1378  1378         1275  92%  exact            1277  92%  exact  quick  total
+
+      Read 1,378 bytes of 1,378 bytes, within a budget of 1,048,576 bytes.
+
+      """
+
+    expect run_command("drive -d 0 -b 1MiB --bytes") == CommandResult { stdout: together }
+  })
+}
+
+const minutes: [u8] = embed "samples/minutes.txt"
+
+test "prose is worth the thorough coder, and one repeated byte isn't" with scenarios {
+  scenarios.run(main, autostart: false, () => {
+    write_file("drive/letters/minutes.txt", minutes)
+    write_file("drive/logs/rule.log", "-".repeat(66_236))
+    expected = """
+       Size   Read  Quick saves    %  Range  Thorough saves    %  Range  Use       Folder
+       6965   6965         5224  75%  exact            5575  80%  exact  thorough  letters/
+      66236  66236        66149  99%  exact           66149  99%  exact  quick     logs/
+      73201  73201        71373  97%  exact           71724  97%  exact  quick     total
+
+      Read 73,201 bytes of 73,201 bytes, within a budget of 73,201 bytes.
+
+      """
+
+    expect run_command("drive -b 100% --bytes") == CommandResult { stdout: expected }
+  })
+}
+
+test "nothing is saved if a cluster is as long as a block" with scenarios {
+  scenarios.run(main, autostart: false, () => {
+    write_file("drive/books/ledger.csv", ledger(months: 13))
+    expected = """
+        Size    Read  Quick saves   %  Range  Thorough saves   %  Range  Use      Folder
+      8.7 kB  8.7 kB          0 B  0%  exact             0 B  0%  exact  neither  books/
+      8.7 kB  8.7 kB          0 B  0%  exact             0 B  0%  exact  neither  total
+
+      Read 8.7 kB of 8.7 kB, within a budget of 8.7 kB.
+      Savings are in whole clusters of 65,536 bytes.
+
+      Not enough for 1 B: compression frees at most 0 B.
+
+      """
+
+    expect run_command("drive -b 100% --cluster 64KiB --need 1")
+      == CommandResult { stdout: expected }
+  })
+}
+
+test "a folder with one sample has a range that rules out only what was measured" with scenarios {
+  scenarios.run(main, autostart: false, () => {
+    for i in 0..10 { write_file("drive/books/{i}.csv", ledger()) }
+    expected = """
+      Size  Read  Quick saves    %  Range     Thorough saves    %  Range     Use    Folder
+      6720   672         5830  86%  583-6631            5850  87%  585-6633  quick  books/
+      6720   672         5830  86%  583-6631            5850  87%  585-6633  quick  total
+
+      Read 672 bytes of 6,720 bytes, within a budget of 672 bytes.
+      Each range holds the true saving at least 19 times in 20.
+
+      """
+
+    expect run_command("drive -b 10% --bytes") == CommandResult { stdout: expected }
+  })
+}
+
+// Each folder has 100 files of 40 bytes. Some of them shrink, and the rest don't.
+fn with_close_race(scene: fn()) {
+  scenarios.run(main, autostart: false, () => {
+    for (folder, shrinking) in [("a", 70), ("b", 75), ("c", 80), ("d", 20)] {
+      for i in 0..100 {
+        bytes = if i < shrinking { List.filled(40, u8('-')) } else { noise(40, seed: i) }
+        write_file("drive/{folder}/{i.zero_pad(3)}.txt", bytes)
+      }
+    }
+
+    scene()
+  })
+}
+
+test "a drive that's half read has estimates with ranges" with scenarios {
+  with_close_race(() => {
+    expected = """
+       Size  Read  Quick saves    %  Range      Thorough saves    %  Range      Use    Folder
+       4000  2240         2375  59%  1998-2734            2375  59%  1998-2734  quick  a/
+       4000  2000         2870  71%  2491-3197            2870  71%  2491-3197  quick  b/
+       4000  2040         2676  66%  2282-3032            2676  66%  2282-3032  quick  c/
+       4000  1720          407  10%  175-827               407  10%  175-827    quick  d/
+      16000  8000         8328  52%  7532-9127            8328  52%  7532-9127  quick  total
+
+      Read 8,000 bytes of 16,000 bytes, within a budget of 8,000 bytes.
+      Each range holds the true saving at least 19 times in 20.
+
+      """
+
+    expect run_command("drive -b 50% --bytes --seed 7") == CommandResult { stdout: expected }
+  })
+}
+
+test "--top widens the ranges in a close race, and a plan allows for that luck" with scenarios {
+  with_close_race(() => {
+    expected = """
+       Size  Read  Quick saves    %  Range      Thorough saves    %  Range      Use    Folder
+       4000  2000         2870  71%  2395-3287            2870  71%  2395-3287  quick  b/
+       4000  2040         2676  66%  2180-3130            2676  66%  2180-3130  quick  c/
+       8000  3960         2782  34%  2158-3841            2782  34%  2158-3841  quick  2 other folders
+      16000  8000         8328  52%  7532-9127            8328  52%  7532-9127  quick  total
+
+      Read 8,000 bytes of 16,000 bytes, within a budget of 8,000 bytes.
+      Each range holds the true saving at least 19 times in 20.
+
+      Saves  So far  At least  Use    Folder
+       2870    2870      2283  quick  b/
+       2676    5546      4651  quick  c/
+
+      Enough for 4,000 bytes: compressing 2 folders frees at least 4,651 bytes.
+
+      """
+
+    expect run_command("drive -b 50% --bytes --seed 7 --top 2 --cluster 1 --need 4000")
+      == CommandResult { stdout: expected }
   })
 }
