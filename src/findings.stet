@@ -22,23 +22,38 @@ pub fn Outlook.by(self, coder: Coder) -> Estimate {
   }
 }
 
-// `sampled` is the size of the samples. With none, the row is unknown, and has no outlook.
+// Some groups taken together, such as a folder's. `sampled` is the size of their samples.
 pub type Row {
-  pub readonly size: Size,
-  pub readonly sampled: Size,
-  pub readonly outlook: Outlook?,
-  quick: Forecast,
-  thorough: Forecast,
+  pub readonly size: Size = 0,
+  pub readonly sampled: Size = 0,
+  quick: Forecast = Forecast.new(),
+  thorough: Forecast = Forecast.new(),
 }
-  claim (@outlook is none) == (@sampled == 0)
-  claim if @outlook is some(outlook) {
+  claim @quick.unread == @size - @sampled and @thorough.unread == @size - @sampled
+  claim @quick.measured <= @sampled and @thorough.measured <= @sampled
+
+pub fn Row.is_known(self) -> Bool { @sampled > 0 }
+
+// A row with no samples is unknown, and has no outlook.
+pub fn Row.outlook(self) -> Outlook? {
+  claim (result is none) == (@sampled == 0)
+  claim if result is some(outlook) {
     outlook.coder == recommend(@size, outlook.quick.likely, outlook.thorough.likely)
       and outlook.quick == @quick.estimate()
       and outlook.thorough == @thorough.estimate()
   }
 
-  claim @quick.unread == @size - @sampled and @thorough.unread == @size - @sampled
-  claim @quick.measured <= @sampled and @thorough.measured <= @sampled
+  // If everything was read, the figures are the measured ones, with no range around them.
+  claim if @sampled == @size and result is some(outlook) {
+    is_exactly(outlook.quick, @quick.measured) and is_exactly(outlook.thorough, @thorough.measured)
+  }
+
+  if not @is_known() { return none }
+
+  quick = @quick.estimate()
+  thorough = @thorough.estimate()
+  Outlook { quick, thorough, coder: recommend(@size, quick.likely, thorough.likely) }
+}
 
 // What the coder's estimate was made from. Unlike the range, it can be added to other rows'.
 pub fn Row.forecast(self, coder: Coder) -> Forecast {
@@ -63,21 +78,21 @@ pub fn of(folders: [Folder], run: Survey, cluster: Cluster = clusters.one_byte) 
   }
 
   kind_totals = total_by_kind(run)
-  var sums = List.filled(folders.size, Sum {})
+  var rows = List.filled(folders.size, Row {})
   for i, group in run.groups {
-    invariant every folder, sum in sums {
-      sum.size == groups.size_in(run.groups[..i], folder)
-        and sum.sampled == tallied(run.groups, run.tallies, folder, :size, i)
-        and sum.quick.measured == tallied(run.groups, run.tallies, folder, :quick, i)
-        and sum.thorough.measured == tallied(run.groups, run.tallies, folder, :thorough, i)
+    invariant every folder, row in rows {
+      row.size == groups.size_in(run.groups[..i], folder)
+        and row.sampled == tallied(run.groups, run.tallies, folder, :size, i)
+        and row.quick.measured == tallied(run.groups, run.tallies, folder, :quick, i)
+        and row.thorough.measured == tallied(run.groups, run.tallies, folder, :thorough, i)
     }
 
-    sums[group.folder].add(Sum.of(group, run.tallies[i], kind_totals[Int(group.kind)], cluster))
+    rows[group.folder].add(Row.of(group, run.tallies[i], kind_totals[Int(group.kind)], cluster))
   }
 
-  var total = Sum {}
-  for i, sum in sums {
-    invariant total.size == sums[..i].sum(done => if done.sampled == 0 { 0 } else { done.size })
+  var total = Row {}
+  for i, row in rows {
+    invariant total.size == rows[..i].sum(done => if done.sampled == 0 { 0 } else { done.size })
     invariant total.sampled
       == range_list(0, i).sum(folder => measured_in(run.recorded, folder, :size))
     invariant total.quick.measured
@@ -85,13 +100,13 @@ pub fn of(folders: [Folder], run: Survey, cluster: Cluster = clusters.one_byte) 
     invariant total.thorough.measured
       == range_list(0, i).sum(folder => measured_in(run.recorded, folder, :thorough))
 
-    if sum.sampled > 0 { total.add(sum) }
+    if row.is_known() { total.add(row) }
   }
 
-  slack = slack_for_unknown(run, sums)
+  slack = slack_for_unknown(run, rows)
   total.quick.widen(slack)
   total.thorough.widen(slack)
-  Findings { rows: sums.map(sum => sum.row()), total: total.row(), cluster, slack }
+  Findings { rows, total, cluster, slack }
 }
 
 // One row for these folders together. Like the total's, its ranges allow for the unknown ones.
@@ -99,43 +114,39 @@ pub fn Findings.sum_of(self, folders: [Size]) -> Row {
   claim result.is_sum_of(@rows, folders)
   claim if @rows.all(row => row.sampled == row.size) { result.sampled == result.size }
 
-  var sum = Sum {}
+  var sum = Row {}
   for i, folder in folders {
     invariant sum.size == total_in(@rows, folders[..i], :size)
     invariant sum.sampled == total_in(@rows, folders[..i], :sampled)
     invariant sum.quick.measured == total_in(@rows, folders[..i], :quick)
     invariant sum.thorough.measured == total_in(@rows, folders[..i], :thorough)
 
-    sum.add(@rows[folder].as_sum())
+    sum.add(@rows[folder])
   }
 
   sum.quick.widen(@slack)
   sum.thorough.widen(@slack)
-  sum.row()
+  sum
 }
 
 // The same row, with ranges that hold though it was picked from `odds` times as many as were.
 pub fn Row.as_picked(self, odds: F64) -> Row {
   claim result.has_figures_of(self)
 
-  var sum = @as_sum()
+  var sum = self
   sum.quick.widen_as_picked(odds)
   sum.thorough.widen_as_picked(odds)
-  sum.row()
+  sum
 }
 
 // The same row, with ranges that hold though `picked` was picked over its folders at those odds.
 pub fn Row.as_passed_over(self, picked: Row, odds: F64) -> Row {
   claim result.has_figures_of(self)
 
-  var sum = @as_sum()
+  var sum = self
   sum.quick.widen_as_passed_over(picked.quick, odds)
   sum.thorough.widen_as_passed_over(picked.thorough, odds)
-  sum.row()
-}
-
-fn Row.as_sum(self) -> Sum {
-  Sum { size: @size, sampled: @sampled, quick: @quick, thorough: @thorough }
+  sum
 }
 
 // Each row has its own folder's files and samples, so it's unknown just if that has no sample. The
@@ -150,14 +161,14 @@ pub spec fn Findings.are_of(self, run: Survey) -> Bool {
           measured_in(run.recorded, i, :thorough),
         )
     })
-    and @total.size == @rows.sum(row => if row.outlook is none { 0 } else { row.size })
+    and @total.size == @rows.sum(row => if row.outlook() is none { 0 } else { row.size })
     and @total.shows(run.measured(:size), run.measured(:quick), run.measured(:thorough))
 }
 
 // Whether the row is true to samples of this size, on which the coders saved these amounts. If it
 // was read whole, it shows just those. Otherwise its ranges hold nothing that they rule out.
 pub spec fn Row.shows(self, sampled: Int, quick: Int, thorough: Int) -> Bool {
-  outlook = @outlook else return @sampled == sampled
+  outlook = @outlook() else return @sampled == sampled
   @sampled == sampled
     and is_possible(outlook.quick, quick, @size - sampled)
     and is_possible(outlook.thorough, thorough, @size - sampled)
@@ -190,8 +201,8 @@ pub spec fn Row.printed(self, column: Column) -> Int {
   match column {
     :size => @size
     :sampled => @sampled
-    :quick => @outlook?.quick.likely else 0
-    :thorough => @outlook?.thorough.likely else 0
+    :quick => @outlook()?.quick.likely else 0
+    :thorough => @outlook()?.thorough.likely else 0
   }
 }
 
@@ -207,26 +218,29 @@ pub proof fn total_is_sum(found: Findings, run: Survey, column: Column) {
 
   prove found.total.sampled == found.rows.sum(row => row.sampled)
   prove found.total.size == found.total.sampled
+  prove every row in found.rows { row.printed(column) == row.figure(column) }
+  prove found.rows.sum(row => row.printed(column)) == found.rows.sum(row => row.figure(column))
+  prove found.total.printed(column) == found.total.figure(column)
 }
 
 // Whether the rows differ in nothing but their ranges.
 pub spec fn Row.has_figures_of(self, other: Row) -> Bool {
   (every column: Column { @figure(column) == other.figure(column) })
-    and @outlook?.quick.likely == other.outlook?.quick.likely
-    and @outlook?.thorough.likely == other.outlook?.thorough.likely
-    and @outlook?.coder == other.outlook?.coder
+    and @outlook()?.quick.likely == other.outlook()?.quick.likely
+    and @outlook()?.thorough.likely == other.outlook()?.thorough.likely
+    and @outlook()?.coder == other.outlook()?.coder
 }
 
 // A folder whose tries were all lost is left out of the total. So those that are in it may have had
 // better luck, and hold more that can't be read than their tries show. On average, the known
 // folders gain as much by that as the unknown ones lose. A known group gains no more than one of
 // its samples stands for, but an unknown one may lose all that wasn't tried.
-fn slack_for_unknown(run: Survey, sums: [Sum]) -> F64 {
+fn slack_for_unknown(run: Survey, rows: [Row]) -> F64 {
   var in_known = 0.0, in_unknown = 0.0
   for i, group in run.groups {
     tally = run.tallies[i]
     if tally.samples > 0 { in_known += tally.readable(group.size) / F64(tally.samples) }
-    if tally.lost > 0 and sums[group.folder].sampled == 0 {
+    if tally.lost > 0 and not rows[group.folder].is_known() {
       in_unknown += F64(group.size - tally.lost)
     }
   }
@@ -245,22 +259,12 @@ fn total_by_kind(run: Survey) -> List<Savings> {
   totals
 }
 
-// Some groups taken together.
-type Sum {
-  size: Size = 0,
-  sampled: Size = 0,
-  quick: Forecast = Forecast.new(),
-  thorough: Forecast = Forecast.new(),
-}
-  claim @quick.unread == @size - @sampled and @thorough.unread == @size - @sampled
-  claim @quick.measured <= @sampled and @thorough.measured <= @sampled
-
-fn Sum.of(group: Group, tally: Tally, of_kind: Savings, cluster: Cluster) -> Sum {
+fn Row.of(group: Group, tally: Tally, of_kind: Savings, cluster: Cluster) -> Row {
   Group { size, block_count, longest, .. } = group
 
   // Blocks that already fit in one cluster free nothing, however well the rest of their kind does.
   usual = if cluster.size > 1 and longest <= cluster.size { Savings.zero() } else { of_kind }
-  Sum {
+  Row {
     size,
     sampled: tally.total.size,
     quick: tally.forecast(:quick, size, block_count, longest, usual.share(:quick)),
@@ -268,29 +272,11 @@ fn Sum.of(group: Group, tally: Tally, of_kind: Savings, cluster: Cluster) -> Sum
   }
 }
 
-fn Sum.add(edit self, other: Sum) {
+fn Row.add(edit self, other: Row) {
   @size += other.size
   @sampled += other.sampled
   @quick.add(other.quick)
   @thorough.add(other.thorough)
-}
-
-fn Sum.row(self) -> Row {
-  claim result.size == @size and result.sampled == @sampled
-
-  // If everything was read, the figures are the measured ones, with no range around them.
-  claim if @sampled == @size and result.outlook is some(outlook) {
-    is_exactly(outlook.quick, @quick.measured) and is_exactly(outlook.thorough, @thorough.measured)
-  }
-
-  outlook = if @sampled == 0 { none } else { @outlook() }
-  Row { size: @size, sampled: @sampled, outlook, quick: @quick, thorough: @thorough }
-}
-
-fn Sum.outlook(self) -> Outlook {
-  quick = @quick.estimate()
-  thorough = @thorough.estimate()
-  Outlook { quick, thorough, coder: recommend(@size, quick.likely, thorough.likely) }
 }
 
 spec fn is_possible(estimate: Estimate, measured: Int, unread: Int) -> Bool {

@@ -14,7 +14,7 @@ test recommend {
 }
 
 fn Row.covers(self, truth: Int, coder: Coder = :thorough) -> Bool {
-  outlook = @outlook else return false
+  outlook = @outlook() else return false
   estimate = if coder == :quick { outlook.quick } else { outlook.thorough }
   estimate.low <= truth <= estimate.high
 }
@@ -27,7 +27,7 @@ test "a budget that covers everything gives the exact savings" {
   truths = truths_of(drive)
   for (row, truth) in List.filled_by(5, i => (found.rows[i], truths[i]))
       + [(found.total, truths.sum())] {
-    expect row.outlook?.thorough == Estimate { low: truth, likely: truth, high: truth }
+    expect row.outlook()?.thorough == Estimate { low: truth, likely: truth, high: truth }
   }
 }
 
@@ -39,10 +39,11 @@ test "a folder with no samples is unknown, and isn't in the total" {
   drive.add(:unreadable, [20 * block_size])
 
   found = findings_for(drive, 2 * block_size)
-  expect found.rows.map(row => row.outlook is none) == [false, true, true, true]
+  expect found.rows.map(row => row.outlook() is none) == [false, true, true, true]
   (total, known) = (found.total, found.rows[0])
-  expect (total.size, total.sampled, total.outlook) == (known.size, known.sampled, known.outlook)
-  expect findings_for(drive, 0).total.outlook is none
+  expect (total.size, total.sampled, total.outlook())
+    == (known.size, known.sampled, known.outlook())
+  expect findings_for(drive, 0).total.outlook() is none
 }
 
 // Each row's estimate is rounded to a byte by itself.
@@ -51,10 +52,10 @@ test "the total's estimate is the sum of the rows'" (mixes: List<Mix>, percent: 
   for i, mix in mixes { drive.add(mix, [300, 5000 + i, 9 * block_size + 20_000]) }
 
   found = findings_for(drive, drive.size() * percent / 250, seed)
-  quick = found.rows.sum(row => row.outlook?.quick.likely else 0)
-  thorough = found.rows.sum(row => row.outlook?.thorough.likely else 0)
-  expect ((found.total.outlook?.quick.likely else 0) - quick).abs() <= mixes.size
-  expect ((found.total.outlook?.thorough.likely else 0) - thorough).abs() <= mixes.size
+  quick = found.rows.sum(row => row.outlook()?.quick.likely else 0)
+  thorough = found.rows.sum(row => row.outlook()?.thorough.likely else 0)
+  expect ((found.total.outlook()?.quick.likely else 0) - quick).abs() <= mixes.size
+  expect ((found.total.outlook()?.thorough.likely else 0) - thorough).abs() <= mixes.size
 }
 
 test "a group with no samples is guessed from its own kind" {
@@ -74,7 +75,7 @@ test "a group with no samples is guessed from its own kind" {
     run.record(request, Savings { size: block_size, quick: 16_384, thorough: 32_768 })
   }
 
-  outlook = of(drive.folders, run).total.outlook
+  outlook = of(drive.folders, run).total.outlook()
   expect outlook?.quick == Estimate { low: 16_384, likely: 16_634, high: 19_384 }
   expect outlook?.thorough == Estimate { low: 32_768, likely: 33_268, high: 35_768 }
 }
@@ -88,7 +89,7 @@ test "a group with no samples is guessed to save nothing if its blocks fit in on
     run.record(request, Savings { size: block_size, quick: 32_768, thorough: 32_768 })
   }
 
-  outlook = of(drive.folders, run, Cluster { size: 4096 }).total.outlook
+  outlook = of(drive.folders, run, Cluster { size: 4096 }).total.outlook()
   expect outlook?.quick == Estimate { low: 32_768, likely: 32_768 + guess, high: 32_768 + receipt }
 }
 
@@ -103,7 +104,7 @@ fn expect_honest_ranges(drive: Drive, percent: Int, unreadable_percents: [Int], 
       for found in reports {
         var total = 0
         for i, row in found.rows {
-          if row.outlook is none { continue }
+          if row.outlook() is none { continue }
           rows += 1
           missed_rows += Int(not row.covers(truths[i], coder))
           total += truths[i]
@@ -248,7 +249,8 @@ test "folders that can't be read widen the total by no more than one of its samp
   var drive = drive_of(:unreadable, 300, [(block_size, 100)])
   drive.add(:steady, [10_000 * block_size])
   found = findings_for(drive, 1000 * block_size)
-  (some(row), some(total)) = (found.rows[300].outlook, found.total.outlook) else panic("no samples")
+  (some(row), some(total)) =
+    (found.rows[300].outlook(), found.total.outlook()) else panic("no samples")
   one_sample = (found.total.size - found.total.sampled) * block_size / found.total.sampled
   expect (row.thorough.low - total.thorough.low - one_sample).abs() <= 1
   expect (total.thorough.high - row.thorough.high - one_sample).abs() <= 1

@@ -46,7 +46,7 @@ fn ranked_picks(rows: [Row], policy: Policy) -> List<Pick> {
 
     invariant saved_by(picks) == rows[..folder].sum(done => policy.saving(done))
 
-    if row.outlook is some(outlook) and policy.coder_for(outlook) is some(coder) {
+    if row.outlook() is some(outlook) and policy.coder_for(outlook) is some(coder) {
       picks.push(Pick { folder, coder, saves: outlook.by(coder).likely })
     }
   }
@@ -60,7 +60,7 @@ fn ranked_picks(rows: [Row], policy: Policy) -> List<Pick> {
 fn offered(rows: [Row]) -> F64 {
   rows.sum(row => {
     room = max(row.forecast(:quick).room_for_luck(), row.forecast(:thorough).room_for_luck())
-    if row.outlook is none { 0.0 } else { 2.0 * room }
+    if row.is_known() { 2.0 * room } else { 0.0 }
   })
 }
 
@@ -74,14 +74,14 @@ fn Policy.coder_for(self, outlook: Outlook) -> Coder? {
 
 // The coder that the policy takes the folder with. An unknown folder is never taken.
 pub spec fn Policy.choice(self, row: Row) -> Coder? {
-  Outlook { quick, thorough, coder } = try row.outlook
+  Outlook { quick, thorough, coder } = try row.outlook()
   if self == :recommended { return coder }
   if max(quick.likely, thorough.likely) == 0 { return none }
   if quick.likely >= thorough.likely { :quick } else { :thorough }
 }
 
 pub spec fn Policy.saving(self, row: Row) -> Int {
-  if @choice(row) is some(coder) and row.outlook is some(outlook) {
+  if @choice(row) is some(coder) and row.outlook() is some(outlook) {
     outlook.by(coder).likely
   } else {
     0

@@ -30,7 +30,7 @@ pub fn text(
   claim result.starts_with(unicode.format_table(lines_for(drive, found, units, top), alignments))
   claim if drive.sparse.count > 0 { result.ends_with(sparse_line(drive.sparse, units)) }
 
-  unknown_count = found.rows.count(row => row.outlook is none)
+  unknown_count = found.rows.count(row => not row.is_known())
   unknown_size = drive.size - found.total.size
   var output = unicode.format_table(lines_for(drive, found, units, top), alignments)
   output.add("\nRead {units.amount(found.total.sampled)} of {units.amount(drive.size)}, ")
@@ -217,7 +217,7 @@ fn cells(row: Row, name: Str, is_partial: Bool, units: Units) -> List<Text> {
   }
 
   sizes: List<Text> = [units.cell(row.size), units.cell(row.sampled)]
-  outlook = row.outlook else {
+  outlook = row.outlook() else {
     range = if is_partial { "partial" } else { "" }
     return sizes + ["unknown", "", range, "unknown", "", range, "-", name]
   }
@@ -282,7 +282,7 @@ spec fn is_line_for(line: [Text], row: Row, name: [u8], is_partial: Bool, units:
     return false
   }
 
-  outlook = row.outlook else {
+  outlook = row.outlook() else {
     range = if is_partial { "partial" } else { "" }
     return line[2..9] == ["unknown", "", range, "unknown", "", range, "-"]
   }

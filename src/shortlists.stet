@@ -54,7 +54,7 @@ pub fn of(found: Findings, count: Count) -> Shortlist {
   // No estimate or recommendation covers a folder that has no samples.
   claim every folder in result.known.folders { is_known(folder, found.rows) }
   claim every folder in result.unknown.folders { not is_known(folder, found.rows) }
-  claim result.unknown.row.outlook is none
+  claim result.unknown.row.outlook() is none
 
   // Nothing is lost or counted twice.
   claim every column: Column {
@@ -64,8 +64,8 @@ pub fn of(found: Findings, count: Count) -> Shortlist {
   rows = found.rows
   var shown = ranking(rows)
   cut = shown.split_off(min(count, shown.size))
-  known = cut.filter(folder => rows[folder].outlook is not none)
-  unknown = cut.filter(folder => rows[folder].outlook is none)
+  known = cut.filter(folder => rows[folder].is_known())
+  unknown = cut.filter(folder => not rows[folder].is_known())
   prove is_permutation(known + unknown, cut)
   prove is_permutation(shown + (known + unknown), shown + cut)
   prove is_permutation(shown + (known + unknown), positions(rows))
@@ -101,7 +101,7 @@ pub fn of(found: Findings, count: Count) -> Shortlist {
 data Contest { lows: List<Size>, highs: List<Size> }
 
 fn Contest.of(rows: [Row]) -> Contest {
-  known = rows.filter(row => row.outlook is not none)
+  known = rows.filter(row => row.is_known())
   widest = known.map(row => row.as_picked(F64(known.size)))
   Contest { lows: widest.map(lowest).sorted(), highs: widest.map(highest).sorted() }
 }
@@ -111,7 +111,7 @@ fn Contest.of(rows: [Row]) -> Contest {
 fn Contest.as_placed(self, row: Row) -> Row {
   claim result.has_figures_of(row)
 
-  if row.outlook is none { return row }
+  if not row.is_known() { return row }
 
   widest = row.as_picked(F64(@lows.size))
   (its_low, its_high) = (lowest(widest), highest(widest))
@@ -148,11 +148,11 @@ fn as_cut(sum: Row, cut: [Row], shown: [Row]) -> Row {
 
 // The ends of the range for the larger of the two savings.
 fn lowest(row: Row) -> Size {
-  max(row.outlook?.quick.low else 0, row.outlook?.thorough.low else 0)
+  max(row.outlook()?.quick.low else 0, row.outlook()?.thorough.low else 0)
 }
 
 fn highest(row: Row) -> Size {
-  max(row.outlook?.quick.high else 0, row.outlook?.thorough.high else 0)
+  max(row.outlook()?.quick.high else 0, row.outlook()?.thorough.high else 0)
 }
 
 fn ranking(rows: [Row]) -> List<Size> {
@@ -166,7 +166,7 @@ fn ranking(rows: [Row]) -> List<Size> {
 
 // An unknown folder comes after even those that save nothing.
 fn score(row: Row) -> Int {
-  outlook = row.outlook else return -1
+  outlook = row.outlook() else return -1
   max(outlook.quick.likely, outlook.thorough.likely)
 }
 
@@ -186,7 +186,7 @@ spec fn are_ranked(folders: [Size], rows: [Row]) -> Bool {
 // table's order.
 spec fn comes_before(a: Int, b: Int, rows: [Row]) -> Bool {
   (some(first), some(second)) = (rows.get(a), rows.get(b)) else return false
-  match (first.outlook, second.outlook) {
+  match (first.outlook(), second.outlook()) {
     (some(x), some(y)) => {
       gain = max(x.quick.likely, x.thorough.likely) - max(y.quick.likely, y.thorough.likely)
       gain > 0 or (gain == 0 and a < b)

@@ -15,7 +15,7 @@ test "unknown folders come after those that save nothing, and are summed up apar
 
   Shortlist { known, unknown, .. } = of(found, 1)
   expect known.folders == [1] and known.row.size == 700
-  expect unknown.folders == [0, 2] and unknown.row.size == 9000 and unknown.row.outlook is none
+  expect unknown.folders == [0, 2] and unknown.row.size == 9000 and unknown.row.outlook() is none
 }
 
 test "the cut folders get one coder for them all" {
@@ -24,7 +24,7 @@ test "the cut folders get one coder for them all" {
   drive.add(:chance(100), [1000])
   (photos, coder) = each((0, some(Coder.thorough)), (9000, some(Coder.quick)), (20_000, none))
   drive.add(:chance(0), [photos])
-  expect of(findings_for(drive, drive.size()), 1).known.row.outlook?.coder == coder
+  expect of(findings_for(drive, drive.size()), 1).known.row.outlook()?.coder == coder
 }
 
 // There are few lengths, so that folders often tie.
@@ -59,12 +59,12 @@ test "if everything was read, the list is the plain rule's, and adds up to the t
   lines = list.shown.map(entry => entry.row) + [list.known.row, list.unknown.row]
   expect lines.sum(row => row.size) == found.total.size
   expect lines.sum(row => row.sampled) == found.total.sampled
-  expect lines.sum(row => row.outlook?.quick.likely else 0) == quick.sum()
-  expect lines.sum(row => row.outlook?.thorough.likely else 0) == thorough.sum()
+  expect lines.sum(row => row.outlook()?.quick.likely else 0) == quick.sum()
+  expect lines.sum(row => row.outlook()?.thorough.likely else 0) == thorough.sum()
 }
 
 fn Row.misses(self, coder: Coder, truth: Int) -> Bool {
-  @outlook is some(outlook) and not (outlook.by(coder).low <= truth <= outlook.by(coder).high)
+  @outlook() is some(outlook) and not (outlook.by(coder).low <= truth <= outlook.by(coder).high)
 }
 
 // Surveys the drive many times. At each count, each coder's ranges have to hold 19 times in 20, at
@@ -76,7 +76,7 @@ fn expect_honest_ranges(drive: Drive, percent: Int, counts: [Int], runs: Size) {
     for truths in [0, 100].map(unreadable => truths_of(drive, coder, unreadable)) {
       for lists in lists_by_count {
         for place in 0..lists[0].shown.size {
-          known = lists.count(list => list.shown[place].row.outlook is not none)
+          known = lists.count(list => list.shown[place].row.outlook() is not none)
           missed = lists.count(list => {
             list.shown[place].row.misses(coder, truths[list.shown[place].folder])
           })
@@ -147,7 +147,7 @@ test "a clear winner keeps its ranges, whether or not any folder is cut" {
   drive.add(:half, [5000 * block_size])
   found = findings_for(drive, drive.size() / 10, seed: each(0..5))
   [winner, lucky, ..] = of(found, each(2, 101)).shown else panic("there are two")
-  expect winner.folder == 100 and winner.row.outlook == found.rows[100].outlook
+  expect winner.folder == 100 and winner.row.outlook() == found.rows[100].outlook()
   expect lowest(lucky.row) < lowest(found.rows[lucky.folder])
 }
 

@@ -101,10 +101,10 @@ fn at_most(rows: [Row]) -> Size {
       known.unread == 0 and known.measured + unknown == best_saving(rows[..i])
     }
 
-    if row.outlook is none {
-      unknown += row.size
-    } else {
+    if row.is_known() {
       known.add(row.forecast(:quick).or_higher(row.forecast(:thorough)))
+    } else {
+      unknown += row.size
     }
   }
 
@@ -126,11 +126,11 @@ spec fn are_read_whole(rows: [Row]) -> Bool {
 
 // The estimates' sum, with the better coder in every folder.
 spec fn best_saving(rows: [Row]) -> Int {
-  rows.sum(row => max(row.outlook?.quick.likely else 0, row.outlook?.thorough.likely else 0))
+  rows.sum(row => max(row.outlook()?.quick.likely else 0, row.outlook()?.thorough.likely else 0))
 }
 
 spec fn least_allowed_for(row: Row) -> Int {
-  if row.outlook is none { return row.size }
+  if row.outlook() is none { return row.size }
   max(row.forecast(:quick).measured, row.forecast(:thorough).measured)
 }
 
