@@ -195,24 +195,30 @@ pub fn Forecast.add(edit self, other: Forecast) {
   @above = @above.plus(other.above)
 }
 
-// Allows for an error of this many more bytes either way.
-pub fn Forecast.widen(edit self, slack: F64) {
-  @below.slack += slack
-  @above.slack += slack
+// How much wider a range has to be, for a reason that its own samples don't show.
+pub data Allowance {
+  variance_factor: F64 = 1.0,  // multiplies the variance of its chance errors
+  below: F64 = 0.0,            // the bytes to add at its low end
+  above: F64 = 0.0,            // and at its high end
+}
+
+pub fn Forecast.widen(edit self, allowance: Allowance) {
+  @below.variance *= allowance.variance_factor
+  @above.variance *= allowance.variance_factor
+  @below.slack += allowance.below
+  @above.slack += allowance.above
 }
 
 // Allows for it to have been picked, by how it looked, from `odds` times as many as were. Both ends
 // move, even for the best, since a group also looks better if its samples miss what can't be read.
-pub fn Forecast.widen_as_picked(edit self, odds: F64) {
-  scale = 1.0 + luck_squared(odds) / deviations.powi(2)
-  @below.variance *= scale
-  @above.variance *= scale
+pub fn allowance_for_pick(odds: F64) -> Allowance {
+  Allowance { variance_factor: 1.0 + luck_squared(odds) / deviations.powi(2) }
 }
 
-// Allows for these groups to have been passed over for `picked`. If that was lucky, they were as
+// Allows for some groups to have been passed over for `picked`. If that was lucky, they were as
 // unlucky. Its slack may also stand for odd blocks that their samples missed.
-pub fn Forecast.widen_as_passed_over(edit self, picked: Forecast, odds: F64) {
-  @above.slack += (picked.below.variance * luck_squared(odds)).sqrt() + picked.above.slack
+pub fn allowance_for_passing_over(picked: Forecast, odds: F64) -> Allowance {
+  Allowance { above: (picked.below.variance * luck_squared(odds)).sqrt() + picked.above.slack }
 }
 
 pub fn Forecast.estimate(self) -> Estimate {

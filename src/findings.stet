@@ -2,7 +2,7 @@
 
 import ./clusters { Cluster }
 import ./coders { Coder, Savings }
-import ./estimates { Estimate, Forecast, Tally }
+import ./estimates { Allowance, Estimate, Forecast, Tally }
 import ./groups { Group }
 import ./inventory { Folder }
 import ./kinds { Kind }
@@ -63,10 +63,22 @@ pub fn Row.forecast(self, coder: Coder) -> Forecast {
   }
 }
 
-// There's a row for each folder, in their order. The total leaves out the unknown ones. `cluster`
-// is the one that the samples' savings were counted in, and `slack` is how much wider the total's
-// range is for the folders that are unknown.
-pub data Findings { rows: List<Row>, total: Row, cluster: Cluster, slack: F64 }
+// The same row, with each coder's range widened by its allowance.
+pub fn Row.widened(self, allowance_for: fn(Coder) -> Allowance) -> Row {
+  claim result.has_figures_of(self)
+
+  var row = self
+  row.quick.widen(allowance_for(:quick))
+  row.thorough.widen(allowance_for(:thorough))
+  row
+}
+
+pub data Findings {
+  rows: List<Row>,         // one for each folder, in their order
+  total: Row,              // leaves out the unknown folders
+  cluster: Cluster,        // the one that the samples' savings were counted in
+  for_unknown: Allowance,  // how much wider the total's range is for the unknown folders
+}
 
 pub fn of(folders: [Folder], run: Survey, cluster: Cluster = clusters.one_byte) -> Findings {
   proved require identical(run.folders, folders)
@@ -103,10 +115,8 @@ pub fn of(folders: [Folder], run: Survey, cluster: Cluster = clusters.one_byte) 
     if row.is_known() { total.add(row) }
   }
 
-  slack = slack_for_unknown(run, rows)
-  total.quick.widen(slack)
-  total.thorough.widen(slack)
-  Findings { rows, total, cluster, slack }
+  for_unknown = allowance_for_unknown(run, rows)
+  Findings { rows, total: total.widened(_ => for_unknown), cluster, for_unknown }
 }
 
 // One row for these folders together. Like the total's, its ranges allow for the unknown ones.
@@ -124,29 +134,22 @@ pub fn Findings.sum_of(self, folders: [Size]) -> Row {
     sum.add(@rows[folder])
   }
 
-  sum.quick.widen(@slack)
-  sum.thorough.widen(@slack)
-  sum
+  sum.widened(_ => @for_unknown)
 }
 
 // The same row, with ranges that hold though it was picked from `odds` times as many as were.
 pub fn Row.as_picked(self, odds: F64) -> Row {
   claim result.has_figures_of(self)
 
-  var sum = self
-  sum.quick.widen_as_picked(odds)
-  sum.thorough.widen_as_picked(odds)
-  sum
+  allowance = estimates.allowance_for_pick(odds)
+  @widened(_ => allowance)
 }
 
 // The same row, with ranges that hold though `picked` was picked over its folders at those odds.
 pub fn Row.as_passed_over(self, picked: Row, odds: F64) -> Row {
   claim result.has_figures_of(self)
 
-  var sum = self
-  sum.quick.widen_as_passed_over(picked.quick, odds)
-  sum.thorough.widen_as_passed_over(picked.thorough, odds)
-  sum
+  @widened(coder => estimates.allowance_for_passing_over(picked.forecast(coder), odds))
 }
 
 // Each row has its own folder's files and samples, so it's unknown just if that has no sample. The
@@ -235,7 +238,7 @@ pub spec fn Row.has_figures_of(self, other: Row) -> Bool {
 // better luck, and hold more that can't be read than their tries show. On average, the known
 // folders gain as much by that as the unknown ones lose. A known group gains no more than one of
 // its samples stands for, but an unknown one may lose all that wasn't tried.
-fn slack_for_unknown(run: Survey, rows: [Row]) -> F64 {
+fn allowance_for_unknown(run: Survey, rows: [Row]) -> Allowance {
   var in_known = 0.0, in_unknown = 0.0
   for i, group in run.groups {
     tally = run.tallies[i]
@@ -245,7 +248,8 @@ fn slack_for_unknown(run: Survey, rows: [Row]) -> F64 {
     }
   }
 
-  min(in_known, in_unknown)
+  either_way = min(in_known, in_unknown)
+  Allowance { below: either_way, above: either_way }
 }
 
 // A group with no samples is guessed to be like the rest of its kind on the drive.
