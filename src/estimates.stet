@@ -1,13 +1,14 @@
 // Turns a group's samples into an estimate with a range, and adds up such estimates.
 //
 // What was measured is exact, and only the unread bytes are estimated. They're taken to save the
-// same share as the samples did.
+// same share as the samples did. The ranges are for groups that weren't picked by how their samples
+// looked, and luck.stet allows for those that were.
 
 import ./coders { Coder, Savings }
 
 // A normal error is within this many standard deviations 39 times in 40. The ranges promise only 19
 // in 20, because real errors aren't quite normal.
-const deviations = 2.25
+pub const deviations = 2.25
 
 // A limit on one side has to hold 39 times in 40 by itself, even where the errors are lopsided.
 const one_sided_deviations = 2.6
@@ -99,7 +100,7 @@ pub fn Tally.variance(self, weight: F64) -> F64 {
 }
 
 // How far the truth may be from a guess, in one direction.
-data Spread {
+pub data Spread {
   variance: F64 = 0.0,  // of chance errors, which partly cancel between groups
   slack: F64 = 0.0,     // for errors that may go the same way in every group
 }
@@ -114,9 +115,9 @@ fn Spread.margin(self) -> F64 { deviations * @variance.sqrt() + @slack }
 pub type Forecast {
   pub readonly measured: Size = 0,  // the saving on the blocks that were read
   pub readonly unread: Size = 0,    // the size of the other blocks
-  guess: F64 = 0.0,                 // the saving on those
-  below: Spread = Spread {},
-  above: Spread = Spread {},
+  pub readonly guess: F64 = 0.0,    // the saving on those
+  pub readonly below: Spread = Spread {},
+  pub readonly above: Spread = Spread {},
 }
 
 // `size`, `block_count` and `longest` are the whole group's. If it has no samples, it's guessed to
@@ -209,18 +210,6 @@ pub fn Forecast.widen(edit self, allowance: Allowance) {
   @above.slack += allowance.above
 }
 
-// Allows for it to have been picked, by how it looked, from `odds` times as many as were. Both ends
-// move, even for the best, since a group also looks better if its samples miss what can't be read.
-pub fn allowance_for_pick(odds: F64) -> Allowance {
-  Allowance { variance_factor: 1.0 + luck_squared(odds) / deviations.powi(2) }
-}
-
-// Allows for some groups to have been passed over for `picked`. If that was lucky, they were as
-// unlucky. Its slack may also stand for odd blocks that their samples missed.
-pub fn allowance_for_passing_over(picked: Forecast, odds: F64) -> Allowance {
-  Allowance { above: (picked.below.variance * luck_squared(odds)).sqrt() + picked.above.slack }
-}
-
 pub fn Forecast.estimate(self) -> Estimate {
   // It never says less than was measured, or more than if the unread bytes vanished. So once
   // everything has been read, all three figures are the measured one.
@@ -256,51 +245,4 @@ pub fn Forecast.at_most(self) -> Size {
 
   reach = @reach_above(@measured) + one_sided_deviations * @above.variance.sqrt()
   @measured + reach.ceil().to_int_clamped(0, @unread)
-}
-
-// How much luck could have raised the estimate, in deviations. Results that vary attract samples,
-// so the unlucky groups may have been read whole, and then only their slack shows it.
-pub fn Forecast.room_for_luck(self) -> F64 { max(@below.variance.sqrt(), @below.slack) }
-
-// Forecasts that were picked because they looked best. Luck helped to pick them, so their errors
-// lean the same way, and don't cancel as those in a total do.
-pub type Selection {
-  pub readonly likely: Size = 0,
-  pub readonly at_least: Size = 0,  // what they're sure to save together
-  sum: Forecast = Forecast {},
-  picked: F64 = 0.0,  // the sum of their deviations
-  offered: F64,       // the room for luck in all that could have been picked
-}
-  claim @at_least <= @likely
-
-pub fn Selection.among(offered: F64) -> Selection { Selection { offered } }
-
-pub fn Selection.add(edit self, forecast: Forecast) {
-  claim @likely == old @likely + forecast.estimate().likely
-  claim @at_least >= old @at_least + forecast.measured
-
-  // No saving is negative, so what was sure still is, and so is what was measured.
-  sure = @at_least + forecast.measured
-  @likely += forecast.estimate().likely
-  @sum.add(forecast)
-  @picked += forecast.below.variance.sqrt()
-
-  // The margin comes off the guesses as they were made. In `likely`, each may have been rounded up.
-  least = F64(@sum.measured) + (@sum.guess - @margin()).floor()
-  @at_least = least.to_int_clamped(sure, @likely)
-}
-
-// It counts the odds by deviations, so that folders with little to gain from luck hardly count as
-// rivals.
-fn Selection.margin(self) -> F64 {
-  luck = if @picked > 0.0 { @picked.powi(2) * luck_squared(@offered / @picked) } else { 0.0 }
-  (deviations.powi(2) * @sum.below.variance + luck).sqrt() + @sum.below.slack
-}
-
-// The luckiest one in n of some normal errors average less than sqrt(2 ln n) deviations. A few
-// samples are wrong by more, since the chance that they all miss a group's odd blocks falls only
-// exponentially, and so that luck grows as ln n. This allows for both, where n is `odds`.
-fn luck_squared(odds: F64) -> F64 {
-  rarity = odds.ln()
-  rarity * (2.0 + rarity)
 }

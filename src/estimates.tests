@@ -12,6 +12,11 @@ fn Tally.out_of(self, block_count: Size, longest: Size = 1000) -> Forecast {
   @forecast(:thorough, 1000 * block_count, block_count, longest, usual_share: 0.3)
 }
 
+// The thorough coder's forecast for a group of such blocks, from samples that save these amounts.
+pub fn forecast_of(savings: [Size], block_count: Size) -> Forecast {
+  tally_of(savings).out_of(block_count)
+}
+
 fn Estimate.width(self) -> Int { @high - @low }
 
 test "a group that was read whole is exact" {
@@ -91,27 +96,6 @@ test "the range allows for chance in how much can't be read" {
   expect estimate.likely == 2_550_000
   expect (estimate.likely - estimate.low) / 1000 == 409
   expect (estimate.high - estimate.likely - 5_100_000) / 1000 == 409
-}
-
-test "the more rivals a pick had, the less it's sure to save" {
-  forecast = tally_of(List.filled_by(100, i => i % 2 * 1000)).out_of(10_000)
-  sure = [1.0, 2.0, 1000.0].map(count => {
-    var selection = Selection.among(count * forecast.room_for_luck())
-    selection.add(forecast)
-    selection.at_least
-  })
-
-  expect sure[0] == forecast.estimate().low and sure[0] > sure[1] > sure[2] > forecast.measured
-}
-
-test "a doubtful pick takes nothing from what was already sure" {
-  steady = tally_of(List.filled(100, 500)).out_of(1000)
-  doubtful = tally_of([400]).out_of(1000)
-  var selection = Selection.among(steady.room_for_luck() + doubtful.room_for_luck())
-  selection.add(steady)
-  sure = selection.at_least
-  selection.add(doubtful)
-  expect selection.likely == 900_000 and selection.at_least == sure + 400
 }
 
 // The number of ways to choose `k` things from `n`.

@@ -137,21 +137,6 @@ pub fn Findings.sum_of(self, folders: [Size]) -> Row {
   sum.widened(_ => @for_unknown)
 }
 
-// The same row, with ranges that hold though it was picked from `odds` times as many as were.
-pub fn Row.as_picked(self, odds: F64) -> Row {
-  claim result.has_figures_of(self)
-
-  allowance = estimates.allowance_for_pick(odds)
-  @widened(_ => allowance)
-}
-
-// The same row, with ranges that hold though `picked` was picked over its folders at those odds.
-pub fn Row.as_passed_over(self, picked: Row, odds: F64) -> Row {
-  claim result.has_figures_of(self)
-
-  @widened(coder => estimates.allowance_for_passing_over(picked.forecast(coder), odds))
-}
-
 // Each row has its own folder's files and samples, so it's unknown just if that has no sample. The
 // total has every sample, and all of the folders but the unknown ones.
 pub spec fn Findings.are_of(self, run: Survey) -> Bool {

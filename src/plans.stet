@@ -2,8 +2,8 @@
 // to free.
 
 import ./coders { Coder }
-import ./estimates { Selection }
 import ./findings { Outlook, Row }
+import ./luck { Selection }
 
 // `folder` is the position of its row, and `saves` is the coder's estimate there.
 pub data Pick { folder: Size, coder: Coder, saves: Size }
@@ -19,7 +19,7 @@ pub fn ranking(rows: [Row], policy: Policy) -> List<Step> {
   claim are_ranked(picks_of(result), rows, policy) and add_up(result, rows)
 
   picks = ranked_picks(rows, policy)
-  var steps = List<Step>(), selection = Selection.among(offered(rows))
+  var steps = List<Step>(), selection = Selection.among(luck.room_in(rows))
   for i, pick in picks {
     invariant picks_of(steps) == picks[..i] and add_up(steps, rows)
     invariant selection.likely == saved_by(picks[..i])
@@ -54,14 +54,6 @@ fn ranked_picks(rows: [Row], policy: Policy) -> List<Pick> {
   // The sort is stable, so ties stay in the table's order.
   picks.sort_by_int(pick => -pick.saves)
   picks
-}
-
-// A folder can be picked with either coder, so it has two chances to look better than it is.
-fn offered(rows: [Row]) -> F64 {
-  rows.sum(row => {
-    room = max(row.forecast(:quick).room_for_luck(), row.forecast(:thorough).room_for_luck())
-    if row.is_known() { 2.0 * room } else { 0.0 }
-  })
 }
 
 fn Policy.coder_for(self, outlook: Outlook) -> Coder? {

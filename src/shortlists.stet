@@ -3,6 +3,7 @@
 part proofs/shortlists
 
 import ./findings { Column, Findings, Row, total_in }
+import ./luck { Contest }
 import ./survey { Survey }
 
 // How many folders to show.
@@ -82,7 +83,7 @@ pub fn of(found: Findings, count: Count) -> Shortlist {
   }
 
   contest = Contest.of(rows)
-  others = as_cut(found.sum_of(known), known.map(i => rows[i]), shown.map(i => rows[i]))
+  others = luck.as_cut(found.sum_of(known), known.map(i => rows[i]), shown.map(i => rows[i]))
   list = Shortlist {
     shown: shown.map(folder => Entry { folder, row: contest.as_placed(rows[folder]) }),
     known: Remainder { folders: known, row: others },
@@ -95,64 +96,6 @@ pub fn of(found: Findings, count: Count) -> Shortlist {
   }
 
   list
-}
-
-// The ends of the known folders' ranges, each in order. They're wide enough to all hold at once.
-data Contest { lows: List<Size>, highs: List<Size> }
-
-fn Contest.of(rows: [Row]) -> Contest {
-  known = rows.filter(row => row.is_known())
-  widest = known.map(row => row.as_picked(F64(known.size)))
-  Contest { lows: widest.map(lowest).sorted(), highs: widest.map(highest).sorted() }
-}
-
-// Any folder whose range meets this one's could have had its place, and luck chose between them.
-// That's so at every place, and whether or not any folder is cut.
-fn Contest.as_placed(self, row: Row) -> Row {
-  claim result.has_figures_of(row)
-
-  if not row.is_known() { return row }
-
-  widest = row.as_picked(F64(@lows.size))
-  (its_low, its_high) = (lowest(widest), highest(widest))
-  not_above = @lows.partition_point(low => low <= its_high)
-  below = @highs.partition_point(high => high < its_low)
-  row.as_picked(F64(not_above - below))
-}
-
-// The folders that were cut were partly unlucky, so the range of their `sum` would miss too often.
-fn as_cut(sum: Row, cut: [Row], shown: [Row]) -> Row {
-  claim result.has_figures_of(sum)
-
-  // A shown folder doesn't count if it would beat all that were cut, whatever the luck on each
-  // side.
-  longest_odds = F64(shown.size + cut.size)
-  lows = shown.map(row => lowest(row.as_picked(longest_odds)))
-  highs = cut.map(row => highest(row.as_picked(longest_odds)))
-  (some(least_shown), some(most_cut)) = (lows.min(), highs.max()) else return sum
-  if least_shown > most_cut { return sum }
-
-  contenders = F64(lows.count(low => low <= most_cut))
-  rivals = F64(highs.count(high => high >= least_shown))
-
-  // If few were cut, they were picked for looking worst. The shown folders' ranges can't show that
-  // once they've been read whole.
-  var widened = sum.as_picked((contenders + rivals) / rivals)
-  for i, low in lows {
-    if low > most_cut { continue }
-    widened = widened.as_passed_over(shown[i], (contenders + rivals) / contenders)
-  }
-
-  widened
-}
-
-// The ends of the range for the larger of the two savings.
-fn lowest(row: Row) -> Size {
-  max(row.outlook()?.quick.low else 0, row.outlook()?.thorough.low else 0)
-}
-
-fn highest(row: Row) -> Size {
-  max(row.outlook()?.quick.high else 0, row.outlook()?.thorough.high else 0)
 }
 
 fn ranking(rows: [Row]) -> List<Size> {

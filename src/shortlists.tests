@@ -1,5 +1,6 @@
 import ./clusters { Cluster }
 import ./coders { Coder, block_size }
+import ./luck { highest, lowest }
 import ./made_up { Drive, Mix, Sorts, drawn_drive, drive_like, drive_of, findings_for, truths_of }
 
 fn Shortlist.folders(self) -> List<Int> { @shown.map(entry => Int(entry.folder)) }
