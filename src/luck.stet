@@ -6,7 +6,7 @@
 // lowers what a plan is sure to free.
 
 import ./estimates { Allowance, Forecast, deviations }
-import ./findings { Row }
+import ./findings { Outlook, Row }
 
 // The luckiest one in n of some normal errors average less than sqrt(2 ln n) deviations. A few
 // samples are wrong by more, since the chance that they all miss a group's odd blocks falls only
@@ -37,63 +37,73 @@ fn as_passed_over(row: Row, winner: Row, odds: F64) -> Row {
   })
 }
 
-// The ends of the known folders' ranges, each in order. They're wide enough to all hold at once.
+// The known folders, as rivals for the places of `--top`. It keeps the ends of their widest ranges,
+// each in order.
 pub type Contest { lows: List<Size>, highs: List<Size> }
 
 pub fn Contest.of(rows: [Row]) -> Contest {
   known = rows.filter(row => row.is_known())
-  widest = known.map(row => as_picked(row, F64(known.size)))
-  Contest { lows: widest.map(lowest).sorted(), highs: widest.map(highest).sorted() }
+  ranges = known.map(row => widest_range(row, known.size))
+  Contest {
+    lows: ranges.map(range => range.low).sorted(),
+    highs: ranges.map(range => range.high).sorted(),
+  }
 }
 
-// Any folder whose range meets this one's could have had its place, and luck chose between them.
-// That's so at every place, and whether or not any folder is cut.
-pub fn Contest.as_placed(self, row: Row) -> Row {
+// A place in the ranking is a range of savings. Any folder whose widest range meets that could have
+// had the place, and luck chose between them. Returns how many there are.
+fn Contest.rivals_for(self, place: Range) -> Int {
+  not_above = @lows.partition_point(low => low <= place.high)
+  below = @highs.partition_point(high => high < place.low)
+  not_above - below
+}
+
+// A folder that's shown was picked from the rivals for its place, whether or not any folder is cut.
+pub fn Contest.as_shown(self, row: Row) -> Row {
   claim result.has_figures_of(row)
 
   if not row.is_known() { return row }
-
-  widest = as_picked(row, F64(@lows.size))
-  (its_low, its_high) = (lowest(widest), highest(widest))
-  not_above = @lows.partition_point(low => low <= its_high)
-  below = @highs.partition_point(high => high < its_low)
-  as_picked(row, F64(not_above - below))
+  as_picked(row, F64(@rivals_for(widest_range(row, @lows.size))))
 }
 
-// The folders that were cut were partly unlucky, so the range of their `sum` would miss too often.
-pub fn as_cut(sum: Row, cut: [Row], shown: [Row]) -> Row {
+// `sum` is the row for the known folders that were `cut`, which lost to those that are `shown`. If
+// there are any, the shown ones are all known too, since unknown folders rank last.
+pub fn Contest.as_cut(self, sum: Row, cut: [Row], shown: [Row]) -> Row {
   claim result.has_figures_of(sum)
 
-  // A shown folder doesn't count if it would beat all that were cut, whatever the luck on each
-  // side.
-  longest_odds = F64(shown.size + cut.size)
-  lows = shown.map(row => lowest(as_picked(row, longest_odds)))
-  highs = cut.map(row => highest(as_picked(row, longest_odds)))
-  (some(least_shown), some(most_cut)) = (lows.min(), highs.max()) else return sum
-  if least_shown > most_cut { return sum }
+  // The place that they lost runs from the least that a shown folder may save to the most that a
+  // cut one may. If there's no such place, luck had no say.
+  high = cut.map(row => widest_range(row, @lows.size).high).max() else return sum
+  shown_lows = shown.map(row => widest_range(row, @lows.size).low)
+  low = shown_lows.min() else return sum
+  if low > high { return sum }
 
-  contenders = F64(lows.count(low => low <= most_cut))
-  rivals = F64(highs.count(high => high >= least_shown))
+  // Of the rivals for that place, the winners are shown and the others are cut.
+  rivals = F64(@rivals_for(Range { low, high }))
+  winners = F64(shown_lows.count(shown_low => shown_low <= high))
 
   // If few were cut, they were picked for looking worst. The shown folders' ranges can't show that
   // once they've been read whole.
-  var widened = as_picked(sum, (contenders + rivals) / rivals)
-  for i, low in lows {
-    if low > most_cut { continue }
-    widened = as_passed_over(widened, shown[i], (contenders + rivals) / contenders)
+  var widened = as_picked(sum, rivals / (rivals - winners))
+  for i, shown_low in shown_lows {
+    if shown_low <= high {
+      widened = as_passed_over(widened, shown[i], rivals / winners)
+    }
   }
 
   widened
 }
 
-// The ends of the range for the larger of the two savings.
-pub fn lowest(row: Row) -> Size {
-  max(row.outlook()?.quick.low else 0, row.outlook()?.thorough.low else 0)
+pub data Range { low: Size, high: Size }
+
+// The range for the larger of the row's two savings, which is what folders are ranked by.
+pub fn range_of(row: Row) -> Range {
+  Outlook { quick, thorough, .. } = row.outlook() else panic("only known folders are rivals")
+  Range { low: max(quick.low, thorough.low), high: max(quick.high, thorough.high) }
 }
 
-pub fn highest(row: Row) -> Size {
-  max(row.outlook()?.quick.high else 0, row.outlook()?.thorough.high else 0)
-}
+// That range at the longest odds, so that those of all the known folders hold at once.
+fn widest_range(row: Row, known_count: Size) -> Range { range_of(as_picked(row, F64(known_count))) }
 
 // Forecasts that were picked for a plan because they looked best. Their errors don't cancel as
 // those in a total do.

@@ -83,9 +83,9 @@ pub fn of(found: Findings, count: Count) -> Shortlist {
   }
 
   contest = Contest.of(rows)
-  others = luck.as_cut(found.sum_of(known), known.map(i => rows[i]), shown.map(i => rows[i]))
+  others = contest.as_cut(found.sum_of(known), known.map(i => rows[i]), shown.map(i => rows[i]))
   list = Shortlist {
-    shown: shown.map(folder => Entry { folder, row: contest.as_placed(rows[folder]) }),
+    shown: shown.map(folder => Entry { folder, row: contest.as_shown(rows[folder]) }),
     known: Remainder { folders: known, row: others },
     unknown: Remainder { folders: unknown, row: found.sum_of(unknown) },
   }

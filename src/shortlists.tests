@@ -1,6 +1,6 @@
 import ./clusters { Cluster }
 import ./coders { Coder, block_size }
-import ./luck { highest, lowest }
+import ./luck { range_of }
 import ./made_up { Drive, Mix, Sorts, drawn_drive, drive_like, drive_of, findings_for, truths_of }
 
 fn Shortlist.folders(self) -> List<Int> { @shown.map(entry => Int(entry.folder)) }
@@ -149,11 +149,11 @@ test "a clear winner keeps its ranges, whether or not any folder is cut" {
   found = findings_for(drive, drive.size() / 10, seed: each(0..5))
   [winner, lucky, ..] = of(found, each(2, 101)).shown else panic("there are two")
   expect winner.folder == 100 and winner.row.outlook() == found.rows[100].outlook()
-  expect lowest(lucky.row) < lowest(found.rows[lucky.folder])
+  expect range_of(lucky.row).low < range_of(found.rows[lucky.folder]).low
 }
 
 test "the other folders' range is still of use" {
   drive = drive_of(:half, 1200, [(block_size, 30)])
   others = of(findings_for(drive, drive.size() / 25, seed: each(0..5)), 10).known.row
-  expect 4 * (highest(others) - lowest(others)) < others.size
+  expect 4 * (range_of(others).high - range_of(others).low) < others.size
 }
