@@ -92,11 +92,11 @@ pub fn Tally.readable(self, size: Size) -> F64 {
 }
 
 // How much the results vary from block to block, with an allowance for what few samples can miss.
-// `weight` is the size of the group's longest block over that of its average one. Blocks that can't
-// be read count as steady, so that they don't attract the budget.
-pub fn Tally.variance(self, weight: F64) -> F64 {
+// `longest_to_mean` is the size of the group's longest block over that of its average one. Blocks
+// that can't be read count as steady, so that they don't attract the budget.
+pub fn Tally.variance(self, longest_to_mean: F64) -> F64 {
   scatter = if @samples == 0 { 0.0 } else { max(@scatter(:quick), @scatter(:thorough)) }
-  (scatter + doubt / 2.0 * weight.powi(2)) / F64(max(@samples + @lost_count, 1))
+  (scatter + doubt / 2.0 * longest_to_mean.powi(2)) / F64(max(@samples + @lost_count, 1))
 }
 
 // How far the truth may be from a guess, in one direction.
@@ -120,8 +120,8 @@ pub type Forecast {
   pub readonly above: Spread = Spread {},
 }
 
-// `size`, `block_count` and `longest` are the whole group's. If it has no samples, it's guessed to
-// save `usual_share`, and the range allows for anything.
+// `size`, `block_count` and `longest` are the whole group's, here and below. `usual_share` is what
+// it's guessed to save if none of it was tried.
 pub fn Tally.forecast(
   self,
   coder: Coder,
@@ -136,55 +136,91 @@ pub fn Tally.forecast(
   unread = size - @total.size
   known = Forecast { measured: @total.by(coder), unread }
   if @samples == 0 {
-    guess = if @lost > 0 { 0.0 } else { usual_share * F64(unread) }
-    below = Spread { slack: guess }
-    return Forecast { ..known, guess, below, above: Spread { slack: F64(unread) - guess } }
+    return known.unsampled(if @lost > 0 { 0.0 } else { usual_share })
   }
 
   // What can't be read is guessed to save nothing, though it might save everything.
   readable = @readable(size)
   unreadable = F64(unread) - readable
-  readable_variance = @readable_variance(size, block_count)
 
-  samples = F64(@samples)
   share = @total.share(coder)
-  scatter = @scatter(coder)
-
-  // Errors cancel between the blocks that are left. But locked ones don't help with that, and short
-  // ones only by their length, since the scatter is in average samples.
-  blocks_left = min(F64(block_count - @samples), samples * readable / F64(@total.size))
-  scale = if unread == @lost {
-    0.0
-  } else {
-    readable.powi(2) * (1.0 / samples + 1.0 / blocks_left) / samples
-  }
-
-  // What the longest block weighs in average samples, but no more than all of them, since one block
-  // can't move the share further than to an extreme.
-  weight = samples * min(F64(longest) / F64(@total.size), 1.0)
-  missed = doubt * weight.powi(2)
-
-  // However few blocks are left, one of them may be odd, and then all of it is.
-  odd_variance = max(scale * missed, F64(min(longest, unread - @lost)).powi(2))
-
-  // Groups whose first samples happen to agree get few more, and so aren't corrected. That leans
-  // the same way in all groups that are alike. It only shows in the ones that did vary, so each of
-  // those allows for up to that one block's weight, even if it was read whole. It's enough only
-  // because a slight scatter has just a slight chance to win a sample (see `Survey.candidate`).
-  lean = F64(size) * (scatter / (scatter + missed)).sqrt() * weight / samples
+  errors = @errors(coder, size, block_count, longest)
+  above = errors.spread(room: 1.0 - share)
   Forecast {
     ..known,
     guess: share * readable,
-    below: Spread {
-      variance: scale * scatter + (odd_variance + readable_variance) * share.powi(2),
-      slack: lean * share,
-    },
-    above: Spread {
-      variance: scale * scatter + (odd_variance + readable_variance) * (1.0 - share).powi(2),
-      slack: lean * (1.0 - share) + unreadable,
-    },
+    below: errors.spread(room: share),
+    above: Spread { ..above, slack: above.slack + unreadable },
   }
 }
+
+// With no samples, the unread bytes are guessed to save `share`, and the range allows for anything.
+fn Forecast.unsampled(self, share: F64) -> Forecast {
+  guess = share * F64(@unread)
+  below = Spread { slack: guess }
+  Forecast { ..self, guess, below, above: Spread { slack: F64(@unread) - guess } }
+}
+
+// The ways in which a guess from samples can be wrong. The last two are in bytes that may be unlike
+// the samples, and not in bytes saved.
+data Errors {
+  chance_variance: F64,  // because the blocks vary as the samples did
+  odd_variance: F64,     // because of odd blocks that they missed, or more or fewer locked ones
+  lean: F64,             // because their results decided how many were taken
+}
+
+// `room` is the share between the samples' and one extreme, of saving nothing or everything.
+fn Errors.spread(self, room: F64) -> Spread {
+  Spread { variance: @chance_variance + @odd_variance * room.powi(2), slack: @lean * room }
+}
+
+fn Tally.errors(self, coder: Coder, size: Size, block_count: Size, longest: Size) -> Errors {
+  scatter = @scatter(coder)
+  per_scatter = @variance_per_scatter(size, block_count)
+  missed_variance = max(per_scatter * @missed_scatter(longest), @last_odd_variance(size, longest))
+  Errors {
+    chance_variance: per_scatter * scatter,
+    odd_variance: missed_variance + @readable_variance(size, block_count),
+    lean: @lean(scatter, size, longest),
+  }
+}
+
+// What each unit of scatter adds to the variance of the saving on the readable bytes that are left.
+fn Tally.variance_per_scatter(self, size: Size, block_count: Size) -> F64 {
+  if @untried(size) == 0 { return 0.0 }
+
+  // Errors cancel between the blocks that are left. But locked ones don't help with that, and short
+  // ones only by their length, since the scatter is in average samples.
+  samples = F64(@samples)
+  readable = @readable(size)
+  blocks_left = min(F64(block_count - @samples), samples * readable / F64(@total.size))
+  readable.powi(2) * (1.0 / samples + 1.0 / blocks_left) / samples
+}
+
+// The scatter that the odd blocks of `doubt` would add, if they were a whole share from the others.
+fn Tally.missed_scatter(self, longest: Size) -> F64 { doubt * @longest_in_samples(longest).powi(2) }
+
+// However few blocks are left, one of them may be odd, and then all of it is.
+fn Tally.last_odd_variance(self, size: Size, longest: Size) -> F64 {
+  F64(min(longest, @untried(size))).powi(2)
+}
+
+// Groups whose first samples happen to agree get few more, and so aren't corrected. That leans the
+// same way in all groups that are alike. It only shows in the ones that did vary, so each of those
+// allows for up to its longest block's part of the samples, even if it was read whole. It's enough
+// only because a slight scatter has just a slight chance to win a sample (see `Survey.offset`).
+fn Tally.lean(self, scatter: F64, size: Size, longest: Size) -> F64 {
+  how_varied = (scatter / (scatter + @missed_scatter(longest))).sqrt()
+  F64(size) * how_varied * @longest_in_samples(longest) / F64(@samples)
+}
+
+// The longest block's size in average samples, but no more than all of them, since one block can't
+// move the share further than to an extreme.
+fn Tally.longest_in_samples(self, longest: Size) -> F64 {
+  F64(@samples) * min(F64(longest) / F64(@total.size), 1.0)
+}
+
+fn Tally.untried(self, size: Size) -> Int { size - @total.size - @lost }
 
 pub fn Forecast.new() -> Forecast { Forecast {} }
 

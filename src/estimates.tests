@@ -49,7 +49,7 @@ test "the range is wider if results vary, and narrower with more samples" {
   steady = tally_of(List.filled(100, 500))
   varied = tally_of(List.filled_by(100, i => i % 2 * 1000))
   longer = tally_of(List.filled_by(400, i => i % 2 * 1000))
-  expect varied.variance(weight: 1.0) > 10.0 * steady.variance(weight: 1.0)
+  expect varied.variance(longest_to_mean: 1.0) > 10.0 * steady.variance(longest_to_mean: 1.0)
   expect varied.out_of(9999).estimate().width() > 4 * steady.out_of(9999).estimate().width()
   expect varied.out_of(9999).estimate().width() > 2 * longer.out_of(9999).estimate().width()
 }
@@ -62,8 +62,8 @@ test "a group counts as varied if either coder's results vary" {
     only_thorough.add(Savings { size: 1000, quick: 500, thorough: i % 2 * 1000 })
   }
 
-  expect only_quick.variance(weight: 1.0) == only_thorough.variance(weight: 1.0)
-  expect only_quick.variance(weight: 1.0) > 10.0 * steady.variance(weight: 1.0)
+  expect only_quick.variance(longest_to_mean: 1.0) == only_thorough.variance(longest_to_mean: 1.0)
+  expect only_quick.variance(longest_to_mean: 1.0) > 10.0 * steady.variance(longest_to_mean: 1.0)
 }
 
 test "a group with no samples could save anything, however many there are" {

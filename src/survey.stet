@@ -207,15 +207,21 @@ fn Survey.candidate(self, position: Size) -> Candidate {
   size = F64(group.size)
   mean_size = size / F64(group.block_count)
   variance = @tallies[position].variance(F64(group.longest) / mean_size)
+  gain = variance * (size / (F64(group.drawn_count()) + @offset(position))).powi(2)
+  Candidate { group: position, urgency: gain / mean_size }
+}
+
+// A fraction of a sample, which is added to the group's count of them.
+fn Survey.offset(self, position: Size) -> F64 {
+  // Before its first draw, a group has no results that could break a tie, so it takes the average
+  // offset. A random one could be next to 0, and then a tiny group would outrank the largest.
+  if @groups[position].drawn_count() == 0 { return 0.5 }
 
   // Like groups would nearly tie, and the least difference in their results, even in rounding,
   // would decide which get one more sample. Correcting just one sort of result leans the total by
-  // more than its range allows. With the offset, a small difference has only a small chance to
-  // decide.
-  drawn = group.drawn_count()
-  offset = if drawn == 0 { 0.5 } else { @offsets[position] }
-  gain = variance * (size / (F64(drawn) + offset)).powi(2)
-  Candidate { group: position, urgency: gain / mean_size }
+  // more than `Tally.lean` allows. With a random offset, a small difference has only a small chance
+  // to decide.
+  @offsets[position]
 }
 
 // Draws a block and charges the budget for it. The group is closed as soon as one of its blocks
