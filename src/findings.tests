@@ -1,7 +1,9 @@
 import random
 import ./coders { block_size }
 import ./inventory { File }
-import ./made_up { Drive, Mix, Sorts, drawn_drive, drive_like, drive_of, findings_for, truths_of }
+import ./made_up {
+  Drive, Mix, Sorts, assorted_folders, drawn_like_folders, findings_for, like_folders, truths_of,
+}
 
 test recommend {
   1000, 0, 0     => none
@@ -22,7 +24,7 @@ fn Row.covers(self, truth: Int, coder: Coder = :thorough) -> Bool {
 const readable_mixes: List<Mix> = [:steady, :half, :rare, :by_file]
 
 test "a budget that covers everything gives the exact savings" {
-  drive = drive_like(each(readable_mixes), 5, 20)
+  drive = assorted_folders(each(readable_mixes), 5, 20)
   found = findings_for(drive, drive.size())
   truths = truths_of(drive)
   for (row, truth) in List.filled_by(5, i => (found.rows[i], truths[i]))
@@ -121,13 +123,13 @@ fn expect_honest_ranges(drive: Drive, percent: Int, unreadable_percents: [Int], 
 test "the ranges hold the truth at least 19 times in 20" {
   set_time_limit(120s)
   (folders, files, percent) = each((1, 2000, 2), (1, 200, 30), (20, 100, 5), (300, 20, 20))
-  expect_honest_ranges(drive_like(each(readable_mixes), folders, files), percent, [0])
+  expect_honest_ranges(assorted_folders(each(readable_mixes), folders, files), percent, [0])
 }
 
 test "the ranges hold the truth in whole clusters too" {
   set_time_limit(120s)
   (folders, files, percent) = each((1, 2000, 2), (20, 100, 5), (300, 20, 20))
-  drive = drive_like(each(readable_mixes), folders, files)
+  drive = assorted_folders(each(readable_mixes), folders, files)
   cluster = Cluster { size: each(4096, 32_768) }
   expect_honest_ranges(Drive { ..drive, cluster }, percent, [0], runs: 100)
 }
@@ -135,13 +137,13 @@ test "the ranges hold the truth in whole clusters too" {
 test "the ranges hold when some files can't be read, whatever those would save" {
   set_time_limit(120s)
   (folders, files, percent) = each((1, 2000, 2), (1, 200, 30), (20, 100, 5), (300, 20, 20))
-  expect_honest_ranges(drive_like(:patchy, folders, files), percent, [0, 100])
+  expect_honest_ranges(assorted_folders(:patchy, folders, files), percent, [0, 100])
 }
 
 // Chance errors nearly vanish over this many groups, and what's left is the lean of the sampling.
 test "the total's range holds over thousands of folders with rare odd blocks" {
   set_time_limit(120s)
-  drive = drive_like(:rare, 4000, 50)
+  drive = assorted_folders(:rare, 4000, 50)
   found = findings_for(drive, drive.size() * each(15, 40) / 100, seed: each(0..3))
   expect found.total.covers(truths_of(drive).sum())
 }
@@ -154,7 +156,7 @@ test "the total holds over thousands of like folders, whose files all have one l
     (8700, (1000, 20), Sorts { count: 3, first: 0, rest: 10, wobble: 3 }, 1, 11),
   )
 
-  drive = drive_of(:sorts(sorts), folders, [files])
+  drive = like_folders(:sorts(sorts), folders, [files])
   expect_honest_ranges(
     Drive { ..drive, cluster: Cluster { size: cluster } },
     percent,
@@ -166,34 +168,34 @@ test "the total holds over thousands of like folders, whose files all have one l
 // The budget runs out when only some of the folders have had their second, third or fourth sample.
 test "the total holds on any drive of like folders, wherever the budget runs out" {
   set_time_limit(120s)
-  drive = drawn_drive(seed: each(0..16), folders: 8000)
+  drive = drawn_like_folders(seed: each(0..16), folders: 8000)
   percent = each(140, 220, 250, 330) / drive.folders[0].files.size
   expect_honest_ranges(drive, percent, [0], runs: 2)
 }
 
 test "the total holds when each folder has many thumbnails and a dump that shrinks" {
-  drive = drive_of(:at_least(block_size), 500, [(17_000, 8), (2 * block_size, 1)])
+  drive = like_folders(:at_least(block_size), 500, [(17_000, 8), (2 * block_size, 1)])
   expect_honest_ranges(drive, 10, [0], runs: 20)
 }
 
 test "a range allows for a few long logs among many short ones" {
-  expect_honest_ranges(drive_of(:at_least(1000), 1, [(3, 20_000), (1000, 20)]), 3, [0])
+  expect_honest_ranges(like_folders(:at_least(1000), 1, [(3, 20_000), (1000, 20)]), 3, [0])
 }
 
 test "the ranges hold when nearly everything was read" {
   set_time_limit(120s)
   half_locked = Mix.sorts(Sorts { count: 200, first: none, rest: 5, wobble: 255 })
   (drive, percent) = each(
-    (drive_of(:sorts(Sorts { count: 1, first: 100, rest: 0 }), 1, [(1000, 100)]), 92),
-    (drive_of(:at_least(1000), 20, [(30, 2), (1000, 1)]), 96),
-    (drive_of(half_locked, 1, [(1000, 400)]), 90),
+    (like_folders(:sorts(Sorts { count: 1, first: 100, rest: 0 }), 1, [(1000, 100)]), 92),
+    (like_folders(:at_least(1000), 20, [(30, 2), (1000, 1)]), 96),
+    (like_folders(half_locked, 1, [(1000, 400)]), 90),
   )
 
   expect_honest_ranges(drive, percent, [0], runs: 1000)
 }
 
 test "the last of the budget isn't spent on just the short blocks" {
-  expect_honest_ranges(drive_of(:at_least(1000), 2000, [(3, 50), (1000, 1)]), 2, [0], runs: 20)
+  expect_honest_ranges(like_folders(:at_least(1000), 2000, [(3, 50), (1000, 1)]), 2, [0], runs: 20)
 }
 
 // Each pair of lengths is in one size band, so the long and the short blocks share a group. One
@@ -215,14 +217,14 @@ test "the ranges hold however a group's savings go with the lengths of its block
 }
 
 test "the total holds when many folders get one try, and some files can't be read" {
-  expect_honest_ranges(drive_of(:patchy, 3000, [(block_size, 10)]), 6, [0, 100], runs: 20)
+  expect_honest_ranges(like_folders(:patchy, 3000, [(block_size, 10)]), 6, [0, 100], runs: 20)
 }
 
 test "the ranges hold however many files can't be read, and however few tries a folder gets" {
   set_time_limit(120s)
   mix = Mix.locked(each(5, 30, 60, 90))
   files: List<(Size, Size)> = each([(block_size, 10)], [(block_size, 5), (10_000, 10), (500, 5)])
-  expect_honest_ranges(drive_of(mix, 2000, files), each(5, 12, 25, 50), [0, 100], runs: 5)
+  expect_honest_ranges(like_folders(mix, 2000, files), each(5, 12, 25, 50), [0, 100], runs: 5)
 }
 
 test "the total holds when some folders are unknown, and the others hide what can't be read" {
@@ -234,7 +236,7 @@ test "the total holds when some folders are unknown, and the others hide what ca
   )
 
   mix = Mix.sorts(Sorts { count: locked.1, first: none, rest: 0 })
-  expect_honest_ranges(drive_of(mix, folders, [locked, open]), percent, [0, 100], runs: 10)
+  expect_honest_ranges(like_folders(mix, folders, [locked, open]), percent, [0, 100], runs: 10)
 }
 
 test "the total holds on any drive of like folders with locked files, at any budget" {
@@ -242,11 +244,11 @@ test "the total holds on any drive of like folders with locked files, at any bud
   var rng = random.new(each(0..24))
   [locked, open] = List.filled_by(2, _ => (rng.between(30, 1000), rng.between(1, 9))) else never
   mix = Mix.sorts(Sorts { count: locked.1, first: none, rest: 50 * rng.below(3) })
-  expect_honest_ranges(drive_of(mix, 5000, [locked, open]), each(15, 35, 70), [0, 100], runs: 2)
+  expect_honest_ranges(like_folders(mix, 5000, [locked, open]), each(15, 35, 70), [0, 100], runs: 2)
 }
 
 test "folders that can't be read widen the total by no more than one of its samples' worth" {
-  var drive = drive_of(:unreadable, 300, [(block_size, 100)])
+  var drive = like_folders(:unreadable, 300, [(block_size, 100)])
   drive.add(:steady, [10_000 * block_size])
   found = findings_for(drive, 1000 * block_size)
   (some(row), some(total)) =

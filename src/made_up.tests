@@ -28,7 +28,7 @@ pub type Mix =
 pub data Sorts { count: Size, first: Percent?, rest: Percent, wobble: u8 = 0 }
 type Percent = Int where 0 <= it <= 100
 
-pub fn Mix.is_readable(self) -> Bool {
+fn Mix.is_readable(self) -> Bool {
   self is not (:patchy | :locked(_) | :unreadable | :sorts(Sorts { first: none, .. }))
 }
 
@@ -120,28 +120,16 @@ pub fn truths_of(drive: Drive, coder: Coder = :thorough, unreadable_percent: Int
   truths
 }
 
-// The files' sizes are spread evenly over the powers of two from 256 bytes to 2 MiB.
-pub fn drive_like(mix: Mix, folders: Int, files: Size) -> Drive {
-  var rng = random.new(folders), drive = Drive {}
-  for _ in 0..folders {
-    drive.add(mix, List.filled_by(files, _ => {
-      F64(2).pow(8.0 + 13.0 * rng.float()).to_int_clamped(1, 1 << 21)
-    }))
-  }
-
-  drive
-}
-
-// Each folder has files of these sizes, in these numbers.
-pub fn drive_of(mix: Mix, folders: Int, files: [(Size, Size)]) -> Drive {
+// The folders are all alike. Each has files of these sizes, in these numbers.
+pub fn like_folders(mix: Mix, folders: Int, files: [(Size, Size)]) -> Drive {
   sizes = files.flat_map(((size, count)) => List.filled(count, size))
   var drive = Drive {}
   for _ in 0..folders { drive.add(mix, sizes) }
   drive
 }
 
-// Draws a drive of like folders, each with two sorts of file of one length.
-pub fn drawn_drive(seed: Int, folders: Int) -> Drive {
+// The folders are all alike, and the seed draws what they hold: two sorts of file, of one length.
+pub fn drawn_like_folders(seed: Int, folders: Int) -> Drive {
   var rng = random.new(seed)
   percents = rng.sample<Percent>([0, 2, 10, 30, 80, 90, 99], 2)
   files = rng.between(5, 20)
@@ -152,5 +140,33 @@ pub fn drawn_drive(seed: Int, folders: Int) -> Drive {
     wobble: u8(5 * rng.below(2)),
   }
 
-  drive_of(:sorts(sorts), folders, [(rng.between(500, 65_536), files)])
+  like_folders(:sorts(sorts), folders, [(rng.between(500, 65_536), files)])
+}
+
+// The folders differ, since each file's size is drawn by itself. The sizes are spread evenly over
+// the powers of two from 256 bytes to 2 MiB.
+pub fn assorted_folders(mix: Mix, folders: Int, files: Size) -> Drive {
+  var rng = random.new(folders), drive = Drive {}
+  for _ in 0..folders {
+    drive.add(mix, List.filled_by(files, _ => {
+      F64(2).pow(8.0 + 13.0 * rng.float()).to_int_clamped(1, 1 << 21)
+    }))
+  }
+
+  drive
+}
+
+// A few folders for a test to generate. There are few lengths, so that they often tie.
+pub type SmallContents = List<(Mix, List<Length>)> where it.size <= 8
+pub type Length = Int where it is 0 | 100 | 5000 | 20_000 | 200_000
+
+// The folders have these contents, except that every file can be read.
+pub fn readable_drive(contents: SmallContents, has_clusters: Bool) -> Drive {
+  var drive = Drive { cluster: Cluster { size: if has_clusters { 4096 } else { 1 } } }
+  for (mix, sizes) in contents {
+    readable: Mix = if mix.is_readable() { mix } else { :either }
+    drive.add(readable, sizes.map(size => Size(size)))
+  }
+
+  drive
 }

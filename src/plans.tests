@@ -1,6 +1,6 @@
 import ./clusters { Cluster }
 import ./coders { block_size }
-import ./made_up { Drive, Mix, drive_like, drive_of, findings_for, truths_of }
+import ./made_up { Drive, Mix, assorted_folders, findings_for, like_folders, truths_of }
 
 fn ranking_of(drive: Drive, policy: Policy) -> List<(Int, Coder)> {
   steps = ranking(findings_for(drive, drive.size()).rows, policy)
@@ -69,19 +69,23 @@ test "the top folders free what's promised, though all are alike and only luck r
   set_time_limit(120s)
   (folders, blocks, thousandths, runs) =
     each((1, 1000, 40, 400), (5, 4000, 14, 120), (30, 200, 30, 80), (300, 100, 80, 10))
-  expect_kept_promises(drive_of(each(mixes), folders, [(block_size, blocks)]), thousandths, runs)
+  expect_kept_promises(
+    like_folders(each(mixes), folders, [(block_size, blocks)]),
+    thousandths,
+    runs,
+  )
 }
 
 test "they do so in whole clusters, with files of all sizes" {
   set_time_limit(120s)
   (folders, files, thousandths, runs) = each((5, 500, 20, 80), (300, 20, 100, 10))
-  drive = drive_like(each(mixes), folders, files)
+  drive = assorted_folders(each(mixes), folders, files)
   expect_kept_promises(Drive { ..drive, cluster: Cluster { size: 4096 } }, thousandths, runs)
 }
 
 test "they do so when a few large folders stand beside many small ones" {
   set_time_limit(120s)
-  var drive = drive_of(each(Mix.half, Mix.chance(90), Mix.either), 400, [(block_size, 30)])
+  var drive = like_folders(each(Mix.half, Mix.chance(90), Mix.either), 400, [(block_size, 30)])
   large = each(Mix.steady, Mix.chance(3), Mix.chance(97))
   for _ in 0..3 { drive.add(large, [4000 * block_size]) }
   expect_kept_promises(drive, each(50, 200), runs: 10)
@@ -91,12 +95,12 @@ test "they do so when a group's savings go with the lengths of its blocks" {
   set_time_limit(120s)
   mix = each(Mix.at_least(1000), Mix.under(1000))
   files: List<(Size, Size)> = each([(3, 200), (1000, 4)], [(100, 30), (1000, 30)])
-  expect_kept_promises(drive_of(mix, 300, files), each(50, 300), runs: 10)
+  expect_kept_promises(like_folders(mix, 300, files), each(50, 300), runs: 10)
 }
 
 test "they do so when all but the luckiest folders have been read whole" {
   set_time_limit(120s)
-  expect_kept_promises(drive_of(:half, 3000, [(block_size, 20)]), 998, runs: 5)
+  expect_kept_promises(like_folders(:half, 3000, [(block_size, 20)]), 998, runs: 5)
 }
 
 type FolderCount = Int where 1 <= it <= 60
@@ -110,7 +114,7 @@ test "if no group is partly read, a plan promises just what was measured" (
   short: ShortLength,
   percent: u8,
 ) {
-  drive = drive_of(mix, folders, [(block_size, 1), (short, 1)])
+  drive = like_folders(mix, folders, [(block_size, 1), (short, 1)])
   rows = findings_for(drive, drive.size() * percent / 255).rows
   var measured = 0
   for step in ranking(rows, each(Policy.all)) {

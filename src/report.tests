@@ -161,6 +161,6 @@ test "a line is partial just if one of its own folders is, and so is the total" 
 }
 
 test "a long count of other folders has commas" {
-  lines = top_lines(made_up.drive_of(:chance(100), 1212, [(10, 1)]), 10)
+  lines = top_lines(made_up.like_folders(:chance(100), 1212, [(10, 1)]), 10)
   expect lines.size == 12 and lines[10].ends_with(" thorough 1,202 other folders")
 }

@@ -1,7 +1,10 @@
 import ./clusters { Cluster }
 import ./coders { Coder, block_size }
 import ./luck { range_of }
-import ./made_up { Drive, Mix, Sorts, drawn_drive, drive_like, drive_of, findings_for, truths_of }
+import ./made_up {
+  Drive, Mix, SmallContents, Sorts, assorted_folders, drawn_like_folders, findings_for,
+  like_folders, readable_drive, truths_of,
+}
 
 fn Shortlist.folders(self) -> List<Int> { @shown.map(entry => Int(entry.folder)) }
 
@@ -28,22 +31,14 @@ test "the cut folders get one coder for them all" {
   expect of(findings_for(drive, drive.size()), 1).known.row.outlook()?.coder == coder
 }
 
-// There are few lengths, so that folders often tie.
-type Length = Int where it is 0 | 100 | 5000 | 20_000 | 200_000
-type Contents = List<(Mix, List<Length>)> where it.size <= 8
 type FewFolders = Int where 1 <= it <= 9
 
 test "if everything was read, the list is the plain rule's, and adds up to the total" (
-  contents: Contents,
+  contents: SmallContents,
   count: FewFolders,
   has_clusters: Bool,
 ) {
-  var drive = Drive { cluster: Cluster { size: if has_clusters { 4096 } else { 1 } } }
-  for (mix, sizes) in contents {
-    readable: Mix = if mix.is_readable() { mix } else { :either }
-    drive.add(readable, sizes.map(size => Size(size)))
-  }
-
+  drive = readable_drive(contents, has_clusters)
   (quick, thorough) = (truths_of(drive, :quick), truths_of(drive, :thorough))
   has_bytes = drive.folders.map(folder => folder.files.any(file => file.size > 0))
   var left = List.filled_by(contents.size, i => Int(i)), expected = List<Int>()
@@ -101,27 +96,27 @@ test "the ranges hold 19 times in 20 when only luck ranks the folders" {
   set_time_limit(120s)
   (folders, blocks, percent, runs) =
     each((5, 2000, 2, 100), (30, 200, 30, 40), (300, 100, 8, 20), (1200, 30, 4, 20))
-  drive = drive_of(each(mixes), folders, [(block_size, blocks)])
+  drive = like_folders(each(mixes), folders, [(block_size, blocks)])
   counts = [1, min(10, folders / 2), folders / 2, folders - 1, folders]
   expect_honest_ranges(drive, percent, counts, runs)
 }
 
 test "they hold on any drive of like folders, however much of it is read" {
   set_time_limit(120s)
-  drive = drawn_drive(seed: each(0..16), folders: 60)
+  drive = drawn_like_folders(seed: each(0..16), folders: 60)
   expect_honest_ranges(drive, each(30, 70, 98), [1, 30, 59, 60], runs: 100)
 }
 
 test "they hold in whole clusters, with files of all sizes" {
   set_time_limit(120s)
-  drive = Drive { ..drive_like(each(mixes), 300, 20), cluster: Cluster { size: 4096 } }
+  drive = Drive { ..assorted_folders(each(mixes), 300, 20), cluster: Cluster { size: 4096 } }
   expect_honest_ranges(drive, 20, [1, 10, 150, 299, 300], runs: 20)
 }
 
 test "they hold for a close race below some clear winners and above many small folders" {
   set_time_limit(120s)
   mix = each(mixes)
-  var drive = drive_of(mix, 40, [(block_size, 150)])
+  var drive = like_folders(mix, 40, [(block_size, 150)])
   for _ in 0..10 { drive.add(:chance(100), [1500 * block_size]) }
   for _ in 0..500 { drive.add(mix, [2000]) }
   expect_honest_ranges(drive, 15, [11, 30, 49, 550], runs: 40)
@@ -130,12 +125,12 @@ test "they hold for a close race below some clear winners and above many small f
 test "they hold when all but the unluckiest folders have been read whole" {
   set_time_limit(120s)
   (folders, count, files) = each((60, 5, 20), (300, 10, 40))
-  drive = drive_of(:sorts(Sorts { count, first: 100, rest: 0 }), folders, [(9000, files)])
+  drive = like_folders(:sorts(Sorts { count, first: 100, rest: 0 }), folders, [(9000, files)])
   expect_honest_ranges(drive, 99, [folders - 1, folders], runs: 200)
 }
 
 test "the first line holds 19 times in 20 among like disk images, whether or not any is cut" {
-  drive = drive_of(:sorts(Sorts { count: 80, first: 0, rest: 99 }), 20, [(block_size, 400)])
+  drive = like_folders(:sorts(Sorts { count: 80, first: 0, rest: 99 }), 20, [(block_size, 400)])
   truth = truths_of(drive)[0]
   count = each(10, 20)
   firsts =
@@ -144,7 +139,7 @@ test "the first line holds 19 times in 20 among like disk images, whether or not
 }
 
 test "a clear winner keeps its ranges, whether or not any folder is cut" {
-  var drive = drive_of(:half, 100, [(block_size, 100)])
+  var drive = like_folders(:half, 100, [(block_size, 100)])
   drive.add(:half, [5000 * block_size])
   found = findings_for(drive, drive.size() / 10, seed: each(0..5))
   [winner, lucky, ..] = of(found, each(2, 101)).shown else panic("there are two")
@@ -153,7 +148,7 @@ test "a clear winner keeps its ranges, whether or not any folder is cut" {
 }
 
 test "the other folders' range is still of use" {
-  drive = drive_of(:half, 1200, [(block_size, 30)])
+  drive = like_folders(:half, 1200, [(block_size, 30)])
   others = of(findings_for(drive, drive.size() / 25, seed: each(0..5)), 10).known.row
   expect 4 * (range_of(others).high - range_of(others).low) < others.size
 }

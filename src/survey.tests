@@ -4,7 +4,7 @@ import ./made_up { Drive, Mix }
 type FileSize = Int where 0 <= it <= 300_000
 type Contents = List<(Mix, List<FileSize>)>
 
-fn drive_of(contents: Contents) -> Drive {
+fn drive_holding(contents: Contents) -> Drive {
   var drive = Drive {}
   for (mix, sizes) in contents { drive.add(mix, sizes.map(size => Size(size))) }
   drive
@@ -23,7 +23,7 @@ test "the budget is spent to within a block, and never exceeded" (
   percent: u8,
   seed: u32,
 ) {
-  drive = drive_of(contents)
+  drive = drive_holding(contents)
   budget = drive.size() * percent / 200
   (_, requests) = drive.survey(budget, seed)
   spent = requests.sum(request => request.block.size)
@@ -31,7 +31,7 @@ test "the budget is spent to within a block, and never exceeded" (
 }
 
 test "a budget of just the drive's size reads every block once" (contents: Contents, seed: u32) {
-  drive = drive_of(contents)
+  drive = drive_holding(contents)
   (_, requests) = drive.survey(drive.size(), seed)
   expect requests.sum(request => request.block.size) == drive.size()
   expect Set.of(requests.map(request => request.block)).size == requests.size

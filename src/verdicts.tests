@@ -1,6 +1,9 @@
 import ./clusters { Cluster }
 import ./coders { Coder, block_size }
-import ./made_up { Drive, Mix, Sorts, drawn_drive, drive_like, drive_of, findings_for, truths_of }
+import ./made_up {
+  Drive, Mix, SmallContents, Sorts, assorted_folders, drawn_like_folders, findings_for,
+  like_folders, readable_drive, truths_of,
+}
 
 // What each folder would really free with its better coder.
 fn best_truths(drive: Drive, unreadable_percent: Int = 0) -> List<Int> {
@@ -40,19 +43,11 @@ fn model_plan(drive: Drive, need: Int) -> List<Use>? {
   none
 }
 
-// There are few lengths, so that folders often tie.
-type Length = Int where it is 0 | 100 | 5000 | 20_000 | 200_000
-type Contents = List<(Mix, List<Length>)> where it.size <= 8
-
 test "if everything was read, the verdict is the plain rule's" (
-  contents: Contents,
+  contents: SmallContents,
   has_clusters: Bool,
 ) {
-  var drive = Drive { cluster: Cluster { size: if has_clusters { 4096 } else { 1 } } }
-  for (mix, sizes) in contents {
-    readable: Mix = if mix.is_readable() { mix } else { :either }
-    drive.add(readable, sizes.map(size => Size(size)))
-  }
+  drive = readable_drive(contents, has_clusters)
 
   // The needs are on both sides of each point at which the plan changes.
   rows = findings_for(drive, drive.size()).rows
@@ -102,14 +97,14 @@ test "`Not enough` is wrong at most 1 time in 40" {
   set_time_limit(120s)
   (folders, blocks, thousandths, runs) =
     each((1, 4000, 40, 400), (5, 4000, 14, 120), (30, 200, 30, 80), (300, 100, 80, 10))
-  drive = drive_of(each(mixes), folders, [(block_size, blocks)])
+  drive = like_folders(each(mixes), folders, [(block_size, blocks)])
   expect_few_wrong_refusals(drive, thousandths, runs)
 }
 
 test "that holds in whole clusters, with files of all sizes" {
   set_time_limit(120s)
   (folders, files, thousandths, runs) = each((5, 500, 20, 80), (300, 20, 100, 10))
-  drive = drive_like(each(mixes), folders, files)
+  drive = assorted_folders(each(mixes), folders, files)
   expect_few_wrong_refusals(Drive { ..drive, cluster: Cluster { size: 4096 } }, thousandths, runs)
 }
 
@@ -117,7 +112,7 @@ test "that holds over thousands of like folders, half of whose files shrink" {
   set_time_limit(120s)
   (folders, length, files, thousandths) = each((1500, 9000, 20, 74), (3000, 18_000, 10, 150))
   drive =
-    drive_of(:sorts(Sorts { count: files / 2, first: 99, rest: 0 }), folders, [(length, files)])
+    like_folders(:sorts(Sorts { count: files / 2, first: 99, rest: 0 }), folders, [(length, files)])
   expect_few_wrong_refusals(
     Drive { ..drive, cluster: Cluster { size: 4096 } },
     thousandths,
@@ -127,7 +122,7 @@ test "that holds over thousands of like folders, half of whose files shrink" {
 
 test "that holds on any drive of like folders, wherever the budget runs out" {
   set_time_limit(120s)
-  drive = drawn_drive(seed: each(0..16), folders: 8000)
+  drive = drawn_like_folders(seed: each(0..16), folders: 8000)
   expect_few_wrong_refusals(
     drive,
     each(1400, 2200, 2500, 3300) / drive.folders[0].files.size,
