@@ -21,7 +21,7 @@ fn Row.covers(self, truth: Int, coder: Coder = :thorough) -> Bool {
   estimate.low <= truth <= estimate.high
 }
 
-const readable_mixes: List<Mix> = [:steady, :half, :rare, :by_file]
+const readable_mixes: List<Mix> = [:steady, :chance(50), :chance(10), :by_file]
 
 test "a budget that covers everything gives the exact savings" {
   drive = assorted_folders(each(readable_mixes), 5, 20)
@@ -137,13 +137,13 @@ test "the ranges hold the truth in whole clusters too" {
 test "the ranges hold when some files can't be read, whatever those would save" {
   set_time_limit(120s)
   (folders, files, percent) = each((1, 2000, 2), (1, 200, 30), (20, 100, 5), (300, 20, 20))
-  expect_honest_ranges(assorted_folders(:patchy, folders, files), percent, [0, 100])
+  expect_honest_ranges(assorted_folders(:locked(33), folders, files), percent, [0, 100])
 }
 
 // Chance errors nearly vanish over this many groups, and what's left is the lean of the sampling.
 test "the total's range holds over thousands of folders with rare odd blocks" {
   set_time_limit(120s)
-  drive = assorted_folders(:rare, 4000, 50)
+  drive = assorted_folders(:chance(10), 4000, 50)
   found = findings_for(drive, drive.size() * each(15, 40) / 100, seed: each(0..3))
   expect found.total.covers(truths_of(drive).sum())
 }
@@ -217,7 +217,7 @@ test "the ranges hold however a group's savings go with the lengths of its block
 }
 
 test "the total holds when many folders get one try, and some files can't be read" {
-  expect_honest_ranges(like_folders(:patchy, 3000, [(block_size, 10)]), 6, [0, 100], runs: 20)
+  expect_honest_ranges(like_folders(:locked(33), 3000, [(block_size, 10)]), 6, [0, 100], runs: 20)
 }
 
 test "the ranges hold however many files can't be read, and however few tries a folder gets" {

@@ -8,28 +8,57 @@ import ./groups { Block }
 import ./inventory { File, Folder }
 import ./survey { Request, Survey }
 
+// How a folder's blocks shrink. Unless a case says otherwise, the quick coder saves nine tenths of
+// what the thorough one does.
 pub type Mix =
-  | steady      // each block saves about 60%, or less if it's short
-  | half        // half of the blocks vanish, and the others don't shrink
-  | rare        // the same, but only one in ten vanishes
-  | chance(u8)  // the same, with this percentage of the blocks
-  | either      // the same as half, but each coder has its own luck
-  | hidden(u8)  // all blocks vanish, except that the quick coder can't shrink this percentage
-  | by_file     // each file has a share of its own
-  | patchy      // like steady, but one file in three can't be read
-  | locked(u8)  // the same, with this percentage of the files
+  | steady           // each block saves about 60%, or less if it's short
+  | locked(Percent)  // the same, but this percentage of the files can't be read
   | unreadable
-  | at_least(Size)  // blocks of at least this size vanish, and the others don't shrink
-  | under(Size)     // the other way around
+  | chance(Percent)  // this percentage of the blocks vanish, and the others don't shrink
+  | either           // half of the blocks vanish, and each coder has its own luck
+  | hidden(Percent)  // all blocks vanish, except that the quick coder can't shrink this percentage
+  | by_file          // each file has a share of its own
+  | at_least(Size)   // blocks of at least this size vanish, and the others don't shrink
+  | under(Size)      // the other way around
   | sorts(Sorts)
 
 // A folder's first `count` files save one percentage, and the rest another. Each block that shrinks
 // saves up to `wobble` bytes less than that. If `first` is none, those files can't be read.
 pub data Sorts { count: Size, first: Percent?, rest: Percent, wobble: u8 = 0 }
-type Percent = Int where 0 <= it <= 100
+pub type Percent = Int where 0 <= it <= 100
 
 fn Mix.is_readable(self) -> Bool {
-  self is not (:patchy | :locked(_) | :unreadable | :sorts(Sorts { first: none, .. }))
+  self is not (:locked(_) | :unreadable | :sorts(Sorts { first: none, .. }))
+}
+
+// What the block saves in bytes, or none if it can't be read. It's the same each time.
+fn Mix.savings(self, block: Block) -> Savings? {
+  size = block.size
+  var of_file = random.stream(block.folder, block.file)
+  var of_block = random.stream(of_file.next(), block.at)
+  match self {
+    :steady => saving(size, size * (3 * u64(size).bit_width() + of_block.below(15)) / 100)
+    :locked(files) => if of_file.below(100) < files { none } else { Mix.steady.savings(block) }
+    :unreadable => none
+    :chance(blocks) => saving(size, size * Int(of_block.below(100) < blocks))
+    :either => Savings { size, thorough: size * of_block.below(2), quick: size * of_block.below(2) }
+    :hidden(blocks) => Savings {
+      size,
+      quick: size * Int(of_block.below(100) >= blocks),
+      thorough: size,
+    }
+    :by_file => saving(size, size * of_file.below(101) / 100)
+    :at_least(length) => saving(size, size * Int(size >= length))
+    :under(length) => saving(size, size * Int(size < length))
+    :sorts(sorts) => {
+      percent = if block.file < sorts.count { try sorts.first } else { sorts.rest }
+      saving(size, max(size * percent / 100 - of_block.below(Int(sorts.wobble) + 1), 0))
+    }
+  }
+}
+
+fn saving(size: Size, thorough: Size) -> Savings {
+  Savings { size, quick: thorough * 9 / 10, thorough }
 }
 
 pub data Drive {
@@ -47,41 +76,8 @@ pub fn Drive.add(edit self, mix: Mix, sizes: [Size]) {
 pub fn Drive.size(self) -> Size { @folders.sum(folder => folder.files.sum(file => file.size)) }
 
 pub fn Drive.savings(self, block: Block) -> Savings? {
-  var of_file = random.stream(block.folder, block.file)
-  var of_block = random.stream(of_file.next(), block.at)
-  percent = match @mixes[block.folder] {
-    :patchy if of_file.below(3) == 0 => return none
-    :locked(files) if of_file.below(100) < files => return none
-    :steady | :patchy | :locked(_) => 3 * u64(block.size).bit_width() + of_block.below(15)
-    :chance(blocks) => 100 * Int(of_block.below(100) < blocks)
-    :hidden(_) => 100
-    :half | :either => 100 * of_block.below(2)
-    :rare => 100 * Int(of_block.below(10) == 0)
-    :by_file => of_file.below(101)
-    :unreadable => return none
-    :at_least(size) => 100 * Int(block.size >= size)
-    :under(size) => 100 * Int(block.size < size)
-    :sorts(sorts) => if block.file < sorts.count { try sorts.first } else { sorts.rest }
-  }
-
-  wobble = if @mixes[block.folder] is :sorts(sorts) {
-    of_block.below(Int(sorts.wobble) + 1)
-  } else {
-    0
-  }
-
-  saving = max(block.size * percent / 100 - wobble, 0)
-  quick = match @mixes[block.folder] {
-    :either => block.size * of_block.below(2)
-    :hidden(blocks) => block.size * Int(of_block.below(100) >= blocks)
-    else => saving * 9 / 10
-  }
-
-  Savings {
-    size: block.size,
-    quick: @in_clusters(block.size, quick),
-    thorough: @in_clusters(block.size, saving),
-  }
+  Savings { size, quick, thorough } = try @mixes[block.folder].savings(block)
+  Savings { size, quick: @in_clusters(size, quick), thorough: @in_clusters(size, thorough) }
 }
 
 // Even a block that vanishes keeps a cluster, unless those are single bytes.

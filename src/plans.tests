@@ -55,8 +55,8 @@ fn expect_kept_promises(drive: Drive, thousandths: Int, runs: Size) {
 // With the last three, a folder's coder is picked by luck too, or its tries are lucky to be read.
 const mixes: List<Mix> = [
   :steady,
-  :half,
-  :rare,
+  :chance(50),
+  :chance(10),
   :chance(70),
   :chance(90),
   :by_file,
@@ -85,7 +85,8 @@ test "they do so in whole clusters, with files of all sizes" {
 
 test "they do so when a few large folders stand beside many small ones" {
   set_time_limit(120s)
-  var drive = like_folders(each(Mix.half, Mix.chance(90), Mix.either), 400, [(block_size, 30)])
+  var drive =
+    like_folders(each(Mix.chance(50), Mix.chance(90), Mix.either), 400, [(block_size, 30)])
   large = each(Mix.steady, Mix.chance(3), Mix.chance(97))
   for _ in 0..3 { drive.add(large, [4000 * block_size]) }
   expect_kept_promises(drive, each(50, 200), runs: 10)
@@ -100,7 +101,7 @@ test "they do so when a group's savings go with the lengths of its blocks" {
 
 test "they do so when all but the luckiest folders have been read whole" {
   set_time_limit(120s)
-  expect_kept_promises(like_folders(:half, 3000, [(block_size, 20)]), 998, runs: 5)
+  expect_kept_promises(like_folders(:chance(50), 3000, [(block_size, 20)]), 998, runs: 5)
 }
 
 type FolderCount = Int where 1 <= it <= 60

@@ -90,7 +90,15 @@ fn expect_honest_ranges(drive: Drive, percent: Int, counts: [Int], runs: Size) {
   }
 }
 
-const mixes: List<Mix> = [:half, :rare, :chance(2), :chance(90), :by_file, :either, :locked(60)]
+const mixes: List<Mix> = [
+  :chance(50),
+  :chance(10),
+  :chance(2),
+  :chance(90),
+  :by_file,
+  :either,
+  :locked(60),
+]
 
 test "the ranges hold 19 times in 20 when only luck ranks the folders" {
   set_time_limit(120s)
@@ -139,8 +147,8 @@ test "the first line holds 19 times in 20 among like disk images, whether or not
 }
 
 test "a clear winner keeps its ranges, whether or not any folder is cut" {
-  var drive = like_folders(:half, 100, [(block_size, 100)])
-  drive.add(:half, [5000 * block_size])
+  var drive = like_folders(:chance(50), 100, [(block_size, 100)])
+  drive.add(:chance(50), [5000 * block_size])
   found = findings_for(drive, drive.size() / 10, seed: each(0..5))
   [winner, lucky, ..] = of(found, each(2, 101)).shown else panic("there are two")
   expect winner.folder == 100 and winner.row.outlook() == found.rows[100].outlook()
@@ -148,7 +156,7 @@ test "a clear winner keeps its ranges, whether or not any folder is cut" {
 }
 
 test "the other folders' range is still of use" {
-  drive = like_folders(:half, 1200, [(block_size, 30)])
+  drive = like_folders(:chance(50), 1200, [(block_size, 30)])
   others = of(findings_for(drive, drive.size() / 25, seed: each(0..5)), 10).known.row
   expect 4 * (range_of(others).high - range_of(others).low) < others.size
 }

@@ -38,20 +38,20 @@ test "a budget of just the drive's size reads every block once" (contents: Conte
 }
 
 test "of two groups of one size, the one that varies gets more samples" {
-  samples = samples_of([(:steady, 10_000), (:half, 10_000)], 500)
+  samples = samples_of([(:steady, 10_000), (:chance(50), 10_000)], 500)
   expect samples[1] > 3 * samples[0]
 }
 
 test "of two groups that vary alike, the larger gets more samples" {
-  samples = samples_of([(:half, 2_000), (:half, 20_000)], 500)
+  samples = samples_of([(:chance(50), 2_000), (:chance(50), 20_000)], 500)
   expect samples[1] > 6 * samples[0]
 }
 
 // A sample that costs a sixteenth as much should be taken four times as often.
 test "of two groups that are alike, the one with shorter blocks gets more samples" {
   var drive = Drive {}
-  drive.add(:half, [2000 * block_size])
-  drive.add(:half, List.filled(16 * 2000, block_size / 16))
+  drive.add(:chance(50), [2000 * block_size])
+  drive.add(:chance(50), List.filled(16 * 2000, block_size / 16))
   (_, requests) = drive.survey(200 * block_size)
   long = requests.count(request => request.block.folder == 0)
   expect 3 * long < requests.size - long < 5 * long
@@ -67,22 +67,22 @@ test "of two steady groups, the one that may hide longer blocks gets more sample
 }
 
 test "a small folder gets a sample, even beside a huge one" {
-  expect samples_of([(:half, 1), (:half, 1_000_000), (:half, 2)], 10) == [1, 8, 1]
+  expect samples_of([(:chance(50), 1), (:chance(50), 1_000_000), (:chance(50), 2)], 10) == [1, 8, 1]
 }
 
 test "many small folders don't starve a huge one" {
-  samples = samples_of([(Mix.half, 1_000_000)] + List.filled(500, (Mix.steady, 1)), 100)
+  samples = samples_of([(Mix.chance(50), 1_000_000)] + List.filled(500, (Mix.steady, 1)), 100)
   expect samples[0] == 51
 }
 
 test "a group that can't be read doesn't attract the budget" {
-  samples = samples_of([(:unreadable, 10_000), (:half, 10_000)], 500)
+  samples = samples_of([(:unreadable, 10_000), (:chance(50), 10_000)], 500)
   expect samples[1] > 3 * samples[0]
 }
 
 test "a group isn't drawn from if its longest block wouldn't fit" (seed: u32) {
   var drive = Drive {}
-  drive.add(:half, List.filled(50, 100) + [1000])
+  drive.add(:chance(50), List.filled(50, 100) + [1000])
   expect drive.survey(999, seed).1 == []
   expect drive.survey(1000, seed).1.size == 1
 }

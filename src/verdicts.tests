@@ -90,7 +90,15 @@ fn expect_few_wrong_refusals(drive: Drive, thousandths: Int, runs: Size) {
   expect 40 * wrong.count(is_wrong => is_wrong) <= runs
 }
 
-const mixes: List<Mix> = [:steady, :half, :rare, :chance(2), :by_file, :either, :locked(60)]
+const mixes: List<Mix> = [
+  :steady,
+  :chance(50),
+  :chance(10),
+  :chance(2),
+  :by_file,
+  :either,
+  :locked(60),
+]
 
 // plans.tests allows a wrong `Enough` as often, which makes 1 in 20.
 test "`Not enough` is wrong at most 1 time in 40" {
@@ -135,9 +143,9 @@ fn office_drive() -> Drive {
   var drive = Drive { cluster: Cluster { size: 4096 } }
   drive.add(:steady, List.filled(3000, 900) + List.filled(200, 400_000))
   drive.add(:by_file, List.filled(1200, 200_000) + List.filled(500, 10_000))
-  drive.add(:half, List.filled(10, 30_000_000))
+  drive.add(:chance(50), List.filled(10, 30_000_000))
   drive.add(:chance(0), List.filled(200, 2_865_000))
-  drive.add(:rare, List.filled(400, 500_000))
+  drive.add(:chance(10), List.filled(400, 500_000))
   drive
 }
 
