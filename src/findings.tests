@@ -1,8 +1,10 @@
 import random
 import ./coders { block_size }
+import ./honesty { Line, covers, expect_honest_ranges, possible_truths }
 import ./inventory { File }
 import ./made_up {
-  Drive, Mix, Sorts, assorted_folders, drawn_like_folders, findings_for, like_folders, truths_of,
+  Drive, Mix, Sorts, assorted_folders, drawn_like_folders, findings_for, like_folders, reports_on,
+  truths_of,
 }
 
 test recommend {
@@ -13,12 +15,6 @@ test recommend {
   1000, 600, 629 => :quick
   1000, 600, 630 => :thorough
   1000, 600, 10  => :quick
-}
-
-fn Row.covers(self, truth: Int, coder: Coder = :thorough) -> Bool {
-  outlook = @outlook() else return false
-  estimate = if coder == :quick { outlook.quick } else { outlook.thorough }
-  estimate.low <= truth <= estimate.high
 }
 
 const readable_mixes: List<Mix> = [:steady, :chance(50), :chance(10), :by_file]
@@ -97,69 +93,69 @@ test "a group with no samples is guessed to save nothing if its blocks fit in on
 
 // Surveys the drive many times. Each coder's ranges have to hold 19 times in 20, both in the rows
 // and in the total, whichever of these percentages the unreadable blocks would save.
-fn expect_honest_ranges(drive: Drive, percent: Int, unreadable_percents: [Int], runs: Size = 200) {
-  reports = List.filled_by(runs, seed => findings_for(drive, drive.size() * percent / 100, seed))
-  for coder in Coder.all {
-    for unreadable_percent in unreadable_percents {
-      truths = truths_of(drive, coder, unreadable_percent)
-      var rows = 0, missed_rows = 0, missed_totals = 0
-      for found in reports {
-        var total = 0
-        for i, row in found.rows {
-          if row.outlook() is none { continue }
-          rows += 1
-          missed_rows += Int(not row.covers(truths[i], coder))
-          total += truths[i]
-        }
-
-        missed_totals += Int(not found.total.covers(total, coder))
-      }
-
-      expect 20 * missed_rows <= rows and 20 * missed_totals <= reports.size
+fn expect_honest_table(
+  drive: Drive,
+  thousandths: Int,
+  unreadable_percents: [Int],
+  runs: Size = 200,
+) {
+  var rows = List<Line>(), totals = List<Line>()
+  for found in reports_on(drive, thousandths, runs) {
+    var known = List<Size>()
+    for i, row in found.rows {
+      if not row.is_known() { continue }
+      known.push(i)
+      rows.push(Line { row, folders: [i] })
     }
+
+    totals.push(Line { row: found.total, folders: known })
   }
+
+  truths = possible_truths(drive, unreadable_percents)
+  expect_honest_ranges(rows, truths)
+  expect_honest_ranges(totals, truths)
 }
 
 test "the ranges hold the truth at least 19 times in 20" {
   set_time_limit(120s)
-  (folders, files, percent) = each((1, 2000, 2), (1, 200, 30), (20, 100, 5), (300, 20, 20))
-  expect_honest_ranges(assorted_folders(each(readable_mixes), folders, files), percent, [0])
+  (folders, files, thousandths) = each((1, 2000, 20), (1, 200, 300), (20, 100, 50), (300, 20, 200))
+  expect_honest_table(assorted_folders(each(readable_mixes), folders, files), thousandths, [0])
 }
 
 test "the ranges hold the truth in whole clusters too" {
   set_time_limit(120s)
-  (folders, files, percent) = each((1, 2000, 2), (20, 100, 5), (300, 20, 20))
+  (folders, files, thousandths) = each((1, 2000, 20), (20, 100, 50), (300, 20, 200))
   drive = assorted_folders(each(readable_mixes), folders, files)
   cluster = Cluster { size: each(4096, 32_768) }
-  expect_honest_ranges(Drive { ..drive, cluster }, percent, [0], runs: 100)
+  expect_honest_table(Drive { ..drive, cluster }, thousandths, [0], runs: 100)
 }
 
 test "the ranges hold when some files can't be read, whatever those would save" {
   set_time_limit(120s)
-  (folders, files, percent) = each((1, 2000, 2), (1, 200, 30), (20, 100, 5), (300, 20, 20))
-  expect_honest_ranges(assorted_folders(:locked(33), folders, files), percent, [0, 100])
+  (folders, files, thousandths) = each((1, 2000, 20), (1, 200, 300), (20, 100, 50), (300, 20, 200))
+  expect_honest_table(assorted_folders(:locked(33), folders, files), thousandths, [0, 100])
 }
 
 // Chance errors nearly vanish over this many groups, and what's left is the lean of the sampling.
 test "the total's range holds over thousands of folders with rare odd blocks" {
   set_time_limit(120s)
   drive = assorted_folders(:chance(10), 4000, 50)
-  found = findings_for(drive, drive.size() * each(15, 40) / 100, seed: each(0..3))
-  expect found.total.covers(truths_of(drive).sum())
+  found = findings_for(drive, drive.size() * each(150, 400) / 1000, seed: each(0..3))
+  expect covers(found.total, :thorough, truths_of(drive).sum())
 }
 
 test "the total holds over thousands of like folders, whose files all have one length" {
   set_time_limit(120s)
-  (folders, files, sorts, cluster, percent) = each(
-    (1500, (9000, 20), Sorts { count: 10, first: 99, rest: 0 }, 4096, 7),
-    (3000, (18_000, 10), Sorts { count: 5, first: 99, rest: 0 }, 4096, 15),
-    (8700, (1000, 20), Sorts { count: 3, first: 0, rest: 10, wobble: 3 }, 1, 11),
+  (folders, files, sorts, cluster, thousandths) = each(
+    (1500, (9000, 20), Sorts { count: 10, first: 99, rest: 0 }, 4096, 70),
+    (3000, (18_000, 10), Sorts { count: 5, first: 99, rest: 0 }, 4096, 150),
+    (8700, (1000, 20), Sorts { count: 3, first: 0, rest: 10, wobble: 3 }, 1, 110),
   )
 
   drive = like_folders(:sorts(sorts), folders, [files])
-  expect_honest_ranges(
+  expect_honest_table(
     Drive { ..drive, cluster: Cluster { size: cluster } },
-    percent,
+    thousandths,
     [0],
     runs: 20,
   )
@@ -169,33 +165,33 @@ test "the total holds over thousands of like folders, whose files all have one l
 test "the total holds on any drive of like folders, wherever the budget runs out" {
   set_time_limit(120s)
   drive = drawn_like_folders(seed: each(0..16), folders: 8000)
-  percent = each(140, 220, 250, 330) / drive.folders[0].files.size
-  expect_honest_ranges(drive, percent, [0], runs: 2)
+  thousandths = 10 * (each(140, 220, 250, 330) / drive.folders[0].files.size)
+  expect_honest_table(drive, thousandths, [0], runs: 2)
 }
 
 test "the total holds when each folder has many thumbnails and a dump that shrinks" {
   drive = like_folders(:at_least(block_size), 500, [(17_000, 8), (2 * block_size, 1)])
-  expect_honest_ranges(drive, 10, [0], runs: 20)
+  expect_honest_table(drive, 100, [0], runs: 20)
 }
 
 test "a range allows for a few long logs among many short ones" {
-  expect_honest_ranges(like_folders(:at_least(1000), 1, [(3, 20_000), (1000, 20)]), 3, [0])
+  expect_honest_table(like_folders(:at_least(1000), 1, [(3, 20_000), (1000, 20)]), 30, [0])
 }
 
 test "the ranges hold when nearly everything was read" {
   set_time_limit(120s)
   half_locked = Mix.sorts(Sorts { count: 200, first: none, rest: 5, wobble: 255 })
-  (drive, percent) = each(
-    (like_folders(:sorts(Sorts { count: 1, first: 100, rest: 0 }), 1, [(1000, 100)]), 92),
-    (like_folders(:at_least(1000), 20, [(30, 2), (1000, 1)]), 96),
-    (like_folders(half_locked, 1, [(1000, 400)]), 90),
+  (drive, thousandths) = each(
+    (like_folders(:sorts(Sorts { count: 1, first: 100, rest: 0 }), 1, [(1000, 100)]), 920),
+    (like_folders(:at_least(1000), 20, [(30, 2), (1000, 1)]), 960),
+    (like_folders(half_locked, 1, [(1000, 400)]), 900),
   )
 
-  expect_honest_ranges(drive, percent, [0], runs: 1000)
+  expect_honest_table(drive, thousandths, [0], runs: 1000)
 }
 
 test "the last of the budget isn't spent on just the short blocks" {
-  expect_honest_ranges(like_folders(:at_least(1000), 2000, [(3, 50), (1000, 1)]), 2, [0], runs: 20)
+  expect_honest_table(like_folders(:at_least(1000), 2000, [(3, 50), (1000, 1)]), 20, [0], runs: 20)
 }
 
 // Each pair of lengths is in one size band, so the long and the short blocks share a group. One
@@ -205,38 +201,38 @@ test "the ranges hold however a group's savings go with the lengths of its block
   (short, long) = each((3, 1000), (100, 1000), (17_000, block_size))
   one_in = each(2, 10, 100)
   mix = each(Mix.at_least(long), Mix.under(long))
-  (folders, files, percent, runs) =
-    each((1, 5000, 3, 100), (1000, 10, 3, 20), (1000, 10, 15, 20), (1500, 50, 40, 3))
+  (folders, files, thousandths, runs) =
+    each((1, 5000, 30, 100), (1000, 10, 30, 20), (1000, 10, 150, 20), (1500, 50, 400, 3))
 
   var rng = random.new(1), drive = Drive {}
   for _ in 0..folders {
     drive.add(mix, List.filled_by(files, _ => if rng.below(one_in) == 0 { long } else { short }))
   }
 
-  expect_honest_ranges(drive, percent, [0], runs)
+  expect_honest_table(drive, thousandths, [0], runs)
 }
 
 test "the total holds when many folders get one try, and some files can't be read" {
-  expect_honest_ranges(like_folders(:locked(33), 3000, [(block_size, 10)]), 6, [0, 100], runs: 20)
+  expect_honest_table(like_folders(:locked(33), 3000, [(block_size, 10)]), 60, [0, 100], runs: 20)
 }
 
 test "the ranges hold however many files can't be read, and however few tries a folder gets" {
   set_time_limit(120s)
   mix = Mix.locked(each(5, 30, 60, 90))
   files: List<(Size, Size)> = each([(block_size, 10)], [(block_size, 5), (10_000, 10), (500, 5)])
-  expect_honest_ranges(like_folders(mix, 2000, files), each(5, 12, 25, 50), [0, 100], runs: 5)
+  expect_honest_table(like_folders(mix, 2000, files), each(50, 120, 250, 500), [0, 100], runs: 5)
 }
 
 test "the total holds when some folders are unknown, and the others hide what can't be read" {
   set_time_limit(120s)
-  (folders, locked, open, percent) = each(
-    (200, (9000, 9), (9000, 1), 72),
-    (20_000, (block_size, 2), (block_size, 7), 23),
-    (10_000, (30, 18), (100, 1), 14),
+  (folders, locked, open, thousandths) = each(
+    (200, (9000, 9), (9000, 1), 720),
+    (20_000, (block_size, 2), (block_size, 7), 230),
+    (10_000, (30, 18), (100, 1), 140),
   )
 
   mix = Mix.sorts(Sorts { count: locked.1, first: none, rest: 0 })
-  expect_honest_ranges(like_folders(mix, folders, [locked, open]), percent, [0, 100], runs: 10)
+  expect_honest_table(like_folders(mix, folders, [locked, open]), thousandths, [0, 100], runs: 10)
 }
 
 test "the total holds on any drive of like folders with locked files, at any budget" {
@@ -244,7 +240,12 @@ test "the total holds on any drive of like folders with locked files, at any bud
   var rng = random.new(each(0..24))
   [locked, open] = List.filled_by(2, _ => (rng.between(30, 1000), rng.between(1, 9))) else never
   mix = Mix.sorts(Sorts { count: locked.1, first: none, rest: 50 * rng.below(3) })
-  expect_honest_ranges(like_folders(mix, 5000, [locked, open]), each(15, 35, 70), [0, 100], runs: 2)
+  expect_honest_table(
+    like_folders(mix, 5000, [locked, open]),
+    each(150, 350, 700),
+    [0, 100],
+    runs: 2,
+  )
 }
 
 test "folders that can't be read widen the total by no more than one of its samples' worth" {

@@ -100,6 +100,11 @@ pub fn findings_for(drive: Drive, budget: Size, seed: Int = 1) -> Findings {
   findings.of(drive.folders, drive.survey(budget, seed).0, drive.cluster)
 }
 
+// Surveys the drive with this many seeds, each on a budget of these thousandths of its size.
+pub fn reports_on(drive: Drive, thousandths: Int, runs: Size) -> List<Findings> {
+  List.filled_by(runs, seed => findings_for(drive, drive.size() * thousandths / 1000, seed))
+}
+
 // What the coder really saves in each folder, if blocks that can't be read save this percentage.
 pub fn truths_of(drive: Drive, coder: Coder = :thorough, unreadable_percent: Int = 0) -> List<Int> {
   var truths = List.filled(drive.folders.size, 0)

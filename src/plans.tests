@@ -1,6 +1,6 @@
 import ./clusters { Cluster }
 import ./coders { block_size }
-import ./made_up { Drive, Mix, assorted_folders, findings_for, like_folders, truths_of }
+import ./made_up { Drive, Mix, assorted_folders, findings_for, like_folders, reports_on, truths_of }
 
 fn ranking_of(drive: Drive, policy: Policy) -> List<(Int, Coder)> {
   steps = ranking(findings_for(drive, drive.size()).rows, policy)
@@ -36,11 +36,10 @@ test "folders that were read whole are sure to free their sum, above one that wa
 // its folders really free, so no need at all could get a wrong `Enough`.
 fn expect_kept_promises(drive: Drive, thousandths: Int, runs: Size) {
   truths = Coder.all.map(coder => truths_of(drive, coder))
-  broken = List.filled_by(runs, seed => {
-    rows = findings_for(drive, drive.size() * thousandths / 1000, seed).rows
+  broken = reports_on(drive, thousandths, runs).count(found => {
     Policy.all.any(policy => {
       var freed = 0
-      for step in ranking(rows, policy) {
+      for step in ranking(found.rows, policy) {
         freed += truths[Int(step.pick.coder)][step.pick.folder]
         if step.at_least > freed { return true }
       }
@@ -49,7 +48,7 @@ fn expect_kept_promises(drive: Drive, thousandths: Int, runs: Size) {
     })
   })
 
-  expect 40 * broken.count(is_broken => is_broken) <= runs
+  expect 40 * broken <= runs
 }
 
 // With the last three, a folder's coder is picked by luck too, or its tries are lucky to be read.

@@ -1,9 +1,10 @@
 import ./clusters { Cluster }
 import ./coders { Coder, block_size }
+import ./honesty { Line, covers, expect_honest_ranges, possible_truths }
 import ./luck { range_of }
 import ./made_up {
   Drive, Mix, SmallContents, Sorts, assorted_folders, drawn_like_folders, findings_for,
-  like_folders, readable_drive, truths_of,
+  like_folders, readable_drive, reports_on, truths_of,
 }
 
 fn Shortlist.folders(self) -> List<Int> { @shown.map(entry => Int(entry.folder)) }
@@ -59,34 +60,23 @@ test "if everything was read, the list is the plain rule's, and adds up to the t
   expect lines.sum(row => row.outlook()?.thorough.likely else 0) == thorough.sum()
 }
 
-fn Row.misses(self, coder: Coder, truth: Int) -> Bool {
-  @outlook() is some(outlook) and not (outlook.by(coder).low <= truth <= outlook.by(coder).high)
-}
-
 // Surveys the drive many times. At each count, each coder's ranges have to hold 19 times in 20, at
 // each place by itself and for the other folders, whatever unreadable blocks would save.
-fn expect_honest_ranges(drive: Drive, percent: Int, counts: [Int], runs: Size) {
-  reports = List.filled_by(runs, seed => findings_for(drive, drive.size() * percent / 100, seed))
-  lists_by_count = counts.map(count => reports.map(found => of(found, count)))
-  for coder in Coder.all {
-    for truths in [0, 100].map(unreadable => truths_of(drive, coder, unreadable)) {
-      for lists in lists_by_count {
-        for place in 0..lists[0].shown.size {
-          known = lists.count(list => list.shown[place].row.outlook() is not none)
-          missed = lists.count(list => {
-            list.shown[place].row.misses(coder, truths[list.shown[place].folder])
-          })
-
-          expect 20 * missed <= known
-        }
-
-        others = lists.map(list => list.known).filter(known => known.folders.size > 0)
-        missed_others =
-          others.count(known => known.row.misses(coder, known.folders.sum(i => truths[i])))
-
-        expect 20 * missed_others <= others.size
-      }
+fn expect_honest_top(drive: Drive, thousandths: Int, counts: [Int], runs: Size) {
+  reports = reports_on(drive, thousandths, runs)
+  truths = possible_truths(drive, unreadable_percents: [0, 100])
+  for count in counts {
+    lists = reports.map(found => of(found, count))
+    for place in 0..lists[0].shown.size {
+      known = lists.map(list => list.shown[place]).filter(entry => entry.row.is_known())
+      expect_honest_ranges(
+        known.map(entry => Line { row: entry.row, folders: [entry.folder] }),
+        truths,
+      )
     }
+
+    others = lists.map(list => Line { row: list.known.row, folders: list.known.folders })
+    expect_honest_ranges(others.filter(line => line.folders.size > 0), truths)
   }
 }
 
@@ -102,23 +92,23 @@ const mixes: List<Mix> = [
 
 test "the ranges hold 19 times in 20 when only luck ranks the folders" {
   set_time_limit(120s)
-  (folders, blocks, percent, runs) =
-    each((5, 2000, 2, 100), (30, 200, 30, 40), (300, 100, 8, 20), (1200, 30, 4, 20))
+  (folders, blocks, thousandths, runs) =
+    each((5, 2000, 20, 100), (30, 200, 300, 40), (300, 100, 80, 20), (1200, 30, 40, 20))
   drive = like_folders(each(mixes), folders, [(block_size, blocks)])
   counts = [1, min(10, folders / 2), folders / 2, folders - 1, folders]
-  expect_honest_ranges(drive, percent, counts, runs)
+  expect_honest_top(drive, thousandths, counts, runs)
 }
 
 test "they hold on any drive of like folders, however much of it is read" {
   set_time_limit(120s)
   drive = drawn_like_folders(seed: each(0..16), folders: 60)
-  expect_honest_ranges(drive, each(30, 70, 98), [1, 30, 59, 60], runs: 100)
+  expect_honest_top(drive, each(300, 700, 980), [1, 30, 59, 60], runs: 100)
 }
 
 test "they hold in whole clusters, with files of all sizes" {
   set_time_limit(120s)
   drive = Drive { ..assorted_folders(each(mixes), 300, 20), cluster: Cluster { size: 4096 } }
-  expect_honest_ranges(drive, 20, [1, 10, 150, 299, 300], runs: 20)
+  expect_honest_top(drive, 200, [1, 10, 150, 299, 300], runs: 20)
 }
 
 test "they hold for a close race below some clear winners and above many small folders" {
@@ -127,23 +117,22 @@ test "they hold for a close race below some clear winners and above many small f
   var drive = like_folders(mix, 40, [(block_size, 150)])
   for _ in 0..10 { drive.add(:chance(100), [1500 * block_size]) }
   for _ in 0..500 { drive.add(mix, [2000]) }
-  expect_honest_ranges(drive, 15, [11, 30, 49, 550], runs: 40)
+  expect_honest_top(drive, 150, [11, 30, 49, 550], runs: 40)
 }
 
 test "they hold when all but the unluckiest folders have been read whole" {
   set_time_limit(120s)
   (folders, count, files) = each((60, 5, 20), (300, 10, 40))
   drive = like_folders(:sorts(Sorts { count, first: 100, rest: 0 }), folders, [(9000, files)])
-  expect_honest_ranges(drive, 99, [folders - 1, folders], runs: 200)
+  expect_honest_top(drive, 990, [folders - 1, folders], runs: 200)
 }
 
 test "the first line holds 19 times in 20 among like disk images, whether or not any is cut" {
   drive = like_folders(:sorts(Sorts { count: 80, first: 0, rest: 99 }), 20, [(block_size, 400)])
   truth = truths_of(drive)[0]
   count = each(10, 20)
-  firsts =
-    List.filled_by(200, seed => of(findings_for(drive, drive.size() / 10, seed), count).shown[0])
-  expect firsts.count(first => first.row.misses(:thorough, truth)) <= 10
+  firsts = reports_on(drive, thousandths: 100, runs: 200).map(found => of(found, count).shown[0])
+  expect firsts.count(first => not covers(first.row, :thorough, truth)) <= 10
 }
 
 test "a clear winner keeps its ranges, whether or not any folder is cut" {

@@ -2,7 +2,7 @@ import ./clusters { Cluster }
 import ./coders { Coder, block_size }
 import ./made_up {
   Drive, Mix, SmallContents, Sorts, assorted_folders, drawn_like_folders, findings_for,
-  like_folders, readable_drive, truths_of,
+  like_folders, readable_drive, reports_on, truths_of,
 }
 
 // What each folder would really free with its better coder.
@@ -83,11 +83,8 @@ test "an unknown folder is in no plan, and may free its whole size" {
 // The hardest need is just what the drive can free. Blocks that can't be read might free it all.
 fn expect_few_wrong_refusals(drive: Drive, thousandths: Int, runs: Size) {
   need = max(best_truths(drive, unreadable_percent: 100).sum(), 1)
-  wrong = List.filled_by(runs, seed => {
-    of(findings_for(drive, drive.size() * thousandths / 1000, seed).rows, need) is :not_enough(_)
-  })
-
-  expect 40 * wrong.count(is_wrong => is_wrong) <= runs
+  reports = reports_on(drive, thousandths, runs)
+  expect 40 * reports.count(found => of(found.rows, need) is :not_enough(_)) <= runs
 }
 
 const mixes: List<Mix> = [
