@@ -3,7 +3,8 @@
 # gives only some of them a second sample.
 import os
 import random
-import subprocess
+
+import savings
 
 FREED = 1500 * 10 * 8192
 rng = random.Random(1)
@@ -15,9 +16,8 @@ for folder in range(1500):
 
 held = 0
 for seed in range(20):
-    command = [os.environ["PROGRAM"], "drive", "--bytes", "--need", str(FREED), "--seed", str(seed)]
-    table, *_, verdict = subprocess.run(command, capture_output=True, text=True, check=True).stdout.split("\n\n")
-    total = table.splitlines()[-1].split()
-    low, high = map(int, total[7].split("-"))
-    held += total[-1] == "total" and low <= FREED <= high and verdict.startswith("Can't tell")
+    report = savings.report("drive", "--need", FREED, "--seed", seed)
+    thorough = report.total.savings["thorough"]
+    covers = report.total.name == "total" and thorough.low <= FREED <= thorough.high
+    held += covers and report.verdict.startswith("Can't tell")
 assert held >= 19, held

@@ -3,8 +3,9 @@
 # reading everything finds. The drive is 140 MB, or as many as the argument says, such as 1400.
 import os
 import random
-import subprocess
 import sys
+
+import savings
 
 scale = (int(sys.argv[1]) if len(sys.argv) > 1 else 140) * 1000  # a thousandth of the drive
 rng = random.Random(1)
@@ -48,52 +49,49 @@ for folder, extensions, contents, typical, share in [
         left -= len(data)
 
 
-def run(*arguments):
-    """Returns the report's parts, which are between its blank lines, as lists of lines."""
-    command = [os.environ["PROGRAM"], "drive", "--bytes", *map(str, arguments)]
-    output = subprocess.run(command, capture_output=True, text=True, check=True).stdout
-    return [part.splitlines() for part in output.split("\n\n")]
+def true_savings(*options):
+    """Reads everything, and returns what each coder saves in each folder."""
+    rows = savings.report("drive", *options, "--budget", "100%").rows
+    return {row.name: {coder: saving.likely for coder, saving in row.savings.items()} for row in rows}
 
 
 def expect_honest_verdicts(depth, budget, enough, too_much):
-    options = [*depth, *budget]
-    rows = [line.split() for line in run(*depth, "--cluster", 4096, "--budget", "100%")[0][1:-1]]
-    truths = {row[-1]: {"quick": int(row[2]), "thorough": int(row[5])} for row in rows}
+    truths = true_savings(*depth, "--cluster", 4096)
     best = sum(max(truth.values()) for truth in truths.values())
     assert 200 * scale < best < 260 * scale, best
 
     for seed in range(5):
-        *report, plan, [verdict] = run(*options, "--seed", seed, "--need", enough)
-        assert verdict.startswith("Enough"), verdict
-        assert report == run(*options, "--seed", seed, "--cluster", 4096)
+        arguments = ["drive", "--bytes", *depth, *budget, "--seed", seed]
+        output = savings.run(*arguments, "--need", enough)
+        assert output.startswith(savings.run(*arguments, "--cluster", 4096) + "\n")
 
+        report = savings.parse(output)
+        assert report.verdict.startswith("Enough"), report.verdict
         freed = 0
-        for _, _, at_least, coder, folder in map(str.split, plan[1:]):
-            freed += truths[folder][coder]
-            assert int(at_least) <= freed, plan
-        assert freed >= enough, plan
+        for step in report.plan:
+            freed += truths[step.folder][step.coder]
+            assert step.at_least <= freed, report.plan
+        assert freed >= enough, report.plan
 
-        [verdict] = run(*options, "--seed", seed, "--need", too_much)[-1]
+        verdict = savings.parse(savings.run(*arguments, "--need", too_much)).verdict
         assert verdict.startswith("Not enough") and int(verdict.split()[-2].replace(",", "")) >= best
 
 
 def expect_honest_top(count):
     """The ranges of the folders that are shown, and of the others, against reading everything."""
-    rows = [line.split() for line in run("--budget", "100%")[0][1:-1]]
-    truths = {row[-1]: int(row[5]) for row in rows}
+    truths = {folder: truth["thorough"] for folder, truth in true_savings().items()}
     held = []
     for seed in range(10):
-        options = ["--budget", "15%", "--seed", seed]
-        whole, *below = run(*options)
-        short, *below_short = run(*options, "--top", count)
-        assert short[-1].split() == whole[-1].split() and below_short == below
+        arguments = ["drive", "--budget", "15%", "--seed", seed]
+        whole = savings.report(*arguments)
+        short = savings.report(*arguments, "--top", count)
+        assert short._replace(rows=whole.rows) == whole
 
-        lines = [line.split() for line in short[1:count + 1]]
-        known = {line.split()[-1] for line in whole[1:-1] if "unknown" not in line}
-        others = sum(truths[folder] for folder in known - {line[-1] for line in lines})
-        for line, truth in [(line, truths[line[-1]]) for line in lines] + [(short[-2].split(), others)]:
-            low, high = [line[5]] * 2 if line[7] == "exact" else line[7].split("-")
-            held.append(int(low) <= truth <= int(high))
+        shown = short.rows[:count]
+        cut = {row.name for row in whole.rows if row.savings} - {row.name for row in shown}
+        others = (short.rows[-1], sum(truths[folder] for folder in cut))
+        for row, truth in [(row, truths[row.name]) for row in shown] + [others]:
+            held.append(row.savings["thorough"].low <= truth <= row.savings["thorough"].high)
     assert 20 * held.count(False) <= len(held), held
 
 

@@ -2,10 +2,10 @@
 # Runs the built program on real files, and checks it against the kernel's counts and against zlib.
 import os
 import random
-import subprocess
 import zlib
 
-PROGRAM = os.environ["PROGRAM"]
+import savings
+
 BLOCK = 65536
 rng = random.Random(1)
 words = ["".join(rng.choices("etaoinshrdlu", k=rng.randint(2, 9))) for _ in range(2000)]
@@ -49,15 +49,12 @@ def bytes_read():
 
 
 def run(*arguments, cores="4"):
-    """Returns the report's rows by name, and the bytes that the run read."""
+    """Returns the report's rows by name, and the bytes that the program read."""
     before = bytes_read()
-    with open("report", "w") as report:
-        environment = {**os.environ, "STET_CORES": cores}
-        subprocess.run([PROGRAM, "--bytes", *arguments], stdout=report, env=environment, check=True)
-    read = bytes_read() - before
-    with open("report") as report:
-        lines = report.read().split("\n\n")[0].splitlines()[1:]
-    return {line.split()[-1].rstrip("/"): line.split() for line in lines}, read
+    output = savings.run("--bytes", *arguments, STET_CORES=cores)
+    read = bytes_read() - before - len(output)  # this process read the output
+    report = savings.parse(output)
+    return {row.name.rstrip("/"): row for row in [*report.rows, report.total]}, read
 
 
 untouched = snapshot()
@@ -67,23 +64,24 @@ for folder, files in folders.items():
     size = sum(map(len, blocks))
     by_zlib = sum(min(len(block), len(zlib.compress(block, 9)) - 6) for block in blocks)
     row = exact[folder]
-    assert row[:2] == [str(size)] * 2 and row[4] == row[7] == "exact", row
+    assert row.size == row.read == size, row
+    assert row.savings["quick"].range == row.savings["thorough"].range == "exact", row
 
     # The thorough coder really does beat zlib on the ledgers, by about 3%.
-    assert by_zlib * 0.95 <= size - int(row[5]) <= by_zlib * 1.03, (row, by_zlib)
+    assert by_zlib * 0.95 <= size - row.savings["thorough"].likely <= by_zlib * 1.03, (row, by_zlib)
 
 # The slack is for what the runtime reads as it starts its threads. It's far less than a block.
 _, startup = run("drive", "--budget", "0")
 for budget in [70000, 1000000, 3000000]:
-    rows, read = run("drive", "--budget", str(budget))
-    reported = sum(int(rows[folder][1]) for folder in folders)
+    rows, read = run("drive", "--budget", budget)
+    reported = sum(rows[folder].read for folder in folders)
     assert budget - BLOCK < reported <= budget, (budget, reported)
     assert abs(read - startup - reported) < 1000, (read, startup, reported)
 
 sampled, _ = run("drive", "--budget", "20%")
 for name, row in sampled.items():
-    low, high = map(int, row[7].split("-"))
-    assert low <= int(exact[name][5]) <= high, (row, exact[name])
+    estimate, truth = row.savings["thorough"], exact[name].savings["thorough"].likely
+    assert estimate.range != "exact" and estimate.low <= truth <= estimate.high, (row, truth)
 
 assert run("shortcut", "--budget", "20%", cores="1")[0] == sampled
 assert snapshot() == untouched

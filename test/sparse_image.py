@@ -3,8 +3,9 @@
 # The other files come to 30 MB, or to as many as the argument says, such as 1400.
 import os
 import random
-import subprocess
 import sys
+
+import savings
 
 megabytes = int(sys.argv[1]) if len(sys.argv) > 1 else 30
 rng = random.Random(1)
@@ -13,23 +14,16 @@ for number in range(megabytes):
     with open(f"drive/office/{number}.dat", "wb") as file:
         file.write(rng.randbytes(786_000) + bytes(214_000))
 
-
-def report(*arguments):
-    result = subprocess.run([os.environ["PROGRAM"], "drive", *arguments], capture_output=True, text=True)
-    assert (result.returncode, result.stderr) == (0, ""), result
-    return result.stdout
-
-
-by_default, by_share = report(), report("--bytes", "--budget", "5%")
+by_default, by_share = savings.run("drive"), savings.run("drive", "--bytes", "--budget", "5%")
 with open("drive/office/disk.img", "wb") as image:
     image.truncate(100 << 30)
 os.link("drive/office/disk.img", "drive/office/same.img")
 
 rounded = "Left out as sparse: 1 file of 107.4 GB, taking 0 B on the disk.\n"
-assert report() == by_default + rounded, report()
+assert savings.run("drive") == by_default + rounded, savings.run("drive")
 
 in_bytes = "Left out as sparse: 1 file of 107,374,182,400 bytes, taking 0 bytes on the disk.\n"
-assert report("--bytes", "--budget", "5%") == by_share + in_bytes
+assert savings.run("drive", "--bytes", "--budget", "5%") == by_share + in_bytes
 
 # At each edge of the rule, one byte more of length makes a file sparse.
 for written in [4096, 18_432_000]:
@@ -41,8 +35,8 @@ for written in [4096, 18_432_000]:
     edge = max(space + 1_000_000, (10 * space + 8) // 9)
 
     os.truncate("drive/edge.img", edge - 1)
-    assert report("--bytes").endswith(in_bytes), report("--bytes")
+    assert savings.run("drive", "--bytes").endswith(in_bytes), savings.run("drive", "--bytes")
 
     os.truncate("drive/edge.img", edge)
     both = f"2 files of {(100 << 30) + edge:,} bytes, taking {space:,} bytes on the disk.\n"
-    assert report("--bytes").endswith(both), report("--bytes")
+    assert savings.run("drive", "--bytes").endswith(both), savings.run("drive", "--bytes")
