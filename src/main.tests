@@ -8,6 +8,13 @@ import ./contents { noise, prose, zeros }
 import ./inflate { inflate }
 import ./oddities { Oddity }
 
+// The machine starts with no drive.
+pub fn with_machine(scene: fn()) { scenarios.run(main, autostart: false, scene) }
+
+pub fn with_odd_disk(oddity: Oddity, scene: fn()) {
+  scenarios.run(() => with FileInfo = oddity { main() }, autostart: false, scene)
+}
+
 fn office_files() -> List<(Text, List<u8>)> {
   [
     ("drive/letters/minutes.txt", prose(150_000)),
@@ -17,8 +24,8 @@ fn office_files() -> List<(Text, List<u8>)> {
   ]
 }
 
-fn with_office(scene: fn()) {
-  scenarios.run(main, autostart: false, () => {
+pub fn with_office(scene: fn()) {
+  with_machine(() => {
     for (path, bytes) in office_files() { write_file(path, bytes) }
     scene()
   })
@@ -176,63 +183,18 @@ test "a wrong folder or option gives no report" with scenarios {
 }
 
 // Each month is 672 bytes.
-fn ledger(months: Size = 1) -> Text {
+pub fn ledger(months: Size = 1) -> Text {
   List
     .filled_by(28, day => "2026-03-{(day + 1).zero_pad(2)},rent,1200.00\n")
     .join("")
     .repeat(months)
 }
 
-fn with_books(scene: fn()) {
-  scenarios.run(main, autostart: false, () => {
+pub fn with_books(scene: fn()) {
+  with_machine(() => {
     write_file("drive/books/ledger.csv", ledger())
     write_file("drive/notes/hi.txt", "Hello\n")
     scene()
-  })
-}
-
-test "--with-sparse changes nothing on a drive with no sparse files" with scenarios {
-  with_books(() => {
-    option = each("", "--with-sparse")
-    whole = """
-      Size  Read  Quick saves    %  Range  Thorough saves    %  Range  Use      Folder
-       672   672          583  86%  exact             585  87%  exact  quick    books/
-         6     6            0   0%  exact               0   0%  exact  neither  notes/
-       678   678          583  85%  exact             585  86%  exact  quick    total
-
-      Read 678 bytes of 678 bytes, within a budget of 678 bytes.
-
-      """
-
-    expect run_command("drive --bytes -b 100% {option}") == CommandResult { stdout: whole }
-
-    some_of_it = """
-      Size  Read  Quick saves    %  Range  Thorough saves    %  Range  Use    Folder
-       672   672          583  86%  exact             585  87%  exact  quick  books/
-         6     0      unknown                     unknown              -      notes/
-       672   672          583  86%  exact             585  87%  exact  quick  total of known
-
-      Read 672 bytes of 678 bytes, within a budget of 672 bytes.
-      The total leaves out 6 bytes in 1 folder with no samples.
-
-      """
-
-    expect run_command("drive --bytes -b 672 {option}") == CommandResult { stdout: some_of_it }
-
-    nothing = """
-       Size  Read  Quick saves  %  Range  Thorough saves  %  Range  Use  Folder
-      672 B   0 B      unknown                   unknown            -    books/
-        6 B   0 B      unknown                   unknown            -    notes/
-        0 B   0 B      unknown                   unknown            -    total of known
-
-      Read 0 B of 678 B, within a budget of 0 B.
-      The total leaves out 678 B in 2 folders with no samples.
-
-      """
-
-    expect run_command("drive {option} -b 0") == CommandResult { stdout: nothing }
-    expect run_command("missing {option}")
-      == CommandResult { exit_code: 2, stderr: "savings: \"missing\": no such file or folder\n" }
   })
 }
 
@@ -287,25 +249,7 @@ test "a wrong size gives no report, and its option is named" with scenarios {
   })
 }
 
-test "zeros that are really on the disk are measured" with scenarios {
-  scenarios.run(main, autostart: false, () => {
-    write_file("drive/vm/disk.img", zeros(600))
-    write_file("drive/vm/new/empty.log", "")
-    expected = """
-      Size  Read  Quick saves    %  Range  Thorough saves    %  Range  Use    Folder
-       600   600          592  98%  exact             592  98%  exact  quick  vm/
-         0     0      unknown                     unknown              -      vm/new/
-       600   600          592  98%  exact             592  98%  exact  quick  total
-
-      Read 600 bytes of 600 bytes, within a budget of 600 bytes.
-
-      """
-
-    expect run_command("drive -b 100% --bytes") == CommandResult { stdout: expected }
-  })
-}
-
-type Place = top | left | right
+pub type Place = top | left | right
 type Filling = words | random | blank
 type Length = empty | short(u8) | medium(u16) | around_a_block(u8)
 type Files = List<(Place, Filling, Length)> where it.size <= 5
@@ -329,7 +273,8 @@ test "a budget that covers everything gives the real packed sizes" (
   cluster_bits: ClusterBits,
 ) with scenarios {
   set_time_limit(120s)
-  scenarios.run(main, autostart: false, files: [("drive/top/first", "x")], () => {
+  with_machine(() => {
+    write_file("drive/top/first", "x")
     var stored: List<(Place, List<u8>)> = [(:top, copy "x".bytes)]
     for i, (place, filling, length) in files {
       size = match length {
@@ -368,61 +313,8 @@ test "a budget that covers everything gives the real packed sizes" (
   })
 }
 
-// A file has this much data, and a hole of this size. They fall on both sides of each edge of the
-// rule for sparse files.
-type DataBlocks = Int where it is 0 | 10 | 17_000 | 18_000
-type Hole = Int where it is 0 | 999_999 | 1_000_000 | 1_023_999 | 1_024_000 | 3_000_000
-type HoledFiles = List<(Place, DataBlocks, Hole, Bool)> where it.size <= 4
-
-test "any sparse file is left out as a link is, is counted once, and marks the verdict" (
-  files: HoledFiles,
-  need: u16,
-) with scenarios {
-  set_time_limit(120s)
-  holes = Oddity.takes(Map.of(files, ((_, blocks, hole, _)) => (512 * blocks + hole, Int(blocks))))
-  scenarios.run(() => with FileInfo = holes { main() }, autostart: false, () => {
-    for drive in ["real", "linked"] {
-      for place in Place.all { write_file("{drive}/{place.name}/note.txt", prose(300)) }
-    }
-
-    var count = 0, lengths = 0, spaces = 0
-    for i, (place, blocks, hole, has_two_names) in files {
-      space = 512 * blocks
-      path: Path = "real/{place.name}/{i}.img"
-      io.save(path, zeros(space + hole))
-      if has_two_names {
-        file_details.make_hard_link(path, "real/{place.name}/{i}.same")
-      }
-
-      if hole >= 1_000_000 and space <= 9 * hole {
-        (count, lengths, spaces) = (count + 1, lengths + space + hole, spaces + space)
-        file_details.make_symlink("note.txt", "linked/{place.name}/{i}.img")
-      } else {
-        file_details.make_hard_link(path, "linked/{place.name}/{i}.img")
-      }
-    }
-
-    var expected = run_command("linked --bytes --budget 40%").stdout
-    expect not expected.contains("sparse")
-    if count > 0 {
-      expected.add("Left out as sparse: {count.with_noun("file")} of {lengths.with_noun("byte")}, ")
-      expected.add("taking {spaces.with_noun("byte")} on the disk.\n")
-    }
-
-    expect run_command("real --bytes --budget 40%") == CommandResult { stdout: expected }
-
-    // Whichever verdict it is, it's marked just if a file was left out.
-    [real, linked] = ["real", "linked"].map(drive => {
-      report = run_command("{drive} --bytes --budget 900 --cluster 1 --need {Int(need) + 1}").stdout
-      "{report.lines().last() else panic("there's a verdict")}"
-    }) else panic("there are two runs")
-
-    expect real == if count > 0 { linked.replace(":", " (without sparse files):") } else { linked }
-  })
-}
-
 test "--need gives the fewest folders that free it, or says that none would" with scenarios {
-  scenarios.run(main, autostart: false, () => {
+  with_machine(() => {
     write_file("drive/archive/2025.csv", ledger(months: 7))
     write_file("drive/books/ledger.csv", ledger(months: 13))
     write_file("drive/copies/2025.csv", ledger(months: 7))
@@ -468,7 +360,7 @@ test "--need gives the fewest folders that free it, or says that none would" wit
 }
 
 test "a plan goes beyond the recommended coders only if it has to" with scenarios {
-  scenarios.run(main, autostart: false, () => {
+  with_machine(() => {
     write_file("drive/books/ledger.csv", ledger())
     write_file("drive/notes/line.txt", "------------------------\n")
     for i in 0..16 {
@@ -518,7 +410,7 @@ test "a plan goes beyond the recommended coders only if it has to" with scenario
 }
 
 test "there's no telling if an unknown folder could make up the need" with scenarios {
-  scenarios.run(main, autostart: false, () => {
+  with_machine(() => {
     write_file("drive/books/ledger.csv", ledger(months: 13))
     write_file("drive/notes/ledger.csv", ledger(months: 7))
     expected = """
@@ -542,7 +434,7 @@ test "there's no telling if an unknown folder could make up the need" with scena
 test "a plan doesn't creep past what the drive frees on folders that were only guessed at"
     with scenarios {
   set_time_limit(120s)
-  scenarios.run(main, autostart: false, () => {
+  with_machine(() => {
     write_file("drive/a/log.txt", "2026-03-01,rent,1200.00\n".repeat(2731).first_bytes(65_536))
     for i in 0..100 {
       write_file("drive/p{i.zero_pad(3)}/photo.jpg", noise(65_536, seed: i))
@@ -575,7 +467,7 @@ test "a verdict says if it's partial, and leaves the exit code alone" with scena
 }
 
 test "a need of just what like folders free takes them all" with scenarios {
-  scenarios.run(main, autostart: false, () => {
+  with_machine(() => {
     for folder in ["a", "b", "c"] {
       write_file("drive/{folder}/0.dat", "2026-03-01,rent,1200.00\n".repeat(375))
       write_file("drive/{folder}/1.dat", noise(1000))
@@ -605,7 +497,7 @@ test "a need of just what like folders free takes them all" with scenarios {
 }
 
 test "folders that free nothing can't make up the last byte of a need" with scenarios {
-  scenarios.run(main, autostart: false, () => {
+  with_machine(() => {
     write_file("drive/a/log.txt", ledger(months: 13))
     for i in 0..3 { write_file("drive/p{i}/sealed.txt", noise(1000, seed: i)) }
     not_enough = """
@@ -668,7 +560,7 @@ test "a larger budget is advised if even a few bytes weren't covered" with scena
 }
 
 test "a larger budget isn't advised if this one covers everything" with scenarios {
-  scenarios.run(main, autostart: false, () => {
+  with_machine(() => {
     for name in ["1", "2"] { write_file("drive/books/{name}.csv", ledger()) }
     file_details.chmod("drive/books/2.csv", 0)
     result =
@@ -703,33 +595,6 @@ test "whatever is locked, `Can't tell` ends with something that's so" with scena
   })
 }
 
-test "a verdict says if it leaves out sparse files" with scenarios {
-  holes = Oddity.takes(Map.of_pairs([(2_000_000, 16)]))
-  scenarios.run(() => with FileInfo = holes { main() }, autostart: false, () => {
-    write_file("drive/vm/disk.img", zeros(2_000_000))
-    expect run_command("drive --need 50MB").stdout.ends_with(
-      "\nNot enough for 50.0 MB (without sparse files): compression frees at most 0 B.\n"
-    )
-    expect not run_command("drive --need 50MB --with-sparse").stdout.contains("sparse")
-
-    write_file("drive/books/ledger.csv", ledger(months: 13))
-    io.make_folders("drive/lost+found")
-    is_partial = each(false, true)
-    if is_partial { file_details.chmod("drive/lost+found", 0) }
-    mark = if is_partial { "(partial, without sparse files)" } else { "(without sparse files)" }
-    (options, verdict) = each(
-      ("--need 8kB", "Enough for 8.0 kB {mark}: compressing 1 folder frees at least 8.2 kB."),
-      ("--need 9kB", "Not enough for 9.0 kB {mark}: compression frees at most 8.2 kB."),
-      (
-        "--need 1 -b 0",
-        "Can't tell for 1 B {mark}: compression frees 0 B to 8.7 kB. Try a larger budget.",
-      ),
-    )
-
-    expect run_command("drive {options}").stdout.ends_with("\n{verdict}\n")
-  })
-}
-
 type Budgeted = Int where 0 <= it <= 300_000
 
 test "--need prints the same report above its verdict" (
@@ -749,7 +614,7 @@ test "--need prints the same report above its verdict" (
 }
 
 fn with_four_folders(scene: fn()) {
-  scenarios.run(main, autostart: false, () => {
+  with_machine(() => {
     write_file("drive/archive/2025.csv", ledger(months: 7))
     write_file("drive/books/ledger.csv", ledger(months: 13))
     write_file("drive/notes/hi.txt", "Hello\n")
@@ -818,7 +683,7 @@ test "a plan names a folder that --top cut" with scenarios {
 }
 
 test "--top keeps ties in the order of their paths" with scenarios {
-  scenarios.run(main, autostart: false, () => {
+  with_machine(() => {
     write_file("drive/a/hi.txt", "Hello\n")
     for folder in ["b", "c", "d"] { write_file("drive/{folder}/ledger.csv", ledger()) }
     expected = """
@@ -837,7 +702,7 @@ test "--top keeps ties in the order of their paths" with scenarios {
 }
 
 test "--top leaves like folders exact if they were read whole" with scenarios {
-  scenarios.run(main, autostart: false, () => {
+  with_machine(() => {
     for i in 0..3 { write_file("drive/pc{i}/ledger.csv", ledger()) }
     expected = """
       Size  Read  Quick saves    %  Range  Thorough saves    %  Range  Use    Folder
@@ -855,7 +720,7 @@ test "--top leaves like folders exact if they were read whole" with scenarios {
 }
 
 test "--top gives unknown folders their own line if known ones are cut too" with scenarios {
-  scenarios.run(main, autostart: false, () => {
+  with_machine(() => {
     for folder in ["a", "d", "e"] { write_file("drive/{folder}/new.log", "") }
     write_file("drive/b/ledger.csv", ledger())
     write_file("drive/c/rule.txt", "-".repeat(700))
@@ -889,7 +754,7 @@ test "--top gives unknown folders their own line if known ones are cut too" with
 }
 
 test "--top ranks a folder by its larger saving, whatever its `Use`" with scenarios {
-  scenarios.run(main, autostart: false, () => {
+  with_machine(() => {
     orders =
       List.filled_by(40, i => i + 1).map(n => "{n},desk {7 * n % 13},chair {n * n % 11},paid\n")
     write_file("drive/forms/rule.txt", "-".repeat(700))
@@ -909,7 +774,7 @@ test "--top ranks a folder by its larger saving, whatever its `Use`" with scenar
 }
 
 test "--top ranks the rows that --depth gives" with scenarios {
-  scenarios.run(main, autostart: false, () => {
+  with_machine(() => {
     write_file("drive/books/ledger.csv", ledger(months: 2))
     for path in ["ann/1", "bob/2", "cat/3"] { write_file("drive/clients/{path}.csv", ledger()) }
     write_file("drive/notes/hi.txt", "Hello\n")
@@ -929,7 +794,7 @@ test "--top ranks the rows that --depth gives" with scenarios {
 }
 
 test "--top ranks by whole clusters if savings go by them" with scenarios {
-  scenarios.run(main, autostart: false, () => {
+  with_machine(() => {
     for i in 0..20 { write_file("drive/receipts/{i}.txt", ledger()) }
     write_file("drive/taxes/2025.csv", ledger(months: 7))
     (option, first) = each(("", "receipts/"), ("--cluster 4096", "taxes/"))
@@ -961,7 +826,7 @@ test "--top changes nothing from the total down, and no exit code" (
 
 test "the top's own files and a hidden folder have rows, which --depth 0 counts together"
     with scenarios {
-  scenarios.run(main, autostart: false, () => {
+  with_machine(() => {
     write_file("drive/hi.txt", "Hello\n")
     write_file("drive/.old/rule.txt", "-".repeat(700))
     write_file("drive/clients/ann/ledger.csv", ledger())
@@ -994,7 +859,7 @@ test "the top's own files and a hidden folder have rows, which --depth 0 counts 
 const minutes: [u8] = embed "samples/minutes.txt"
 
 test "prose is worth the thorough coder, and one repeated byte isn't" with scenarios {
-  scenarios.run(main, autostart: false, () => {
+  with_machine(() => {
     write_file("drive/letters/minutes.txt", minutes)
     write_file("drive/logs/rule.log", "-".repeat(66_236))
     expected = """
@@ -1012,7 +877,7 @@ test "prose is worth the thorough coder, and one repeated byte isn't" with scena
 }
 
 test "nothing is saved if a cluster is as long as a block" with scenarios {
-  scenarios.run(main, autostart: false, () => {
+  with_machine(() => {
     write_file("drive/books/ledger.csv", ledger(months: 13))
     expected = """
         Size    Read  Quick saves   %  Range  Thorough saves   %  Range  Use      Folder
@@ -1032,7 +897,7 @@ test "nothing is saved if a cluster is as long as a block" with scenarios {
 }
 
 test "a folder with one sample has a range that rules out only what was measured" with scenarios {
-  scenarios.run(main, autostart: false, () => {
+  with_machine(() => {
     for i in 0..10 { write_file("drive/books/{i}.csv", ledger()) }
     expected = """
       Size  Read  Quick saves    %  Range     Thorough saves    %  Range     Use    Folder
@@ -1050,7 +915,7 @@ test "a folder with one sample has a range that rules out only what was measured
 
 // Each folder has 100 files of 40 bytes. Some of them shrink, and the rest don't.
 fn with_close_race(scene: fn()) {
-  scenarios.run(main, autostart: false, () => {
+  with_machine(() => {
     for (folder, shrinking) in [("a", 70), ("b", 75), ("c", 80), ("d", 20)] {
       for i in 0..100 {
         bytes = if i < shrinking { List.filled(40, u8('-')) } else { noise(40, seed: i) }
