@@ -60,7 +60,7 @@ test "a plan goes beyond the recommended coders only if it has to" with scenario
     }
 
     write_file("drive/tiny/hi.txt", "Hello\n")
-    first_try = """
+    report = """
       Size  Read  Quick saves    %  Range  Thorough saves    %  Range  Use      Folder
        672   672          583  86%  exact             585  87%  exact  quick    books/
        473   473           20   4%  exact              20   4%  exact  neither  notes/
@@ -69,6 +69,10 @@ test "a plan goes beyond the recommended coders only if it has to" with scenario
 
       Read 1,151 bytes of 1,151 bytes, within a budget of 1,151 bytes.
 
+
+      """
+
+    first_try = """
       Saves  So far  At least  Use    Folder
         583     583       583  quick  books/
 
@@ -77,17 +81,9 @@ test "a plan goes beyond the recommended coders only if it has to" with scenario
       """
 
     expect run_command("drive -b 100% --bytes --cluster 1 --need 583")
-      == CommandResult { stdout: first_try }
+      == CommandResult { stdout: report + first_try }
 
     second_try = """
-      Size  Read  Quick saves    %  Range  Thorough saves    %  Range  Use      Folder
-       672   672          583  86%  exact             585  87%  exact  quick    books/
-       473   473           20   4%  exact              20   4%  exact  neither  notes/
-         6     6            0   0%  exact               0   0%  exact  neither  tiny/
-      1151  1151          603  52%  exact             605  52%  exact  quick    total
-
-      Read 1,151 bytes of 1,151 bytes, within a budget of 1,151 bytes.
-
       Saves  So far  At least  Use       Folder
         585     585       585  thorough  books/
          20     605       605  quick     notes/
@@ -97,7 +93,7 @@ test "a plan goes beyond the recommended coders only if it has to" with scenario
       """
 
     expect run_command("drive -b 100% --bytes --cluster 1 --need 586")
-      == CommandResult { stdout: second_try }
+      == CommandResult { stdout: report + second_try }
   })
 }
 
@@ -135,7 +131,7 @@ test "folders that free nothing can't make up the last byte of a need" with scen
   with_machine(() => {
     write_file("drive/a/log.txt", ledger(months: 13))
     for i in 0..3 { write_file("drive/p{i}/sealed.txt", noise(1000, seed: i)) }
-    not_enough = """
+    report = """
        Size   Read  Quick saves    %  Range  Thorough saves    %  Range  Use      Folder
        8736   8736         8192  93%  exact            8192  93%  exact  quick    a/
        1000   1000            0   0%  exact               0   0%  exact  neither  p0/
@@ -146,23 +142,18 @@ test "folders that free nothing can't make up the last byte of a need" with scen
       Read 11,736 bytes of 11,736 bytes, within a budget of 11,736 bytes.
       Savings are in whole clusters of 4,096 bytes.
 
+
+      """
+
+    not_enough = """
       Not enough for 8,193 bytes: compression frees at most 8,192 bytes.
 
       """
 
-    expect run_command("drive -b 100% --bytes --need 8193") == CommandResult { stdout: not_enough }
+    expect run_command("drive -b 100% --bytes --need 8193")
+      == CommandResult { stdout: report + not_enough }
 
     enough = """
-       Size   Read  Quick saves    %  Range  Thorough saves    %  Range  Use      Folder
-       8736   8736         8192  93%  exact            8192  93%  exact  quick    a/
-       1000   1000            0   0%  exact               0   0%  exact  neither  p0/
-       1000   1000            0   0%  exact               0   0%  exact  neither  p1/
-       1000   1000            0   0%  exact               0   0%  exact  neither  p2/
-      11736  11736         8192  69%  exact            8192  69%  exact  quick    total
-
-      Read 11,736 bytes of 11,736 bytes, within a budget of 11,736 bytes.
-      Savings are in whole clusters of 4,096 bytes.
-
       Saves  So far  At least  Use    Folder
        8192    8192      8192  quick  a/
 
@@ -170,7 +161,8 @@ test "folders that free nothing can't make up the last byte of a need" with scen
 
       """
 
-    expect run_command("drive -b 100% --bytes --need 8192") == CommandResult { stdout: enough }
+    expect run_command("drive -b 100% --bytes --need 8192")
+      == CommandResult { stdout: report + enough }
   })
 }
 
