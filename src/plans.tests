@@ -64,7 +64,7 @@ const mixes: List<Mix> = [
   :locked(60),
 ]
 
-test "the top folders free what's promised, though all are alike and only luck ranks them" {
+test "a plan frees what's promised, though its folders are all alike and only luck ranks them" {
   set_time_limit(120s)
   (folders, blocks, thousandths, runs) =
     each((1, 1000, 40, 400), (5, 4000, 14, 120), (30, 200, 30, 80), (300, 100, 80, 10))
@@ -75,14 +75,14 @@ test "the top folders free what's promised, though all are alike and only luck r
   )
 }
 
-test "they do so in whole clusters, with files of all sizes" {
+test "a plan frees what's promised in whole clusters, with files of all sizes" {
   set_time_limit(120s)
   (folders, files, thousandths, runs) = each((5, 500, 20, 80), (300, 20, 100, 10))
   drive = assorted_folders(each(mixes), folders, files)
   expect_kept_promises(Drive { ..drive, cluster: Cluster { size: 4096 } }, thousandths, runs)
 }
 
-test "they do so when a few large folders stand beside many small ones" {
+test "a plan frees what's promised when a few large folders stand beside many small ones" {
   set_time_limit(120s)
   var drive =
     like_folders(each(Mix.chance(50), Mix.chance(90), Mix.either), 400, [(block_size, 30)])
@@ -91,14 +91,14 @@ test "they do so when a few large folders stand beside many small ones" {
   expect_kept_promises(drive, each(50, 200), runs: 10)
 }
 
-test "they do so when a group's savings go with the lengths of its blocks" {
+test "a plan frees what's promised when a group's savings go with the lengths of its blocks" {
   set_time_limit(120s)
   mix = each(Mix.at_least(1000), Mix.under(1000))
   files: List<(Size, Size)> = each([(3, 200), (1000, 4)], [(100, 30), (1000, 30)])
   expect_kept_promises(like_folders(mix, 300, files), each(50, 300), runs: 10)
 }
 
-test "they do so when all but the luckiest folders have been read whole" {
+test "a plan frees what's promised when all but the luckiest folders have been read whole" {
   set_time_limit(120s)
   expect_kept_promises(like_folders(:chance(50), 3000, [(block_size, 20)]), 998, runs: 5)
 }

@@ -34,7 +34,7 @@ test "the cut folders get one coder for them all" {
 
 type FewFolders = Int where 1 <= it <= 9
 
-test "if everything was read, the list is the plain rule's, and adds up to the total" (
+test "if everything was read, the list has the largest savings in order, and adds up to the total" (
   contents: SmallContents,
   count: FewFolders,
   has_clusters: Bool,
@@ -90,7 +90,7 @@ const mixes: List<Mix> = [
   :locked(60),
 ]
 
-test "the ranges hold 19 times in 20 when only luck ranks the folders" {
+test "--top's ranges hold 19 times in 20 when only luck ranks the folders" {
   set_time_limit(120s)
   (folders, blocks, thousandths, runs) =
     each((5, 2000, 20, 100), (30, 200, 300, 40), (300, 100, 80, 20), (1200, 30, 40, 20))
@@ -99,19 +99,19 @@ test "the ranges hold 19 times in 20 when only luck ranks the folders" {
   expect_honest_top(drive, thousandths, counts, runs)
 }
 
-test "they hold on any drive of like folders, however much of it is read" {
+test "--top's ranges hold on any drive of like folders, however much of it is read" {
   set_time_limit(120s)
   drive = drawn_like_folders(seed: each(0..16), folders: 60)
   expect_honest_top(drive, each(300, 700, 980), [1, 30, 59, 60], runs: 100)
 }
 
-test "they hold in whole clusters, with files of all sizes" {
+test "--top's ranges hold in whole clusters, with files of all sizes" {
   set_time_limit(120s)
   drive = Drive { ..assorted_folders(each(mixes), 300, 20), cluster: Cluster { size: 4096 } }
   expect_honest_top(drive, 200, [1, 10, 150, 299, 300], runs: 20)
 }
 
-test "they hold for a close race below some clear winners and above many small folders" {
+test "--top's ranges hold for a close race below some clear winners and above many small folders" {
   set_time_limit(120s)
   mix = each(mixes)
   var drive = like_folders(mix, 40, [(block_size, 150)])
@@ -120,14 +120,14 @@ test "they hold for a close race below some clear winners and above many small f
   expect_honest_top(drive, 150, [11, 30, 49, 550], runs: 40)
 }
 
-test "they hold when all but the unluckiest folders have been read whole" {
+test "--top's ranges hold when all but the unluckiest folders have been read whole" {
   set_time_limit(120s)
   (folders, count, files) = each((60, 5, 20), (300, 10, 40))
   drive = like_folders(:sorts(Sorts { count, first: 100, rest: 0 }), folders, [(9000, files)])
   expect_honest_top(drive, 990, [folders - 1, folders], runs: 200)
 }
 
-test "the first line holds 19 times in 20 among like disk images, whether or not any is cut" {
+test "--top's first line holds 19 times in 20 among like disk images, whether or not any is cut" {
   drive = like_folders(:sorts(Sorts { count: 80, first: 0, rest: 99 }), 20, [(block_size, 400)])
   truth = truths_of(drive)[0]
   count = each(10, 20)

@@ -14,7 +14,8 @@ fn best_truths(drive: Drive, unreadable_percent: Int = 0) -> List<Int> {
 
 type Use = (Int, Coder, Int)  // a folder, its coder and what that frees
 
-// The ticket's rule, for a drive whose savings are all known.
+// A slow model of the plan, for a drive whose savings are all known. It takes the largest savings
+// first, with the recommended coders, or failing that with each folder's better one.
 fn model_plan(drive: Drive, need: Int) -> List<Use>? {
   (quicks, thoroughs) = (truths_of(drive, :quick), truths_of(drive, :thorough))
   for is_second_try in [false, true] {
@@ -43,7 +44,7 @@ fn model_plan(drive: Drive, need: Int) -> List<Use>? {
   none
 }
 
-test "if everything was read, the verdict is the plain rule's" (
+test "if everything was read, the verdict is the slow model's" (
   contents: SmallContents,
   has_clusters: Bool,
 ) {
@@ -106,14 +107,14 @@ test "`Not enough` is wrong at most 1 time in 40" {
   expect_few_wrong_refusals(drive, thousandths, runs)
 }
 
-test "that holds in whole clusters, with files of all sizes" {
+test "`Not enough` is seldom wrong in whole clusters, with files of all sizes" {
   set_time_limit(120s)
   (folders, files, thousandths, runs) = each((5, 500, 20, 80), (300, 20, 100, 10))
   drive = assorted_folders(each(mixes), folders, files)
   expect_few_wrong_refusals(Drive { ..drive, cluster: Cluster { size: 4096 } }, thousandths, runs)
 }
 
-test "that holds over thousands of like folders, half of whose files shrink" {
+test "`Not enough` is seldom wrong over thousands of like folders, half of whose files shrink" {
   set_time_limit(120s)
   (folders, length, files, thousandths) = each((1500, 9000, 20, 74), (3000, 18_000, 10, 150))
   drive =
@@ -125,7 +126,7 @@ test "that holds over thousands of like folders, half of whose files shrink" {
   )
 }
 
-test "that holds on any drive of like folders, wherever the budget runs out" {
+test "`Not enough` is seldom wrong on any drive of like folders, wherever the budget runs out" {
   set_time_limit(120s)
   drive = drawn_like_folders(seed: each(0..16), folders: 8000)
   expect_few_wrong_refusals(
