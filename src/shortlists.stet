@@ -67,20 +67,7 @@ pub fn of(found: Findings, count: Count) -> Shortlist {
   cut = shown.split_off(min(count, shown.size))
   known = cut.filter(folder => rows[folder].is_known())
   unknown = cut.filter(folder => not rows[folder].is_known())
-  prove is_permutation(known + unknown, cut)
-  prove is_permutation(shown + (known + unknown), shown + cut)
-  prove is_permutation(shown + (known + unknown), positions(rows))
-  prove total_in(rows, unknown, :sampled) == 0
-  prove every column: Column {
-    total_in(rows, shown, column) + total_in(rows, known, column) + total_in(rows, unknown, column)
-      == rows.sum(row => row.figure(column))
-  } by {
-    permutation_sum(
-      shown + (known + unknown),
-      positions(rows),
-      folder => if rows.get(folder) is some(row) { row.figure(column) } else { 0 },
-    )
-  }
+  proof each_is_counted_once(rows, shown, cut, known, unknown)
 
   contest = Contest.of(rows)
   others = contest.as_cut(found.sum_of(known), known.map(i => rows[i]), shown.map(i => rows[i]))
@@ -90,11 +77,7 @@ pub fn of(found: Findings, count: Count) -> Shortlist {
     unknown: Remainder { folders: unknown, row: found.sum_of(unknown) },
   }
 
-  prove list.shown.map(entry => entry.folder) == shown
-  prove every column: Column {
-    list.shown.sum(entry => entry.row.figure(column)) == total_in(rows, shown, column)
-  }
-
+  proof entries_add_up(rows, shown, list.shown)
   list
 }
 
