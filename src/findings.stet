@@ -1,5 +1,7 @@
 // Adds up a survey's groups into a row for each folder, and recommends a coder for it.
 
+part proofs/findings
+
 import ./clusters { Cluster }
 import ./coders { Coder, Savings }
 import ./estimates { Allowance, Estimate, Forecast, Tally }
@@ -31,6 +33,26 @@ pub type Row {
 }
   claim @quick.unread == @size - @sampled and @thorough.unread == @size - @sampled
   claim @quick.measured <= @sampled and @thorough.measured <= @sampled
+
+fn Row.of(group: Group, tally: Tally, of_kind: Savings, cluster: Cluster) -> Row {
+  Group { size, block_count, longest, .. } = group
+
+  // Blocks that already fit in one cluster free nothing, however well the rest of their kind does.
+  usual = if cluster.size > 1 and longest <= cluster.size { Savings.zero() } else { of_kind }
+  Row {
+    size,
+    sampled: tally.total.size,
+    quick: tally.forecast(:quick, size, block_count, longest, usual.share(:quick)),
+    thorough: tally.forecast(:thorough, size, block_count, longest, usual.share(:thorough)),
+  }
+}
+
+fn Row.add(edit self, other: Row) {
+  @size += other.size
+  @sampled += other.sampled
+  @quick.add(other.quick)
+  @thorough.add(other.thorough)
+}
 
 pub fn Row.is_known(self) -> Bool { @sampled > 0 }
 
@@ -137,6 +159,55 @@ pub fn Findings.sum_of(self, folders: [Size]) -> Row {
   sum.widened(_ => @for_unknown)
 }
 
+// A folder whose tries were all lost is left out of the total. So those that are in it may have had
+// better luck, and hold more that can't be read than their tries show. On average, the known
+// folders gain as much by that as the unknown ones lose. A known group gains no more than one of
+// its samples stands for, but an unknown one may lose all that wasn't tried.
+fn allowance_for_unknown(run: Survey, rows: [Row]) -> Allowance {
+  var in_known = 0.0, in_unknown = 0.0
+  for i, group in run.groups {
+    tally = run.tallies[i]
+    if tally.samples > 0 { in_known += tally.readable(group.size) / F64(tally.samples) }
+    if tally.lost > 0 and not rows[group.folder].is_known() {
+      in_unknown += F64(group.size - tally.lost)
+    }
+  }
+
+  either_way = min(in_known, in_unknown)
+  Allowance { below: either_way, above: either_way }
+}
+
+// A group with no samples is guessed to be like the rest of its kind on the drive.
+fn total_by_kind(run: Survey) -> List<Savings> {
+  var totals = List.filled(Kind.all.size, Savings.zero())
+  for i, group in run.groups {
+    edit total = totals[Int(group.kind)]
+    total = total.plus(run.tallies[i].total)
+  }
+
+  totals
+}
+
+// `quick` and `thorough` are the bytes that each coder would save.
+fn recommend(size: Size, quick: Size, thorough: Size) -> Coder? {
+  // Nobody is told to compress for less than 5%, or told not to bother when they could save that.
+  claim (result is none) == (20 * max(quick, thorough) < size)
+  claim if result == :quick { 20 * quick >= size }
+  claim if result == :thorough { 20 * thorough >= size }
+
+  // The slow coder is never chosen for no gain, and the quick one gives up less than 3%.
+  claim if result == :thorough and size > 0 { thorough > quick }
+  claim if result == :quick { 100 * (thorough - quick) < 3 * size }
+
+  if not reaches(quick, least_useful_saving, size) {
+    return if reaches(thorough, least_useful_saving, size) { :thorough } else { none }
+  }
+
+  if reaches(thorough - quick, least_gain_for_thorough, size) { :thorough } else { :quick }
+}
+
+fn reaches(bytes: Int, percent: Int, size: Size) -> Bool { 100 * bytes >= percent * size }
+
 // Each row has its own folder's files and samples, so it's unknown just if that has no sample. The
 // total has every sample, and all of the folders but the unknown ones.
 pub spec fn Findings.are_of(self, run: Survey) -> Bool {
@@ -162,6 +233,14 @@ pub spec fn Row.shows(self, sampled: Int, quick: Int, thorough: Int) -> Bool {
     and is_possible(outlook.thorough, thorough, @size - sampled)
     and (sampled != @size
       or (is_exactly(outlook.quick, quick) and is_exactly(outlook.thorough, thorough)))
+}
+
+spec fn is_possible(estimate: Estimate, measured: Int, unread: Int) -> Bool {
+  measured <= estimate.low and estimate.high <= measured + unread
+}
+
+spec fn is_exactly(estimate: Estimate, saving: Int) -> Bool {
+  estimate.low == saving and estimate.likely == saving and estimate.high == saving
 }
 
 // The figures that add up exactly. Those for the coders are what they saved on the samples.
@@ -194,23 +273,6 @@ pub spec fn Row.printed(self, column: Column) -> Int {
   }
 }
 
-// If every folder was read whole, the total is the sum of the rows.
-pub proof fn total_is_sum(found: Findings, run: Survey, column: Column) {
-  require found.are_of(run), every row in found.rows { row.sampled == row.size }
-  claim found.total.printed(column) == found.rows.sum(row => row.printed(column))
-
-  prove every i, row in found.rows {
-    row.figure(:quick) == measured_in(run.recorded, i, :quick)
-      and row.figure(:thorough) == measured_in(run.recorded, i, :thorough)
-  }
-
-  prove found.total.sampled == found.rows.sum(row => row.sampled)
-  prove found.total.size == found.total.sampled
-  prove every row in found.rows { row.printed(column) == row.figure(column) }
-  prove found.rows.sum(row => row.printed(column)) == found.rows.sum(row => row.figure(column))
-  prove found.total.printed(column) == found.total.figure(column)
-}
-
 // Whether the rows differ in nothing but their ranges.
 pub spec fn Row.has_figures_of(self, other: Row) -> Bool {
   (every column: Column { @figure(column) == other.figure(column) })
@@ -218,80 +280,3 @@ pub spec fn Row.has_figures_of(self, other: Row) -> Bool {
     and @outlook()?.thorough.likely == other.outlook()?.thorough.likely
     and @outlook()?.coder == other.outlook()?.coder
 }
-
-// A folder whose tries were all lost is left out of the total. So those that are in it may have had
-// better luck, and hold more that can't be read than their tries show. On average, the known
-// folders gain as much by that as the unknown ones lose. A known group gains no more than one of
-// its samples stands for, but an unknown one may lose all that wasn't tried.
-fn allowance_for_unknown(run: Survey, rows: [Row]) -> Allowance {
-  var in_known = 0.0, in_unknown = 0.0
-  for i, group in run.groups {
-    tally = run.tallies[i]
-    if tally.samples > 0 { in_known += tally.readable(group.size) / F64(tally.samples) }
-    if tally.lost > 0 and not rows[group.folder].is_known() {
-      in_unknown += F64(group.size - tally.lost)
-    }
-  }
-
-  either_way = min(in_known, in_unknown)
-  Allowance { below: either_way, above: either_way }
-}
-
-// A group with no samples is guessed to be like the rest of its kind on the drive.
-fn total_by_kind(run: Survey) -> List<Savings> {
-  var totals = List.filled(Kind.all.size, Savings.zero())
-  for i, group in run.groups {
-    edit total = totals[Int(group.kind)]
-    total = total.plus(run.tallies[i].total)
-  }
-
-  totals
-}
-
-fn Row.of(group: Group, tally: Tally, of_kind: Savings, cluster: Cluster) -> Row {
-  Group { size, block_count, longest, .. } = group
-
-  // Blocks that already fit in one cluster free nothing, however well the rest of their kind does.
-  usual = if cluster.size > 1 and longest <= cluster.size { Savings.zero() } else { of_kind }
-  Row {
-    size,
-    sampled: tally.total.size,
-    quick: tally.forecast(:quick, size, block_count, longest, usual.share(:quick)),
-    thorough: tally.forecast(:thorough, size, block_count, longest, usual.share(:thorough)),
-  }
-}
-
-fn Row.add(edit self, other: Row) {
-  @size += other.size
-  @sampled += other.sampled
-  @quick.add(other.quick)
-  @thorough.add(other.thorough)
-}
-
-spec fn is_possible(estimate: Estimate, measured: Int, unread: Int) -> Bool {
-  measured <= estimate.low and estimate.high <= measured + unread
-}
-
-spec fn is_exactly(estimate: Estimate, saving: Int) -> Bool {
-  estimate.low == saving and estimate.likely == saving and estimate.high == saving
-}
-
-// `quick` and `thorough` are the bytes that each coder would save.
-fn recommend(size: Size, quick: Size, thorough: Size) -> Coder? {
-  // Nobody is told to compress for less than 5%, or told not to bother when they could save that.
-  claim (result is none) == (20 * max(quick, thorough) < size)
-  claim if result == :quick { 20 * quick >= size }
-  claim if result == :thorough { 20 * thorough >= size }
-
-  // The slow coder is never chosen for no gain, and the quick one gives up less than 3%.
-  claim if result == :thorough and size > 0 { thorough > quick }
-  claim if result == :quick { 100 * (thorough - quick) < 3 * size }
-
-  if not reaches(quick, least_useful_saving, size) {
-    return if reaches(thorough, least_useful_saving, size) { :thorough } else { none }
-  }
-
-  if reaches(thorough - quick, least_gain_for_thorough, size) { :thorough } else { :quick }
-}
-
-fn reaches(bytes: Int, percent: Int, size: Size) -> Bool { 100 * bytes >= percent * size }
