@@ -107,7 +107,7 @@ pub fn of(folders: [Folder], run: Survey, cluster: Cluster = clusters.one_byte) 
   claim result.are_of(run) and result.cluster == cluster
 
   // If every folder was read whole, so was the total, and it leaves out nothing.
-  claim if every i, folder in folders { measured_in(run.recorded, i, :size) == folder.size() } {
+  claim if every i, folder in folders { measured_in(run.recorded, i, :sampled) == folder.size() } {
     result.total.size == inventory.size_of(folders) and result.total.sampled == result.total.size
   }
 
@@ -116,7 +116,7 @@ pub fn of(folders: [Folder], run: Survey, cluster: Cluster = clusters.one_byte) 
   for i, group in run.groups {
     invariant every folder, row in rows {
       row.size == groups.size_in(run.groups[..i], folder)
-        and row.sampled == tallied(run.groups, run.tallies, folder, :size, i)
+        and row.sampled == tallied(run.groups, run.tallies, folder, :sampled, i)
         and row.quick.measured == tallied(run.groups, run.tallies, folder, :quick, i)
         and row.thorough.measured == tallied(run.groups, run.tallies, folder, :thorough, i)
     }
@@ -128,7 +128,7 @@ pub fn of(folders: [Folder], run: Survey, cluster: Cluster = clusters.one_byte) 
   for i, row in rows {
     invariant total.size == rows[..i].sum(done => if done.sampled == 0 { 0 } else { done.size })
     invariant total.sampled
-      == range_list(0, i).sum(folder => measured_in(run.recorded, folder, :size))
+      == range_list(0, i).sum(folder => measured_in(run.recorded, folder, :sampled))
     invariant total.quick.measured
       == range_list(0, i).sum(folder => measured_in(run.recorded, folder, :quick))
     invariant total.thorough.measured
@@ -215,13 +215,13 @@ pub spec fn Findings.are_of(self, run: Survey) -> Bool {
     and (every i, row in @rows {
       row.size == run.folders[i].size()
         and row.shows(
-          measured_in(run.recorded, i, :size),
+          measured_in(run.recorded, i, :sampled),
           measured_in(run.recorded, i, :quick),
           measured_in(run.recorded, i, :thorough),
         )
     })
     and @total.size == @rows.sum(row => if row.outlook() is none { 0 } else { row.size })
-    and @total.shows(run.measured(:size), run.measured(:quick), run.measured(:thorough))
+    and @total.shows(run.measured(:sampled), run.measured(:quick), run.measured(:thorough))
 }
 
 // Whether the row is true to samples of this size, on which the coders saved these amounts. If it
@@ -243,7 +243,8 @@ spec fn is_exactly(estimate: Estimate, saving: Int) -> Bool {
   estimate.low == saving and estimate.likely == saving and estimate.high == saving
 }
 
-// The figures that add up exactly. Those for the coders are what they saved on the samples.
+// The figures that add up exactly. `size` is the folder's, and the others are the `Figure`s of its
+// samples.
 pub spec type Column = size | sampled | quick | thorough
 
 pub spec fn Row.figure(self, column: Column) -> Int {

@@ -47,7 +47,7 @@ pub fn run(
   // So a budget that covers everything measures all of each folder, unless there's a problem.
   claim if budget >= inventory.size_of(folders) and result.problems.is_empty() {
     every i, folder in folders {
-      measured_in(result.survey.recorded, i, :size) == folder.size()
+      measured_in(result.survey.recorded, i, :sampled) == folder.size()
     }
   }
 

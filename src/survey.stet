@@ -265,11 +265,12 @@ spec fn is_all_of(savings: Savings?, block: Block) -> Bool {
   (savings?.size else block.size) == block.size
 }
 
-pub spec type Figure = size | quick | thorough
+// The size of some samples, and what each coder saved on them.
+pub spec type Figure = sampled | quick | thorough
 
 pub spec fn Figure.of(self, savings: Savings) -> Int {
   match self {
-    :size => savings.size
+    :sampled => savings.size
     :quick => savings.quick
     :thorough => savings.thorough
   }
@@ -313,7 +314,7 @@ pub proof fn all_is_measured(outcomes: [Outcome], blocks: [Block]) {
   }
 
   claim every folder: Int {
-    measured_in(outcomes, folder, :size) == size_in_folder(blocks, folder)
+    measured_in(outcomes, folder, :sampled) == size_in_folder(blocks, folder)
   } by {
     recorded = outcomes.map(outcome => outcome.block)
 
