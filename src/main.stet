@@ -79,6 +79,7 @@ fn estimate(options: Options) -> u8 {
       }
   }
 
+  // The report is given the listed drive, and the findings of that survey.
   claim before report.text(drive, found, limit, _, top) {
     top == options.top
       and last inventory.list returned listed
@@ -87,6 +88,16 @@ fn estimate(options: Options) -> u8 {
       and sampled.survey.budget == limit
       and identical(sampled.survey.folders, listed.folders)
       and found.are_of(sampled.survey)
+  }
+
+  // If the budget covers everything and it can all be read, each row and the total are read whole.
+  claim before report.text(drive, found, limit, _, _) {
+    last sampling.run returned sampled
+      and if limit >= drive.size and sampled.problems.is_empty() {
+        found.total.size == drive.size
+          and found.total.sampled == drive.size
+          and every row in found.rows { row.sampled == row.size }
+      }
   }
 
   // The verdict is for the need that was given, and on all the rows of that report, even if cut.
@@ -104,16 +115,6 @@ fn estimate(options: Options) -> u8 {
     last sampling.run returned sampled
       and if limit >= drive.size and sampled.problems.is_empty() {
         verdict is not :cannot_tell(_, _)
-      }
-  }
-
-  // If the budget covers everything and it can all be read, each row and the total are read whole.
-  claim before report.text(drive, found, limit, _, _) {
-    last sampling.run returned sampled
-      and if limit >= drive.size and sampled.problems.is_empty() {
-        found.total.size == drive.size
-          and found.total.sampled == drive.size
-          and every row in found.rows { row.sampled == row.size }
       }
   }
 
