@@ -1,6 +1,6 @@
 // The reading budget, as the user gives it.
 
-import settings { SizeBase }
+import ./sizes
 
 type Percent = Decimal(4)
 
@@ -28,12 +28,9 @@ pub Budget is FromText {
       return :share(try Millionths.of((try Percent.read(number)).units))
     }
 
-    :size(try parse_size(text))
+    :size(try sizes.parse(text))
   }
 }
-
-// Every option's size is written in this way.
-pub fn parse_size(text: Str) -> Size? { Size.of(try SizeBase.decimal.parse_size(text)) }
 
 pub fn in_bytes(budget: Budget?, drive_size: Size) -> Size {
   // A share is never rounded up, and 100% covers everything.

@@ -1,6 +1,6 @@
 // Counts savings as a disk does, in whole clusters.
 
-import ./budget
+import ./sizes
 
 pub data Cluster { size: ClusterSize }
 type ClusterSize = Int where 1 <= it <= 65_536
@@ -19,7 +19,7 @@ pub Cluster is FromText {
   misfit = "must be a power of two from 1 to 65536, such as 4096 or 4KiB"
 
   fn read(text: Str) -> Cluster? {
-    size = try ClusterSize.of(try budget.parse_size(text))
+    size = try ClusterSize.of(try sizes.parse(text))
     if size.is_power_of_two() { Cluster { size } } else { none }
   }
 }

@@ -1,9 +1,9 @@
 // Says whether compression would free the space that's needed, and if so where to start.
 
-import ./budget
 import ./estimates { Forecast }
 import ./findings { Row }
 import ./plans { Step, picks_of, saved_by }
+import ./sizes
 
 // The space that the user must free.
 pub data Need { size: NeededSize }
@@ -16,9 +16,7 @@ pub Need is Shown {
 pub Need is FromText {
   misfit = "must be a size of at least 1 byte, such as 200MB"
 
-  fn read(text: Str) -> Need? {
-    Need { size: try NeededSize.of(try budget.parse_size(text)) }
-  }
+  fn read(text: Str) -> Need? { Need { size: try NeededSize.of(try sizes.parse(text)) } }
 }
 
 pub type Verdict =
