@@ -102,7 +102,7 @@ pub data Findings {
   for_unknown: Allowance,  // how much wider the total's range is for the unknown folders
 }
 
-pub fn of(folders: [Folder], run: Survey, cluster: Cluster = clusters.one_byte) -> Findings {
+pub fn of(folders: [Folder], run: Survey, cluster: Cluster) -> Findings {
   proved require identical(run.folders, folders)
   claim result.are_of(run) and result.cluster == cluster
 

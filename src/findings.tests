@@ -73,7 +73,7 @@ test "a group with no samples is guessed from its own kind" {
     run.record(request, Savings { size: block_size, quick: 16_384, thorough: 32_768 })
   }
 
-  outlook = of(drive.folders, run).total.outlook()
+  outlook = of(drive.folders, run, clusters.one_byte).total.outlook()
   expect outlook?.quick == Estimate { low: 16_384, likely: 16_634, high: 19_384 }
   expect outlook?.thorough == Estimate { low: 32_768, likely: 33_268, high: 35_768 }
 }

@@ -38,7 +38,7 @@ pub fn Inventory.is_partial(self) -> Bool { @folders.any(folder => folder.is_par
 // Lists the regular files, and follows no link. The files of a folder that's more than `depth`
 // levels down are counted with the folder above it at that level. Sparse files are only added
 // up, unless `with_sparse` has them listed like the others.
-pub fn list(drive: io.Folder, depth: Size?, with_sparse: Bool = false) -> Inventory {
+pub fn list(drive: io.Folder, depth: Size?, with_sparse: Bool) -> Inventory {
   // So a budget of 100% covers every file that's listed.
   claim if succeeds { result.size == size_of(result.folders) }
 

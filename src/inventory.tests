@@ -65,7 +65,8 @@ test "files on different disks are both counted, even with one inode number" {
   Fs.mount("disks/second/file")
   file_details.make_hard_link("disks/first/file", "disks/first/same")
   with FileInfo = Oddity.same_inodes {
-    expect list(io.Folder.open_to_read("disks"), none).outline() == "first=5 second=6"
+    expect list(io.Folder.open_to_read("disks"), none, with_sparse: false).outline()
+      == "first=5 second=6"
   }
 }
 

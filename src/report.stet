@@ -20,13 +20,7 @@ const alignments: List<Align> = [:right, :right, :right, :right, :left, :right, 
 const plan_headings: List<Text> = ["Saves", "So far", "At least", "Use", "Folder"]
 const plan_alignments: List<Align> = [:right, :right, :right]
 
-pub fn text(
-  drive: Inventory,
-  found: Findings,
-  budget: Size,
-  units: Units,
-  top: Top? = none,
-) -> Text {
+pub fn text(drive: Inventory, found: Findings, budget: Size, units: Units, top: Top?) -> Text {
   claim result.starts_with(unicode.format_table(lines_for(drive, found, units, top), alignments))
   claim if drive.sparse.count > 0 { result.ends_with(sparse_line(drive.sparse, units)) }
 

@@ -1,8 +1,8 @@
-import ./made_up { Drive }
+import ./made_up { Drive, findings_for }
 
 fn report_on(drive: Drive, budget: Size, units: Units) -> Text {
   listed = Inventory { folders: drive.folders, size: drive.size(), problems: [] }
-  text(listed, findings.of(drive.folders, drive.survey(budget).0), budget, units)
+  text(listed, findings_for(drive, budget), budget, units, top: none)
 }
 
 fn three_folders() -> Drive {
@@ -86,13 +86,13 @@ test "the sparse files come last, in any amount" {
   drive.folders[1].is_partial = true
   sparse = Sparse { count: 1200, length: 2 * i128(Int.max_value()), space: 4096 }
   listed = Inventory { folders: drive.folders, size: drive.size(), problems: [], sparse }
-  found = findings.of(drive.folders, drive.survey(500).0)
+  found = findings_for(drive, 500)
   (units, amounts) = each(
     (Units.rounded, "18.4 EB, taking 4.1 kB"),
     (Units.bytes, "18,446,744,073,709,551,614 bytes, taking 4,096 bytes"),
   )
 
-  expect text(listed, found, 500, units).lines().last_items(2) == [
+  expect text(listed, found, 500, units, top: none).lines().last_items(2) == [
     "A partial row leaves out files that couldn't be listed.",
     "Left out as sparse: 1,200 files of {amounts} on the disk.",
   ]
@@ -122,7 +122,7 @@ test "a plan is laid out like the table" {
 // The table's lines below its headings, each with single spaces.
 fn top_lines(drive: Drive, count: Int) -> List<Text> {
   listed = Inventory { folders: drive.folders, size: drive.size(), problems: [] }
-  found = findings.of(drive.folders, drive.survey(drive.size()).0)
+  found = findings_for(drive, drive.size())
   lines_for(listed, found, :bytes, Top { count })[1..]
     .map(line => line.filter(cell => cell != "").join(" "))
 }

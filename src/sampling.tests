@@ -17,7 +17,7 @@ const drive_size = 3 * block_size + 5500
 // Calls `meanwhile` after the drive is listed, and before it's read.
 fn sample(budget: Size, meanwhile: fn() fails io.Error) -> Sampled {
   drive = io.Folder.open_to_read("drive")
-  listed = inventory.list(drive, none)
+  listed = inventory.list(drive, none, with_sparse: false)
   meanwhile()
   run(drive, listed.folders, budget, seed: 1, cluster: clusters.one_byte)
 }
