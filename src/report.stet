@@ -70,15 +70,16 @@ pub fn verdict_text(
     :not_enough(high) => "\nNot enough {asked}: compression frees at most {units.amount(high)}.\n"
     :cannot_tell(low, high) => {
       range = "{units.amount(low)} to {units.amount(high)}"
-      ending = if budget < drive.size {
-        "Try a larger budget"
-      } else {
-        "Some files couldn't be read"
-      }
-
-      "\nCan't tell {asked}: compression frees {range}. {ending}.\n"
+      "\nCan't tell {asked}: compression frees {range}. {cannot_tell_ending(budget, drive.size)}.\n"
     }
   }
+}
+
+// A budget that covers the drive has every block tried, and folders that were read whole always
+// settle the verdict. So if it's still open then, some file couldn't be read. `main.estimate` has
+// the claim that proves this.
+fn cannot_tell_ending(budget: Size, drive_size: Size) -> Str {
+  if budget < drive_size { "Try a larger budget" } else { "Some files couldn't be read" }
 }
 
 table verdict_mark(is_partial: Bool, has_sparse: Bool) -> Str {
