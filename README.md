@@ -1,23 +1,48 @@
 # savings
 
-Estimates what compression would save in each folder of a shared drive, by reading a small part of
-it. It groups the files' 64 KiB blocks by folder, kind and size, packs random samples with its own
-quick and thorough coders, and takes more samples from the large groups whose results vary most.
+`savings` tells you whether compressing a shared drive would free enough space, before you buy
+another disk. It reads a small part of the drive, estimates what each folder would save, and says
+which folders to compress. It doesn't compress or change anything itself.
 
-Build it with `stet release -o out/savings`, and give it the folder at the top of the drive:
+It groups the files' 64 KiB blocks by folder, kind and size, and packs random samples with its own
+two coders, which are called `quick` and `thorough`. It takes more samples from the large groups
+whose results vary most.
 
-    $ out/savings drive --budget 20%
-       Size      Read  Quick saves    %  Range   Thorough saves    %  Range   Use       Folder
-     2.2 MB  421.7 kB       1.0 MB  48%  25-73%          1.1 MB  52%  28-75%  thorough  ledgers/
-     2.5 MB  532.5 kB       1.6 MB  64%  39-79%          1.7 MB  68%  42-81%  thorough  letters/
-     6.6 MB    1.4 MB       4.2 MB  63%  39-86%          4.2 MB  63%  39-86%  quick     mixed/
-     3.0 MB  444.1 kB          0 B   0%  0-44%              0 B   0%  0-44%   neither   photos/
-    14.2 MB    2.8 MB       6.8 MB  48%  35-63%          7.0 MB  49%  36-65%  quick     total
+## Try it
+Build the program with `stet release -o out/savings`. These commands then make a drive of about
+200 MB, in a folder that you can remove afterward:
 
-    Read 2.8 MB of 14.2 MB, within a budget of 2.8 MB.
+    $ mkdir -p drive/ledgers drive/logs drive/photos
+    $ seq -f '%.0f,rent,1200.00' 3000000 > drive/ledgers/2026.csv
+    $ yes 'The backup finished without errors.' | head -c 40000000 > drive/logs/backup.log
+    $ head -c 100000000 /dev/urandom > drive/photos/party.jpg
+
+Give the program the folder at the top of the drive, and the space that you need to free:
+
+    $ out/savings drive --need 60MB
+        Size     Read  Quick saves    %  Range   Thorough saves    %  Range   Use      Folder
+     61.9 MB   6.5 MB      52.4 MB  84%  81-86%         54.2 MB  87%  84-88%  quick    ledgers/
+     40.0 MB   4.7 MB      37.5 MB  93%  89-95%         37.5 MB  93%  89-95%  quick    logs/
+    100.0 MB   8.7 MB          0 B   0%  0-3%               0 B   0%  0-3%    neither  photos/
+    201.9 MB  19.9 MB      89.9 MB  44%  43-46%         91.7 MB  45%  44-47%  quick    total
+
+    Read 19.9 MB of 201.9 MB, within a budget of 20.0 MB.
+    Savings are in whole clusters of 4,096 bytes.
     Each range holds the true saving at least 19 times in 20.
 
-| Option | |
+      Saves   So far  At least  Use    Folder
+    52.4 MB  52.4 MB   50.0 MB  quick  ledgers/
+    37.5 MB  89.9 MB   86.8 MB  quick  logs/
+
+    Enough for 60.0 MB: compressing 2 folders frees at least 86.8 MB.
+
+So compression would be enough here, and finding that out took a tenth of the drive. The first table
+gives what each coder would save in each folder, with a range for the true saving, and `Use`
+recommends a coder. The second table is the plan, which lists the folders to compress. Without
+`--need`, there's no plan or verdict. To run it on your own drive, put that in place of `drive`.
+
+## Options
+| Option | What it does |
 |-|-|
 | `-b`, `--budget SIZE` | The most to read, as in `500MB`, `2GiB` or `5%`. The default is 1%, but at least 20 MB. `100%` gives exact figures. |
 | `--need SIZE` | The space that you must free, as in `200MB`. Adds a verdict, and a plan if there is one. |
@@ -28,10 +53,14 @@ Build it with `stet release -o out/savings`, and give it the folder at the top o
 | `--with-sparse` | Counts sparse files by their lengths, instead of leaving them out. |
 | `--seed N` | Draws other samples. The same seed gives the same report on the same files. |
 
+## Reading the report
 A row covers a folder's own files. A block saves its size less its packed size, each first rounded
-up to whole clusters. `Use` is `neither` if no coder saves 5% of the folder. It's `thorough` if that
-saves at least 3% of the folder more than `quick`, or is the only one to reach 5%, and otherwise
-it's `quick`. It goes by the estimates, so look at the range too.
+up to whole clusters, and every saving, range and `Use` goes by that. A folder with no samples is
+`unknown`. The total leaves such folders out, and the report says how much they hold.
+
+`Use` is `neither` if no coder saves 5% of the folder. It's `thorough` if that saves at least 3% of
+the folder more than `quick`, or is the only one to reach 5%, and otherwise it's `quick`. It goes by
+the estimates, so look at the range too.
 
 If something in a folder can't be listed, such as a locked lost+found, its row and the total are
 partial. They give the range for what was listed and then say so, as in `21-29% partial`. If all of
@@ -60,44 +89,17 @@ Both coders write DEFLATE. On one core, on C headers and programs, `quick` packs
 about the size of zlib's level 1, and `thorough` about 50 MB/s, to the size of level 9. On four
 cores, reading all of 5 GB took a minute, and 1% of it took 4 seconds.
 
-## Just the folders that save most
-`--top N` ranks the rows by the larger of their two estimated savings, and shows the first N. Ties
-stay in the order of their paths. This is `--top 2 --bytes`:
-
-    Size  Read  Quick saves    %  Range  Thorough saves    %  Range  Use    Folder
-     672   672          583  86%  exact             585  87%  exact  quick  b/
-     672   672          583  86%  exact             585  87%  exact  quick  c/
-     678   678          583  85%  exact             585  86%  exact  quick  2 other folders
-    2022  2022         1749  86%  exact            1755  86%  exact  quick  total
-
-The `Use` of the other folders is for one coder on all of them. Unknown folders are ranked last, and
-are never added to known ones. If both are cut, the unknown ones get their own line, like
-`3 unknown folders`. The samples, the total, the plan, the verdict and the exit code are the same
-as without `--top`, so a plan may name a folder that was cut.
-
-The folders that look best were partly lucky, and those that look worst unlucky. So unless no other
-folder could have had its place, a folder's ranges are wider than in the full table, even if nothing
-is cut. Those of the other folders can be wider too. With few samples in each folder, they can allow
-for almost anything. Use `--depth 1` or a larger budget to narrow them.
-
 ## Would it be enough?
-With `--need`, the report is followed by a verdict. This is the end of `--depth 1 --need 200MB`:
+With `--need`, the report is followed by a verdict. The folders whose `Use` is a coder are ranked by
+their estimated savings, and the plan is the fewest from the top that are together sure to free the
+need. If those aren't enough, it tries again with every folder that's estimated to save anything,
+each with the coder that saves more there. `So far` adds up the estimates, and `At least` is what
+that folder and those above it are sure to free. With no plan, the verdict is one of these:
 
-       Saves    So far  At least  Use       Folder
-    133.1 MB  133.1 MB   89.2 MB  quick     it/
-    104.4 MB  237.5 MB  177.4 MB  quick     clients/
-     48.1 MB  285.6 MB  221.2 MB  thorough  accounts/
-
-    Enough for 200.0 MB: compressing 3 folders frees at least 221.2 MB.
-
-The folders whose `Use` is a coder are ranked by their estimated savings, and the plan is the fewest
-from the top that are together sure to free the need. If those aren't enough, it tries again with
-every folder that's estimated to save anything, each with the coder that saves more there. `So far`
-adds up the estimates, and `At least` is what that folder and those above it are sure to free. With
-no plan, it's one of these:
-
-    Not enough for 500.0 MB: compression frees at most 407.6 MB.
-    Can't tell for 330.0 MB: compression frees 254.6 MB to 407.6 MB. Try a larger budget.
+    $ out/savings drive --need 150MB | tail -n 1
+    Not enough for 150.0 MB: compression frees at most 94.4 MB.
+    $ out/savings drive --need 90MB | tail -n 1
+    Can't tell for 90.0 MB: compression frees 88.7 MB to 94.4 MB. Try a larger budget.
 
 If the budget already covers everything, `Can't tell` ends with `Some files couldn't be read.`
 
@@ -110,6 +112,26 @@ It doesn't change the exit code.
 lucky, so `At least` is lower than their ranges suggest, and more so the more folders there are. A
 folder with one or two samples is sure of little more than was measured. So on a drive with many
 folders, use `--depth 1` or a larger budget.
+
+## Just the folders that save most
+`--top N` ranks the rows by the larger of their two estimated savings, and shows the first N. Ties
+stay in the order of their paths.
+
+    $ out/savings drive --top 1 | head -n 4
+        Size     Read  Quick saves    %  Range   Thorough saves    %  Range   Use       Folder
+     61.9 MB   6.4 MB      54.2 MB  87%  84-88%         56.9 MB  91%  89-93%  thorough  ledgers/
+    140.0 MB  13.6 MB      39.8 MB  28%  27-31%         39.9 MB  28%  27-31%  quick     2 other folders
+    201.9 MB  20.0 MB      93.9 MB  46%  45-48%         96.8 MB  47%  46-50%  quick     total
+
+The `Use` of the other folders is for one coder on all of them. Unknown folders are ranked last, and
+are never added to known ones. If both are cut, the unknown ones get their own line, like
+`3 unknown folders`. The samples, the total, the plan, the verdict and the exit code are the same
+as without `--top`, so a plan may name a folder that was cut.
+
+The folders that look best were partly lucky, and those that look worst unlucky. So unless no other
+folder could have had its place, a folder's ranges are wider than in the full table, even if nothing
+is cut. Those of the other folders can be wider too. With few samples in each folder, they can allow
+for almost anything. Use `--depth 1` or a larger budget to narrow them.
 
 ## What's proved
 Most of the proofs start from the list of files, and end at the cells of the printed table. They're
