@@ -41,6 +41,19 @@ gives what each coder would save in each folder, with a range for the true savin
 recommends a coder. The second table is the plan, which lists the folders to compress. Without
 `--need`, there's no plan or verdict. To run it on your own drive, put that in place of `drive`.
 
+## Limits
+- A folder that's moved while the drive is being listed can be missed, with no warning. A file
+  that's rewritten in place is measured as it's found, so even `exact` can be for a mix of its old
+  and new blocks. If that matters, run the program on a snapshot.
+- Sampling a file can update its access time, which could mislead a tool that archives unused files.
+- A file's holes count as savings if they come to less than 1 MB, or less than a tenth of the file,
+  though they take no space. That's so even in `Enough`. A file with more holes than that is left
+  out as sparse, and its real data isn't estimated.
+- Without `--cluster` or `--need`, the savings are too high for files of a few kilobytes.
+- With `--cluster 64KiB`, nothing is ever saved, since no block is longer than one cluster.
+- The verdict's amounts are rounded to the nearest, even after "at least", unless you give
+  `--bytes`. So a plan that frees 1,052,672 bytes is said to free at least 1.1 MB.
+
 ## Options
 | Option | What it does |
 |-|-|
@@ -73,14 +86,11 @@ compressed so far. If there are any, the report ends with a line like this:
 
     Left out as sparse: 1 file of 107.4 GB, taking 0 B on the disk.
 
-The real data in a sparse file isn't estimated. `Size`, `Read` and the budget are in the files'
-lengths, and not the space that they take on the disk. So smaller holes still count as savings.
-Without `--cluster` or `--need`, the savings are also too high for files of a few kilobytes.
+`Size`, `Read` and the budget are in the files' lengths, and not the space that they take on the
+disk.
 
 A file that grows during the run, such as a log, is measured up to the length that it had when it
-was listed. One that's shorter by the time it's read, or gone, is a problem. One that's rewritten in
-place is measured as it's found, so even `exact` can be for a mix of its old and new blocks. If that
-matters, run it on a snapshot.
+was listed. One that's shorter by the time it's read, or gone, is a problem.
 
 The exit code is 0, or 1 if something couldn't be read (standard error names it), or 2 for a wrong
 option or folder. It's 101 if the report couldn't be written.
