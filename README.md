@@ -41,6 +41,23 @@ gives what each coder would save in each folder, with a range for the true savin
 recommends a coder. The second table is the plan, which lists the folders to compress. Without
 `--need`, there's no plan or verdict. To run it on your own drive, put that in place of `drive`.
 
+## What you can rely on
+These are proved, so they hold on any drive:
+- The program can only read, and has no way to change a file.
+- The blocks that it plans to read never add up to more than the budget, and it reads no others.
+- If the budget covers everything, and the listed files can be read and don't change, each folder's
+  savings are just what the coders save on its files.
+- A folder with no samples is unknown, gets no recommendation, and is never in a plan.
+- If everything was read, the verdict that it decides on is right.
+
+These are only tested:
+- Each range holds the true saving at least 19 times in 20.
+- When only samples were read, `Enough` or `Not enough` is wrong at most 1 time in 20.
+- Every file is found and put in the right folder, and packed blocks unpack to the original.
+- The plan and the verdict are printed as they were decided.
+
+The last two sections of this page give the full account.
+
 ## Limits
 - A folder that's moved while the drive is being listed can be missed, with no warning. A file
   that's rewritten in place is measured as it's found, so even `exact` can be for a mix of its old
@@ -147,9 +164,6 @@ for almost anything. Use `--depth 1` or a larger budget to narrow them.
 Most of the proofs start from the list of files, and end at the cells of the printed table. They're
 about runs that finish, and take Stet's libraries as given, including that work on several cores
 gives a plain loop's results.
-
-Unless everything was read, nothing proves that an estimate is close, that a range holds the truth,
-or that a verdict is right. Those are only tested.
 
 **Files and the budget**
 - The program has no way to change a file: it can only read.
@@ -260,5 +274,6 @@ including which of the three verdicts it names, is only tested.
   code 2.
 - That the whole report stays the same when files grow after they're listed, and that a file which
   has vanished or shrunk is noticed.
+- That the examples on this page print what's shown.
 
 Most indexes and sums are checked as the program runs, and aren't proved.
