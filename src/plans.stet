@@ -40,6 +40,8 @@ fn ranked_picks(rows: [Row], policy: Policy) -> List<Pick> {
   for folder, row in rows {
     invariant every pick in picks { pick.folder < folder and pick.is_from(rows, policy) }
     invariant picks.strictly_sorted((a, b) => a.folder < b.folder)
+
+    // No folder that the policy takes has been skipped.
     invariant every i in 0..folder {
       if policy.choice(rows[i]) is not none { picks.any(pick => pick.folder == i) }
     }

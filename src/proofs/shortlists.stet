@@ -27,7 +27,6 @@ proof fn each_is_counted_once(
   }
 
   prove is_permutation(known + unknown, cut)
-  prove is_permutation(shown + (known + unknown), shown + cut)
 }
 
 // The entries keep their folders' figures, so they have the same sums.
