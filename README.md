@@ -48,7 +48,7 @@ These are proved, so they hold on any drive:
 - If the budget covers everything, and the listed files can be read and don't change, each folder's
   savings are just what the coders save on its files.
 - A folder with no samples is unknown, gets no recommendation, and is never in a plan.
-- If everything was read, the verdict that it decides on is right.
+- If all the listed files were read, the verdict that it decides on is right for them.
 
 These are only tested:
 - Each range holds the true saving at least 19 times in 20.
